@@ -1,0 +1,153 @@
+// Black-and-white pictures, at one bit a pixel.
+
+// The most pixels along one side, as in a JPEG or a GIF.
+pub const max_side = 65_535
+
+type Side = Int where 1 <= it <= max_side
+
+// Marks the pixels that show the object. The pixel in column x and row y covers the square from
+// (x, y) to (x + 1, y + 1), and row 0 is at the top.
+pub type Mask {
+  pub readonly width: Side,
+  pub readonly height: Side,
+  // Each row starts a new word, and the bits that are left over are 0.
+  words: List<u64>,
+} where words.size == height * words_in_row(width)
+
+pub Mask is Equal
+
+pub type MaskError = bad_size(Int, Int) | wrong_pixel_count(Int, Int) | bad_row(Int)
+
+pub MaskError is Shown {
+  fn text(self) -> Text {
+    match self {
+      :bad_size(width, height) =>
+        "a mask can't be {width} by {height}: each side must be from 1 to {max_side} pixels"
+      :wrong_pixel_count(expected, given) => "the mask needs {expected} pixels, but got {given}"
+      :bad_row(row) => "row {row} of the mask isn't a line of # and . as long as row 0"
+    }
+  }
+}
+
+// A block of pixels. All four edges are included.
+internal data Rect { left: Int, top: Int, right: Int, bottom: Int }
+
+// Makes a mask by asking whether the pixel in each column and row shows the object.
+pub fn Mask.filled_by(width: Int, height: Int, is_object: fn(Int, Int) -> Bool) -> Mask
+    fails MaskError {
+  check_size(width, height)
+  stride = words_in_row(width)
+  var words = List.filled(height * stride, u64(0))
+  for y in 0..height {
+    for x in 0..width {
+      words[y * stride + x / 64] |= u64(is_object(x, y)) << (x % 64)
+    }
+  }
+
+  Mask { width, height, words }
+}
+
+// Reads one byte for each pixel, row by row. 0 is background, and anything else is the object.
+pub fn Mask.from_bytes(width: Int, height: Int, pixels: [u8]) -> Mask fails MaskError {
+  check_size(width, height)
+  if pixels.size != width * height {
+    fail MaskError.wrong_pixel_count(width * height, pixels.size)
+  }
+
+  Mask.filled_by(width, height, (x, y) => pixels[y * width + x] != 0)
+}
+
+// Reads a line for each row, with # for the object and . for background.
+pub fn Mask.parse(drawing: Str) -> Mask fails MaskError {
+  rows = drawing.lines()
+  width = rows.first()?.size else 0
+  for y, row in rows {
+    if row.size != width or row.bytes.any(c => c != '#' and c != '.') { fail MaskError.bad_row(y) }
+  }
+
+  Mask.filled_by(width, rows.size, (x, y) => rows[y][x] == '#')
+}
+
+// Draws the mask as `parse` reads it.
+pub Mask is Shown {
+  fn text(self) -> Text {
+    var drawing = ""
+    for y in 0..@height {
+      if y > 0 { drawing.push('\n') }
+      for x in 0..@width {
+        drawing.push(if @has(x, y) { '#' } else { '.' })
+      }
+    }
+
+    drawing
+  }
+}
+
+// Returns true if the pixel is in the frame and shows the object.
+pub fn Mask.has(self, x: Int, y: Int) -> Bool {
+  0 <= x < @width and 0 <= y < @height and bit_at(@row(y), x)
+}
+
+// Returns how many pixels show the object.
+pub fn Mask.count(self) -> Int { @words.sum(word => Int(word.count_ones())) }
+
+internal fn Mask.encloses(self, rect: Rect) -> Bool {
+  0 <= rect.left <= rect.right < @width and 0 <= rect.top <= rect.bottom < @height
+}
+
+// Returns the part of `rect` that's in the frame, if there is any.
+internal fn Mask.clip(self, rect: Rect) -> Rect? {
+  part = Rect {
+    left: max(rect.left, 0),
+    top: max(rect.top, 0),
+    right: min(rect.right, @width - 1),
+    bottom: min(rect.bottom, @height - 1),
+  }
+
+  if @encloses(part) { part } else { none }
+}
+
+// Returns true if `has` gives `value` for every pixel of `rect`.
+internal fn Mask.is_all(self, rect: Rect, value: Bool) -> Bool {
+  require @encloses(rect)
+
+  for y in rect.top..rect.bottom + 1 {
+    if not run_is_all(@row(y), rect.left, rect.right, value) { return false }
+  }
+
+  true
+}
+
+fn check_size(width: Int, height: Int) {
+  if not (1 <= width <= max_side and 1 <= height <= max_side) {
+    fail MaskError.bad_size(width, height)
+  }
+}
+
+fn words_in_row(width: Side) -> Int { (width + 63) / 64 }
+
+fn Mask.row(self, y: Int) -> [u64] {
+  require 0 <= y < @height
+
+  stride = words_in_row(@width)
+  @words[y * stride..y * stride + stride]
+}
+
+fn bit_at(row: [u64], x: Size) -> Bool { ((row[x / 64] >> (x % 64)) & 1) == 1 }
+
+fn run_is_all(row: [u64], left: Size, right: Size, value: Bool) -> Bool {
+  require left <= right, right / 64 < row.size
+
+  for at in left / 64..right / 64 + 1 {
+    span = bits_from_to(max(left - at * 64, 0), min(right - at * 64, 63))
+    if (row[at] & span) != if value { span } else { 0 } { return false }
+  }
+
+  true
+}
+
+fn bits_from_to(first: Int, last: Int) -> u64 {
+  require 0 <= first <= last < 64
+
+  (u64.max_value() <<% first) & (u64.max_value() >> (63 - last))
+}

@@ -1,0 +1,48 @@
+import random
+
+test "a drawing reads back as it was written" {
+  mask = Mask.parse("#..\n.##\n")
+  expect (mask.width, mask.height, mask.count()) == (3, 2, 3)
+  expect mask.has(0, 0) and mask.has(2, 1) and not mask.has(2, 0)
+  expect mask.text() == "#..\n.##"
+}
+
+test "no pixel outside the frame shows the object" {
+  (x, y) = each((-1, 0), (0, -1), (1, 0), (0, 1), (Int.min_value(), Int.max_value()))
+  expect not Mask.parse("#").has(x, y)
+}
+
+test "any byte but 0 is the object" {
+  expect Mask.from_bytes(2, 2, [0, 1, 255, 0]) == Mask.parse(".#\n#.")
+}
+
+test "a mask of the wrong shape is refused" {
+  expect Mask.parse("") fails :bad_size(0, 0)
+  expect Mask.parse("##\n#") fails :bad_row(1)
+  expect Mask.parse("#x") fails :bad_row(0)
+  expect Mask.from_bytes(2, 2, [1, 1, 1]) fails :wrong_pixel_count(4, 3)
+  expect Mask.from_bytes(-1, -1, [1]) fails :bad_size(-1, -1)
+  expect Mask.filled_by(65_536, 1, (_, _) => true) fails :bad_size(65_536, 1)
+  expect Mask.filled_by(65_535, 1, (_, _) => true).count() == 65_535
+}
+
+test "a block is clipped to the frame" {
+  mask = Mask.parse("...\n...")
+  expect mask.clip(Rect { left: -4, top: 1, right: 9, bottom: 7 })
+    == Rect { left: 0, top: 1, right: 2, bottom: 1 }
+  expect mask.clip(Rect { left: 3, top: 0, right: 9, bottom: 1 }) is none
+}
+
+test "a block is all one color unless it has the odd pixel" (seed: u64, color: Bool) {
+  var rng = random.new(seed)
+  odd_x = rng.below(200)
+  odd_y = rng.below(3)
+  mask = Mask.filled_by(200, 3, (x, y) => color != (x == odd_x and y == odd_y))
+  for _ in 0..100 {
+    left = rng.below(200)
+    top = rng.below(3)
+    rect = Rect { left, top, right: left + rng.below(200 - left), bottom: top + rng.below(3 - top) }
+    has_odd = left <= odd_x <= rect.right and top <= odd_y <= rect.bottom
+    expect mask.is_all(rect, color) == not has_odd
+  }
+}
