@@ -34,6 +34,10 @@ internal fn Exact.times(self, other: Exact) -> Exact {
 
 internal fn Exact.is_less(self, other: Exact) -> Bool { @minus(other).mantissa.negative }
 
+internal fn Exact.max(self, other: Exact) -> Exact {
+  if @is_less(other) { other } else { self }
+}
+
 internal fn Exact.abs(self) -> Exact { Exact { mantissa: @mantissa.abs(), exponent: @exponent } }
 
 // Returns an n such that the magnitude is under 2^n. Except for 0, it's the least one.

@@ -23,12 +23,7 @@ internal fn Grid.over(box: Bounds) -> Grid? {
     try length(box.low.z, box.high.z),
   ]
 
-  var longest = lengths[0]
-  for other in lengths {
-    if longest.is_less(other) { longest = other }
-  }
-
-  step = longest.scaled(-max_depth)
+  step = lengths[0].max(lengths[1]).max(lengths[2]).scaled(-max_depth)
   extent = Extent {
     inner: corner_by(axis => lengths[axis].floor_div(step)),
     outer: corner_by(axis => lengths[axis].ceil_div(step)),
