@@ -2,11 +2,28 @@
 
 pub module
 
+import ./cells
+import ./grids
+import ./hulls
 import ./masks
 import ./projections
 
 pub type Mask = masks.Mask
 pub type MaskError = masks.MaskError
+
 pub type Pose = projections.Pose
 pub type Projection = projections.Projection
 pub type ProjectionError = projections.ProjectionError
+
+pub type Bounds = grids.Bounds
+pub type View = hulls.View
+pub type Hull = hulls.Hull
+pub type CarveError = hulls.CarveError
+
+pub const max_depth = cells.max_depth
+
+// Removes from the box whatever some view shows to be background. The smallest cubes' side is the
+// box's longest side over 2^depth. Each extra level takes about four times the time and memory.
+pub fn carve(views: [View], box: Bounds, depth: Int) -> Hull fails CarveError {
+  Hull.new(views, box, depth)
+}

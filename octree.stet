@@ -1,0 +1,50 @@
+// Carves the grid into a tree of cubes.
+
+import ./cells { Cell, Extent, Level, State, max_depth }
+import ./sights { Sight }
+
+// A node's children are in the order of their octants.
+internal type Node = leaf(State) | split([Node; 8])
+
+// Subdivides `cell` wherever the box or a picture is undecided, down to the level `depth`.
+internal fn build(sights: [read Sight], extent: Extent, cell: Cell, depth: Level) -> Node {
+  require cell.level <= depth
+
+  in_box = extent.judge(cell)
+  if in_box is :excluded { return :leaf(:excluded) }
+
+  // A picture that keeps all of a cube has nothing to say about its children.
+  var undecided = List<read Sight>()
+  for sight in sights {
+    match sight.judge(cell) {
+      :excluded => return :leaf(:excluded)
+      :undecided => undecided.push(sight)
+      :certain => {}
+    }
+  }
+
+  if in_box is :certain and undecided.is_empty() { return :leaf(:certain) }
+  if cell.level == depth { return :leaf(:undecided) }
+
+  var children = [Node.leaf(:excluded); 8]
+  for octant in 0..8 {
+    children[octant] = build(undecided, extent, cell.child(octant), depth)
+  }
+
+  joined(children)
+}
+
+// Eight children that were all settled the same way become one cube.
+fn joined(take children: [Node; 8]) -> Node {
+  if children.all(child => child is :leaf(:excluded)) { return :leaf(:excluded) }
+  if children.all(child => child is :leaf(:certain)) { return :leaf(:certain) }
+  :split(children)
+}
+
+// Returns how many smallest cubes are in this state, if the smallest are `levels` below this node.
+internal fn Node.count(self, state: State, levels: Level) -> Int {
+  match self {
+    :leaf(found) => if found == state { 1 << (3 * levels) } else { 0 }
+    :split(children) => children.sum(child => child.count(state, levels - 1))
+  }
+}

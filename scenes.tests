@@ -1,0 +1,62 @@
+// Views and boxes for the tests.
+
+import random { Rng }
+import vectors { Vec3, vec3 }
+import ./silhouettes { Bounds, Mask, Pose, Projection, View }
+
+pub const unit_box = Bounds { low: vec3(0.0, 0.0, 0.0), high: vec3(1.0, 1.0, 1.0) }
+
+// A view with parallel rays, in which `across` and `down` name the axes that the picture shows. The
+// unit box falls on all of the frame but a border of a quarter of a pixel.
+pub fn flat_view(across: Int, down: Int, mask: Mask) -> View {
+  var rows = [[0.0, 0.0, 0.0, 0.25], [0.0, 0.0, 0.0, 0.25], [0.0, 0.0, 0.0, 1.0]]
+  rows[0][across] = F64(mask.width) - 0.5
+  rows[1][down] = F64(mask.height) - 0.5
+  View { mask, projection: Projection.from_rows(rows) }
+}
+
+pub data Scene { views: List<View>, box: Bounds }
+
+// Up to four views of a box that's seldom a cube. Cameras may be inside the box or look past it,
+// and the silhouettes needn't agree.
+pub fn random_scene(edit rng: Rng) -> Scene {
+  low = point_in(edit rng, unit_box) * 8.0 - 4.0
+  box = Bounds { low, high: low + point_in(edit rng, unit_box) + 0.5 }
+  var views = List<View>()
+  for _ in 0..1 + rng.below(4) { views.push(random_view(edit rng, box)) }
+  Scene { views, box }
+}
+
+pub fn random_view(edit rng: Rng, box: Bounds) -> View {
+  width = 4 + rng.below(if rng.below(4) == 0 { 90 } else { 20 })
+  height = 4 + rng.below(20)
+  reach = rng.float() * 3.0
+  pose = Pose {
+    eye: point_in(edit rng, box) + (point_in(edit rng, unit_box) - 0.5) * reach * reach,
+    target: point_in(edit rng, box),
+    up: point_in(edit rng, unit_box) - 0.5,
+  }
+
+  scale = F64(height) * (0.2 + rng.float())
+  projection = if rng.below(3) == 0 {
+    Projection.orthographic(pose, scale, width, height)
+  } else {
+    Projection.perspective(pose, scale, width, height)
+  }
+
+  // An ellipse, or all but an ellipse, with a speck.
+  (middle_x, middle_y, radius) = (rng.float(), rng.float(), rng.float() * 0.7)
+  is_hole = rng.below(4) == 0
+  speck = (rng.below(width), rng.below(height))
+  mask = Mask.filled_by(width, height, (x, y) => {
+    distance = (F64(x) / F64(width) - middle_x).hypot(F64(y) / F64(height) - middle_y)
+    ((distance < radius) != is_hole) != ((x, y) == speck)
+  })
+
+  View { mask, projection }
+}
+
+pub fn point_in(edit rng: Rng, box: Bounds) -> Vec3<F64> {
+  size = box.high - box.low
+  box.low + vec3(size.x * rng.float(), size.y * rng.float(), size.z * rng.float())
+}
