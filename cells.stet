@@ -34,6 +34,14 @@ internal fn Cell.child(self, octant: Octant) -> Cell {
   Cell { x: low.x, y: low.y, z: low.z, level: @level + 1 }
 }
 
+// Returns the child that holds a point of this cube. One that's on a face goes to the lower side.
+internal fn Cell.octant_of(self, point: Corner) -> Octant {
+  require @level < max_depth
+
+  half = side_at(@level + 1)
+  Int(point.x > @x + half) + 2 * Int(point.y > @y + half) + 4 * Int(point.z > @z + half)
+}
+
 fn Cell.stepped(self, octant: Octant, step: Int) -> Corner {
   require 0 <= step <= @side()
 

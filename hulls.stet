@@ -1,8 +1,9 @@
 // The result of a carving, in the caller's units.
 
+import vectors { Vec3 }
 import ./cameras { Camera }
-import ./cells { Level, max_depth, root }
-import ./grids { Bounds, Grid }
+import ./cells { Level, State, max_depth, root }
+import ./grids { Bounds, Grid, Planes }
 import ./masks { Mask }
 import ./octree { Node }
 import ./projections { Projection }
@@ -54,3 +55,29 @@ pub fn Hull.lower_volume(self) -> F64 { @grid.volume_of(@lower_count, @depth).ro
 
 // The carved volume is at most this.
 pub fn Hull.upper_volume(self) -> F64 { @grid.volume_of(@upper_count, @depth).round_up() }
+
+// A cube that remains, so its state is certain or undecided. Its side is the largest cube's over
+// 2^level. If a face has no exact float, it's rounded outward.
+pub data Cube { bounds: Bounds, level: Level, state: State }
+
+// Returns the remaining cubes, whose insides don't overlap. Undecided ones are all of the smallest
+// size.
+pub fn Hull.cubes(self) -> List<Cube> {
+  var cubes = List<Cube>()
+  @each_cube(cube => cubes.push(cube))
+  cubes
+}
+
+// Visits the same cubes, without the memory for a list of them.
+pub fn Hull.each_cube(self, visit: fn(Cube)) {
+  var planes = Planes {}
+  @tree.each_remaining(root, (cell, state) => {
+    visit(Cube { bounds: @grid.bounds_of(cell, edit planes), level: cell.level, state })
+  })
+}
+
+// Returns the state of the cube that holds a point. A point outside the box is excluded.
+pub fn Hull.state_at(self, point: Vec3<F64>) -> State {
+  corner = @grid.locate(point) else return :excluded
+  @tree.state_at(root, corner)
+}

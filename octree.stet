@@ -1,6 +1,6 @@
 // Carves the grid into a tree of cubes.
 
-import ./cells { Cell, Extent, Level, State, max_depth }
+import ./cells { Cell, Corner, Extent, Level, State, max_depth }
 import ./sights { Sight }
 
 // A node's children are in the order of their octants.
@@ -46,5 +46,27 @@ internal fn Node.count(self, state: State, levels: Level) -> Int {
   match self {
     :leaf(found) => if found == state { 1 << (3 * levels) } else { 0 }
     :split(children) => children.sum(child => child.count(state, levels - 1))
+  }
+}
+
+// Returns the state of the leaf that holds a point of `cell`, which is this node's cube.
+internal fn Node.state_at(self, cell: Cell, point: Corner) -> State {
+  match self {
+    :leaf(state) => state
+    :split(children) => {
+      octant = cell.octant_of(point)
+      children[octant].state_at(cell.child(octant), point)
+    }
+  }
+}
+
+// Visits the leaves that aren't excluded.
+internal fn Node.each_remaining(self, cell: Cell, visit: fn(Cell, State)) {
+  match self {
+    :leaf(:excluded) => {}
+    :leaf(state) => visit(cell, state)
+    :split(children) => for octant, child in children {
+      child.each_remaining(cell.child(octant), visit)
+    }
   }
 }

@@ -18,6 +18,8 @@ pub type ProjectionError = projections.ProjectionError
 pub type Bounds = grids.Bounds
 pub type View = hulls.View
 pub type Hull = hulls.Hull
+pub type Cube = hulls.Cube
+pub type State = cells.State
 pub type CarveError = hulls.CarveError
 
 pub const max_depth = cells.max_depth

@@ -1,6 +1,6 @@
 import random
-import vectors { vec3 }
-import ./scenes { flat_view, random_scene, random_view, unit_box }
+import vectors { Vec3, vec3 }
+import ./scenes { flat_view, point_in, random_scene, random_view, unit_box }
 
 test "with no views, the whole box is certain" {
   hull = carve([], Bounds { low: vec3(-1.0, 0.0, 5.0), high: vec3(3.0, 2.0, 6.0) }, 3)
@@ -63,4 +63,116 @@ test "a bad depth or box is refused" {
   expect carve([], unit_box, -1) fails :bad_depth(-1)
   expect carve([], unit_box, 21) fails :bad_depth(21)
   expect carve([], Bounds { low: unit_box.high, high: unit_box.low }, 3) fails :bad_box
+}
+
+test "cubes come back in the caller's units, as large as they can be" {
+  box = Bounds { low: vec3(1.0, 2.0, 3.0), high: vec3(5.0, 4.0, 4.0) }
+  cubes = carve([], box, 1).cubes()
+  expect cubes == [
+    Cube {
+      bounds: Bounds { low: box.low, high: vec3(3.0, 4.0, 5.0) },
+      level: 1,
+      state: :undecided,
+    },
+    Cube {
+      bounds: Bounds { low: vec3(3.0, 2.0, 3.0), high: vec3(5.0, 4.0, 5.0) },
+      level: 1,
+      state: :undecided,
+    },
+  ]
+
+  expect carve([], unit_box, 9).cubes() == [Cube { bounds: unit_box, level: 0, state: :certain }]
+}
+
+test "the box's faces belong to it, and nothing beyond them does" {
+  box = Bounds { low: vec3(0.1, 0.0, 0.0), high: vec3(0.7, 4.0, 2.0) }
+  hull = carve([], box, 4)
+  expect hull.state_at(box.low) == :certain and hull.state_at(box.high) == :undecided
+  expect hull.state_at(vec3(0.2, 4.0, 2.0)) == :certain
+  expect hull.state_at(vec3(0.2, 1.0, each(2.000001, -1e-300, F64.nan()))) == :excluded
+}
+
+// The plain model, from the spec's words: a picture excludes a point that falls on its background.
+fn is_on_background(view: View, point: Vec3<F64>) -> Bool {
+  [u, v, w] = view.projection.rows.map(r => r[0] * point.x + r[1] * point.y + r[2] * point.z + r[3])
+    else panic("there are three rows")
+  is_in_frame =
+    w > 0.0 and 0.0 <= u / w < F64(view.mask.width) and 0.0 <= v / w < F64(view.mask.height)
+  is_in_frame and not view.mask.has((u / w).to_int_clamped(), (v / w).to_int_clamped())
+}
+
+fn holds(box: Bounds, point: Vec3<F64>) -> Bool {
+  [0, 1, 2].all(
+    axis => box.low.component(axis) <= point.component(axis) <= box.high.component(axis)
+  )
+}
+
+test "a point is only carved if it's on background, and only certain if it's not" (seed: u64) {
+  var rng = random.new(seed)
+  scene = random_scene(edit rng)
+  hull = carve(scene.views, scene.box, rng.below(5))
+  cubes = hull.cubes()
+  for _ in 0..100 {
+    point = point_in(edit rng, scene.box)
+    state = hull.state_at(point)
+    expect state == (cubes.first_where(cube => holds(cube.bounds, point))?.state else :excluded)
+    expect state
+      != if scene.views.any(view => is_on_background(view, point)) { :certain } else { :excluded }
+  }
+}
+
+test "the cubes add up to the bounds" (seed: u64) {
+  var rng = random.new(seed)
+  scene = random_scene(edit rng)
+  hull = carve(scene.views, scene.box, rng.below(5))
+  var lower = 0, upper = 0, volume = 0.0
+  for cube in hull.cubes() {
+    count = Int(8).pow(hull.depth - cube.level)
+    upper += count
+    volume += (cube.bounds.high.x - cube.bounds.low.x).powi(3)
+    if cube.state is :certain { lower += count } else { expect cube.level == hull.depth }
+  }
+
+  expect (lower, upper) == (hull.lower_count, hull.upper_count)
+  expect volume.is_near(hull.upper_volume(), 1e-9)
+}
+
+test "two silhouettes that only share an outline keep the points on it" {
+  views = [flat_view(0, 1, Mask.parse("#.")), flat_view(0, 2, Mask.parse(".#"))]
+  hull = carve(views, unit_box, each(0..5))
+  expect hull.state_at(vec3(0.5, 0.3, 0.3)) == :undecided and hull.lower_count == 0
+}
+
+test "a blank picture leaves what's outside its frame" {
+  // The frame shows x from 0.3 to 0.7, and y from 0.3 to 0.7.
+  rows = [[5.0, 0.0, 0.0, -1.5], [0.0, 5.0, 0.0, -1.5], [0.0, 0.0, 0.0, 1.0]]
+  hull = carve(
+    [View { mask: Mask.parse("..\n.."), projection: Projection.from_rows(rows) }],
+    unit_box,
+    3,
+  )
+  expect (hull.lower_count, hull.upper_count) == ((64 - 4 * 4) * 8, (64 - 2 * 2) * 8)
+  expect hull.state_at(vec3(0.5, 0.5, 0.5)) == :excluded
+  expect hull.state_at(vec3(0.5, each(0.1, 0.9), 0.5)) == :certain
+}
+
+test "a camera inside the box only carves what's in front of it" {
+  pose = Pose { eye: vec3(0.5, 0.5, 0.5), target: vec3(0.5, 1.0, 0.5), up: vec3(0.0, 0.0, 1.0) }
+  view = View { mask: Mask.parse("..\n.."), projection: Projection.perspective(pose, 2.0, 2, 2) }
+  hull = carve([view], unit_box, 6)
+  expect hull.state_at(vec3(0.5, 0.9, 0.5)) == :excluded
+  expect hull.state_at(vec3(0.5, 0.1, 0.5)) == :certain
+  expect hull.state_at(vec3(0.9, 0.5, 0.5)) == :certain
+
+  // The picture takes a pyramid whose base and height are both 1/2.
+  volume = 1.0 - 1.0 / 24.0
+  expect volume - 0.02 < hull.lower_volume() < volume < hull.upper_volume() < volume + 0.02
+}
+
+test "a tiny box far from the origin is carved as finely as any other" {
+  far = 1e15  // Floats are an eighth apart here.
+  box = Bounds { low: vec3(far, far, far), high: vec3(far, far, far) + 1.0 }
+  rows = [[3.0, 0.0, 0.0, 0.0 - 3.0 * far], [0.0, 0.0, 0.0, 0.5], [0.0, 0.0, 0.0, 1.0]]
+  hull = carve([View { mask: Mask.parse("#..."), projection: Projection.from_rows(rows) }], box, 6)
+  expect (hull.lower_count, hull.upper_count) == (21 * 64 * 64, 22 * 64 * 64)
 }
