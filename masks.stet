@@ -118,6 +118,18 @@ internal fn Mask.is_all(self, rect: Rect, value: Bool) -> Bool {
   true
 }
 
+// Makes every pixel of `rect` background.
+internal fn Mask.erase(edit self, rect: Rect) {
+  require @encloses(rect)
+
+  stride = words_in_row(@width)
+  for y in rect.top..rect.bottom + 1 {
+    for at in rect.left / 64..rect.right / 64 + 1 {
+      @words[y * stride + at] &= ~bits_in_word(at, rect.left, rect.right)
+    }
+  }
+}
+
 fn check_size(width: Int, height: Int) {
   if not (1 <= width <= max_side and 1 <= height <= max_side) {
     fail MaskError.bad_size(width, height)
@@ -139,15 +151,18 @@ fn run_is_all(row: [u64], left: Size, right: Size, value: Bool) -> Bool {
   require left <= right, right / 64 < row.size
 
   for at in left / 64..right / 64 + 1 {
-    span = bits_from_to(max(left - at * 64, 0), min(right - at * 64, 63))
+    span = bits_in_word(at, left, right)
     if (row[at] & span) != if value { span } else { 0 } { return false }
   }
 
   true
 }
 
-fn bits_from_to(first: Int, last: Int) -> u64 {
-  require 0 <= first <= last < 64
+// Returns the bits of a row's word number `at` that are in the columns from `left` to `right`.
+fn bits_in_word(at: Size, left: Size, right: Size) -> u64 {
+  require left / 64 <= at <= right / 64
 
+  first = max(left - at * 64, 0)
+  last = min(right - at * 64, 63)
   (u64.max_value() <<% first) & (u64.max_value() >> (63 - last))
 }

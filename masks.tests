@@ -46,3 +46,10 @@ test "a block is all one color unless it has the odd pixel" (seed: u64, color: B
     expect mask.is_all(rect, color) == not has_odd
   }
 }
+
+test "erasing clears just its block, across words" {
+  (left, right) = each((0, 199), (63, 64), (64, 127), (5, 5), (70, 195))
+  var mask = Mask.filled_by(200, 4, (_, _) => true)
+  mask.erase(Rect { left, top: 1, right, bottom: 2 })
+  expect mask == Mask.filled_by(200, 4, (x, y) => not (left <= x <= right and 1 <= y <= 2))
+}
