@@ -8,6 +8,7 @@ import ./masks { Mask }
 import ./octree { Node }
 import ./projections { Projection }
 import ./sights { Sight }
+import ./unexplained
 
 // An outline of the object, and the projection that it was seen through.
 pub data View { mask: Mask, projection: Projection }
@@ -34,6 +35,9 @@ pub type Hull {
   pub readonly lower_count: Int,
   // The certain and the undecided space, in whole smallest cubes.
   pub readonly upper_count: Int,
+  // For each view, the pixels of its silhouette that no remaining cube falls on. Any at all mean
+  // that the views disagree, or that the object reaches beyond the box.
+  pub readonly unexplained: List<Mask>,
 }
 
 pub fn Hull.new(views: [View], box: Bounds, depth: Int) -> Hull fails CarveError {
@@ -46,7 +50,8 @@ pub fn Hull.new(views: [View], box: Bounds, depth: Int) -> Hull fails CarveError
   tree = octree.build(all, grid.extent, root, depth)
   lower_count = tree.count(:certain, depth)
   upper_count = lower_count + tree.count(:undecided, depth)
-  Hull { grid, tree, depth, lower_count, upper_count }
+  gaps = sights.map(sight => unexplained.find(sight, tree, depth))
+  Hull { grid, tree, depth, lower_count, upper_count, unexplained: gaps }
 }
 
 // The carved volume is at least this. The object itself may be smaller, since no outline shows a

@@ -1,0 +1,114 @@
+import random
+import vectors { Vec3, vec3 }
+import ./scenes { flat_view, random_scene, unit_box }
+import ./silhouettes { Bounds, Pose, Projection, View, carve }
+
+test "what one view shows and another denies is unexplained" {
+  front = Mask.parse("""
+    .##.
+    .##.
+    ....
+    .##.
+    """)
+  side = Mask.parse("""
+    ##..
+    ##..
+    ....
+    ....
+    """)
+
+  hull = carve([flat_view(0, 2, front), flat_view(1, 2, side)], unit_box, 4)
+  expect hull.unexplained
+    == [Mask.parse("....\n....\n....\n.##."), Mask.parse("....\n....\n....\n....")]
+}
+
+test "the part of a silhouette that's beyond the box is unexplained" {
+  box = Bounds { ..unit_box, high: vec3(0.4, 0.4, 0.4) }
+  hull = carve([flat_view(0, 1, Mask.parse("###.\n####\n.###"))], box, 3)
+  expect hull.unexplained == [Mask.parse("..#.\n..##\n.###")]
+}
+
+test "if nothing remains, nothing is explained" {
+  (seen, blank) = (Mask.parse("#.\n##"), Mask.parse("."))
+  expect carve([flat_view(0, 1, seen), flat_view(1, 2, blank)], unit_box, 3).unexplained
+    == [seen, blank]
+}
+
+fn unexplained_from(eye: Vec3<F64>, focal_length: F64) -> Text {
+  pose = Pose { eye, target: eye + vec3(0.0, 1.0, 0.0), up: vec3(0.0, 0.0, 1.0) }
+  view = View {
+    mask: Mask.parse("#####"),
+    projection: Projection.perspective(pose, focal_length, 5, 1),
+  }
+
+  carve([view], unit_box, 0).unexplained[0].text()
+}
+
+test "a cube around the camera explains everything, and one beside it only its own side" {
+  expect unexplained_from(vec3(0.5, 0.5, 0.5), 2.0) == "....."
+  expect unexplained_from(vec3(-0.2, 0.5, 0.5), 2.0) == "###.."
+  expect unexplained_from(vec3(0.5, 1.5, 0.5), 2.0) == "#####"
+}
+
+test "a camera that sees nearly half of space doesn't take forever" {
+  expect unexplained_from(vec3(0.5, 0.5, 0.5), 1e-9) == "....."
+}
+
+// The plain model cuts each of a cube's faces down to what's in the pixel's pyramid of rays. The
+// pixel is first grown by `slack` on each side.
+fn falls_on(view: View, box: Bounds, x: Int, y: Int, slack: F64) -> Bool {
+  (left, top) = (F64(x) - slack, F64(y) - slack)
+  (right, bottom) = (F64(x + 1) + slack, F64(y + 1) + slack)
+  walls = [
+    vec3(1.0, 0.0, -left),
+    vec3(-1.0, 0.0, right),
+    vec3(0.0, 1.0, -top),
+    vec3(0.0, -1.0, bottom),
+  ]
+  corners = List.filled_by(8, i => image_of(view, box, i))
+  if walls.any(wall => corners.all(corner => wall.dot(corner) < 0.0)) { return false }
+
+  [[0, 1, 3, 2], [4, 5, 7, 6], [0, 1, 5, 4], [2, 3, 7, 6], [0, 2, 6, 4], [1, 3, 7, 5]].any(face => {
+    var polygon = face.map(i => corners[i])
+    for wall in walls { polygon = cut(polygon, wall) }
+    not polygon.is_empty()
+  })
+}
+
+fn image_of(view: View, box: Bounds, corner: Int) -> Vec3<F64> {
+  x = if corner % 2 == 0 { box.low.x } else { box.high.x }
+  y = if corner % 4 < 2 { box.low.y } else { box.high.y }
+  z = if corner < 4 { box.low.z } else { box.high.z }
+  image = view.projection.rows.map(row => row[0] * x + row[1] * y + row[2] * z + row[3])
+  vec3(image[0], image[1], image[2])
+}
+
+fn cut(polygon: [Vec3<F64>], wall: Vec3<F64>) -> List<Vec3<F64>> {
+  var kept = List<Vec3<F64>>()
+  for i, a in polygon {
+    b = polygon[(i + 1) % polygon.size]
+    (at_a, at_b) = (wall.dot(a), wall.dot(b))
+    if at_a >= 0.0 { kept.push(a) }
+    if (at_a >= 0.0) != (at_b >= 0.0) { kept.push(a + (b - a) * (at_a / (at_a - at_b))) }
+  }
+
+  kept
+}
+
+test "a pixel of a silhouette is unexplained just when no cube falls on it" (seed: u64) {
+  var rng = random.new(seed)
+  scene = random_scene(edit rng)
+  hull = carve(scene.views, scene.box, rng.below(4))
+  cubes = hull.cubes()
+  for i, view in scene.views {
+    for _ in 0..40 {
+      (x, y) = (rng.below(view.mask.width), rng.below(view.mask.height))
+      if hull.unexplained[i].has(x, y) {
+        expect view.mask.has(x, y)
+        expect not cubes.any(cube => falls_on(view, cube.bounds, x, y, 0.0))
+      } else if view.mask.has(x, y) {
+        expect cubes.any(cube => falls_on(view, cube.bounds, x, y, 0.01))
+      }
+    }
+  }
+}
