@@ -1,0 +1,47 @@
+// Times a turntable's worth of large pictures of a ball. Its arguments are the number of views, the
+// pixels along each side of a picture, and the depth.
+
+import math { tau }
+import silhouettes { Bounds, Mask, Pose, Projection, View }
+import vectors { vec3 }
+
+fn main() -> u8 {
+  [some(count), some(side), some(depth)] = Env.args().map(arg => arg.to_int()) else {
+    Log.line("usage: bench VIEWS PIXELS DEPTH")
+    return 2
+  }
+
+  // From 4 away, a ball of radius 1 is a disc of this many pixels' radius.
+  focal_length = 1.5 * F64(side)
+  radius = focal_length / F64(15.0).sqrt()
+  middle = F64(side - 1) / 2.0
+  mask = Mask.filled_by(
+    side,
+    side,
+    (x, y) => (F64(x) - middle).powi(2) + (F64(y) - middle).powi(2) < radius * radius,
+  )
+
+  views = List.filled_by(count, i => {
+    (turn, tilt) = (tau * F64(i) / F64(count), 0.6 * F64(i % 3 - 1))
+    eye = vec3(turn.cos() * tilt.cos(), turn.sin() * tilt.cos(), tilt.sin()) * 4.0
+    pose = Pose { eye, target: vec3(0.0, 0.0, 0.0), up: vec3(0.0, 0.0, 1.0) }
+    View { mask, projection: Projection.perspective(pose, focal_length, side, side) }
+  })
+
+  start = Clock.monotonic()
+  hull = silhouettes.carve(
+    views,
+    Bounds { low: vec3(-1.25, -1.25, -1.25), high: vec3(1.25, 1.25, 1.25) },
+    depth,
+  )
+  carved = Clock.monotonic()
+  var cubes = 0
+  hull.each_cube(_ => cubes += 1)
+
+  Console.print(
+    "carved in {carved - start}, and visited {cubes} cubes in {Clock.monotonic() - carved}"
+  )
+  Console.print("volume from {hull.lower_volume()} to {hull.upper_volume()}")
+  Console.print("{hull.unexplained.sum(gaps => gaps.count())} pixels unexplained")
+  0
+}
