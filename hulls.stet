@@ -1,5 +1,6 @@
 // The result of a carving, in the caller's units.
 
+import parallel
 import vectors { Vec3 }
 import ./cameras { Camera }
 import ./cells { Level, State, max_depth, root }
@@ -50,7 +51,7 @@ pub fn Hull.new(views: [View], box: Bounds, depth: Int) -> Hull fails CarveError
   tree = octree.build(all, grid.extent, root, depth)
   lower_count = tree.count(:certain, depth)
   upper_count = lower_count + tree.count(:undecided, depth)
-  gaps = sights.map(sight => unexplained.find(sight, tree, depth))
+  gaps = parallel.map(sights, sight => unexplained.find(sight, tree, depth))
   Hull { grid, tree, depth, lower_count, upper_count, unexplained: gaps }
 }
 

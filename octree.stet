@@ -3,6 +3,9 @@
 import ./cells { Cell, Corner, Extent, Level, State, max_depth }
 import ./sights { Sight }
 
+// A cube with this many levels below it is enough work to share among the cores.
+const parallel_levels = 6
+
 // A node's children are in the order of their octants.
 internal type Node = leaf(State) | split([Node; 8])
 
@@ -27,8 +30,14 @@ internal fn build(sights: [read Sight], extent: Extent, cell: Cell, depth: Level
   if cell.level == depth { return :leaf(:undecided) }
 
   var children = [Node.leaf(:excluded); 8]
-  for octant in 0..8 {
-    children[octant] = build(undecided, extent, cell.child(octant), depth)
+  if depth - cell.level >= parallel_levels {
+    children.parallel_each((octant, edit child) => {
+      child = build(undecided, extent, cell.child(octant), depth)
+    })
+  } else {
+    for octant, edit child in children {
+      child = build(undecided, extent, cell.child(octant), depth)
+    }
   }
 
   joined(children)
