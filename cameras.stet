@@ -1,8 +1,10 @@
 // A projection in whole numbers, on the grid's coordinates. It's rounded once, by a known amount,
 // and every answer allows for that. Nothing that's computed from it is rounded the wrong way.
 
+part proofs/cameras
+
 import arrays
-import ./cells { Cell, Corner, max_depth, span }
+import ./cells { Cell, Corner, Point, max_depth, span }
 import ./exact { Exact }
 import ./grids { Grid }
 import ./masks { Rect }
@@ -22,6 +24,39 @@ internal data Row { x: Slope, y: Slope, z: Slope, offset: Offset }
 
 // A multiple of the caller's matrix. Anywhere in the grid, each row is within `max_error` of that.
 internal data Camera { u: Row, v: Row, w: Row }
+
+// What the caller's unrounded matrix makes of a Point, at the camera's scale. If it's behind the
+// camera, its column and row are outside every frame.
+internal spec data Image { u: Int, v: Int, w: Int }
+
+internal spec fn Image.column(self) -> Int {
+  if @w > 0 { @u.floor_div(@w) } else { -1 }
+}
+
+internal spec fn Image.row(self) -> Int {
+  if @w > 0 { @v.floor_div(@w) } else { -1 }
+}
+
+internal spec fn Image.is_in_frame(self, width: Int, height: Int) -> Bool {
+  0 <= @column() < width and 0 <= @row() < height
+}
+
+internal spec fn Image.is_within(self, rect: Rect) -> Bool {
+  rect.left <= max(@column(), -1) <= rect.right and rect.top <= max(@row(), -1) <= rect.bottom
+}
+
+// Says whether a matrix that was rounded to this camera could take the point to this image.
+internal spec fn Camera.may_take(self, point: Point, image: Image) -> Bool {
+  @u.may_give(point, image.u) and @v.may_give(point, image.v) and @w.may_give(point, image.w)
+}
+
+spec fn Row.may_give(self, point: Point, value: Int) -> Bool {
+  @value(point) - max_error * point.scale <= value <= @value(point) + max_error * point.scale
+}
+
+spec fn Row.value(self, point: Point) -> Int {
+  @x * point.x + @y * point.y + @z * point.z + @offset * point.scale
+}
 
 internal fn Camera.new(projection: Projection, grid: Grid) -> Camera {
   rows = projection.rows.map(row => on_grid(row, grid))
@@ -54,19 +89,31 @@ internal fn Row.at(self, corner: Corner) -> Value {
 // Returns a block that has every pixel on which the cube falls, or none if the cube isn't wholly in
 // front. Column -1 stands for all of those left of the frame, and row -1 for all of those above it.
 internal fn Camera.footprint(self, cell: Cell) -> Rect? {
+  claim if result is some(rect) {
+    every point: Point, image: Image {
+      if cell.holds(point) and @may_take(point, image) { image.is_within(rect) }
+    }
+  }
+
   for octant in 0..8 {
     if @w.at(cell.corner(octant)) <= max_error { return none }
   }
 
   (left, right) = pixel_range(@u, @w, cell)
   (top, bottom) = pixel_range(@v, @w, cell)
-  Rect { left, top, right, bottom }
+  rect = Rect { left, top, right, bottom }
+  proof corners_bound_the_cube(self, cell, rect)
+  rect
 }
 
 // A cube that's in front of the camera reaches its extremes at its corners.
 fn pixel_range(row: Row, w: Row, cell: Cell) -> (Int, Int) {
+  claim every octant in 0..8 { brackets(result.0, result.1, row, w, cell.corner(octant)) }
+
   var first = Int.max_value(), last = -1
   for octant in 0..8 {
+    invariant every done in 0..octant { brackets(first, last, row, w, cell.corner(done)) }
+
     corner = cell.corner(octant)
     first = min(first, pixel(row.at(corner) - max_error, w.at(corner) + max_error))
     last = max(last, pixel(row.at(corner) + max_error, w.at(corner) - max_error))
@@ -83,7 +130,14 @@ fn pixel(value: Int, w: Int) -> Int {
 
 // Returns true if the cube is wholly behind the camera, or beyond one edge of a frame of this size.
 // This works for a cube that has no footprint.
-internal fn Camera.misses(self, cell: Cell, width: Int, height: Int) -> Bool {
+internal fn Camera.misses(self, cell: Cell, width: Size, height: Size) -> Bool {
+  claim if result {
+    every point: Point, image: Image {
+      if cell.holds(point) and @may_take(point, image) { not image.is_in_frame(width, height) }
+    }
+  }
+
+  proof corners_miss_for_the_cube(self, cell, width, height)
   is_negative(@w, cell)
     or is_negative(@u, cell)
     or is_negative(@v, cell)
@@ -92,6 +146,8 @@ internal fn Camera.misses(self, cell: Cell, width: Int, height: Int) -> Bool {
 }
 
 fn is_negative(row: Row, cell: Cell) -> Bool {
+  claim if result { has_negative_corners(row, cell) }
+
   for octant in 0..8 {
     if row.at(cell.corner(octant)) + max_error >= 0 { return false }
   }
@@ -99,7 +155,9 @@ fn is_negative(row: Row, cell: Cell) -> Bool {
   true
 }
 
-fn is_beyond(row: Row, w: Row, edge: Int, cell: Cell) -> Bool {
+fn is_beyond(row: Row, w: Row, edge: Size, cell: Cell) -> Bool {
+  claim if result { has_corners_beyond(row, w, edge, cell) }
+
   for octant in 0..8 {
     corner = cell.corner(octant)
     if i128(row.at(corner) - max_error) < i128(w.at(corner) + max_error) * edge { return false }

@@ -19,6 +19,16 @@ internal data Cell { x: Coordinate, y: Coordinate, z: Coordinate, level: Level }
 // One of a cube's eight children or corners. Bits 0, 1 and 2 choose the high side in x, y and z.
 internal type Octant = Int where 0 <= it < 8
 
+// Any point with rational coordinates: (x / scale, y / scale, z / scale).
+internal spec data Point { x: Int, y: Int, z: Int, scale: Int }
+
+internal spec fn Cell.holds(self, point: Point) -> Bool {
+  point.scale > 0
+    and @x * point.scale <= point.x <= (@x + @side()) * point.scale
+    and @y * point.scale <= point.y <= (@y + @side()) * point.scale
+    and @z * point.scale <= point.z <= (@z + @side()) * point.scale
+}
+
 internal const root = Cell { x: 0, y: 0, z: 0, level: 0 }
 
 internal fn side_at(level: Level) -> Int { 1 << (max_depth - level) }

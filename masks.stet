@@ -111,6 +111,10 @@ internal fn Mask.clip(self, rect: Rect) -> Rect? {
 internal fn Mask.is_all(self, rect: Rect, value: Bool) -> Bool {
   require @encloses(rect)
 
+  claim result == every y in rect.top..=rect.bottom {
+    every x in rect.left..=rect.right { @has(x, y) == value }
+  }
+
   for y in rect.top..rect.bottom + 1 {
     if not run_is_all(@row(y), rect.left, rect.right, value) { return false }
   }
@@ -149,6 +153,8 @@ fn bit_at(row: [u64], x: Size) -> Bool { ((row[x / 64] >> (x % 64)) & 1) == 1 }
 
 fn run_is_all(row: [u64], left: Size, right: Size, value: Bool) -> Bool {
   require left <= right, right / 64 < row.size
+
+  claim result == every x in left..=right { bit_at(row, x) == value }
 
   for at in left / 64..right / 64 + 1 {
     span = bits_in_word(at, left, right)
