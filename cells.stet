@@ -29,6 +29,43 @@ internal spec fn Cell.holds(self, point: Point) -> Bool {
     and @z * point.scale <= point.z <= (@z + @side()) * point.scale
 }
 
+// A point on a face belongs to the cube on its lower side, if there is one.
+internal spec fn Cell.owns(self, point: Point) -> Bool {
+  @holds(point)
+    and (@x == 0 or @x * point.scale < point.x)
+    and (@y == 0 or @y * point.scale < point.y)
+    and (@z == 0 or @z * point.scale < point.z)
+}
+
+internal spec fn Cell.octant_owning(self, point: Point) -> Int {
+  claim 0 <= result < 8
+
+  half = @side() / 2
+  Int(point.x > (@x + half) * point.scale)
+    + 2 * Int(point.y > (@y + half) * point.scale)
+    + 4 * Int(point.z > (@z + half) * point.scale)
+}
+
+internal proof fn a_child_owns(cell: Cell, point: Point) {
+  require cell.level < max_depth, cell.owns(point)
+
+  claim cell.child(cell.octant_owning(point)).owns(point)
+}
+
+// Says whether the point is no higher than this corner on any axis.
+internal spec fn Corner.bounds(self, point: Point) -> Bool {
+  point.x <= @x * point.scale and point.y <= @y * point.scale and point.z <= @z * point.scale
+}
+
+// Says whether rounding up the point's coordinates gives this corner.
+internal spec fn Corner.is_ceiling_of(self, point: Point) -> Bool {
+  point.scale > 0
+    and @bounds(point)
+    and (@x - 1) * point.scale < point.x
+    and (@y - 1) * point.scale < point.y
+    and (@z - 1) * point.scale < point.z
+}
+
 internal const root = Cell { x: 0, y: 0, z: 0, level: 0 }
 
 internal fn side_at(level: Level) -> Int { 1 << (max_depth - level) }
@@ -47,6 +84,10 @@ internal fn Cell.child(self, octant: Octant) -> Cell {
 // Returns the child that holds a point of this cube. One that's on a face goes to the lower side.
 internal fn Cell.octant_of(self, point: Corner) -> Octant {
   require @level < max_depth
+
+  claim every exact: Point {
+    if point.is_ceiling_of(exact) { result == @octant_owning(exact) }
+  }
 
   half = side_at(@level + 1)
   Int(point.x > @x + half) + 2 * Int(point.y > @y + half) + 4 * Int(point.z > @z + half)
@@ -68,9 +109,22 @@ pub type State = excluded | certain | undecided
 
 // How far the box reaches from the origin. The true end is between `inner` and `outer`.
 internal data Extent { inner: Corner, outer: Corner }
+  where outer.x > 0 and outer.y > 0 and outer.z > 0
 
 // A cube that only shares a face with the box is excluded, since its neighbor holds that face.
 internal fn Extent.judge(self, cell: Cell) -> State {
+  claim if result is :excluded {
+    every point: Point {
+      if cell.owns(point) { not @outer.bounds(point) }
+    }
+  }
+
+  claim if result is :certain {
+    every point: Point {
+      if cell.holds(point) { @inner.bounds(point) }
+    }
+  }
+
   if cell.x >= @outer.x or cell.y >= @outer.y or cell.z >= @outer.z { return :excluded }
 
   high = cell.corner(7)

@@ -2,8 +2,8 @@
 
 import parallel
 import vectors { Vec3 }
-import ./cameras { Camera }
-import ./cells { Level, State, max_depth, root }
+import ./cameras { Camera, Image }
+import ./cells { Level, Point, State, max_depth, root }
 import ./grids { Bounds, Grid, Planes }
 import ./masks { Mask }
 import ./octree { Node }
@@ -42,9 +42,36 @@ pub type Hull {
 }
 
 pub fn Hull.new(views: [View], box: Bounds, depth: Int) -> Hull fails CarveError {
+  claim fails == (not (0 <= depth <= max_depth) or Grid.over(box) is none)
+  claim if succeeds {
+    result.depth == depth and Grid.over(box) is some(grid) and identical(grid, result.grid)
+  }
+
+  claim if succeeds {
+    result.tree.is_sound(root, sights_of(views, result.grid), result.grid.extent)
+  }
+
+  // A point of the box stays if each picture has it in its silhouette, or doesn't show it.
+  claim if succeeds {
+    every point: Point {
+      if root.holds(point)
+          and result.grid.extent.outer.bounds(point)
+          and result.tree.state_of(root, point) is :excluded {
+        any sight in sights_of(views, result.grid) {
+          every image: Image {
+            if sight.camera.may_take(point, image) {
+              image.is_in_frame(sight.mask.width, sight.mask.height)
+                and not sight.mask.has(image.column(), image.row())
+            }
+          }
+        }
+      }
+    }
+  }
+
   if not (0 <= depth <= max_depth) { fail :bad_depth(depth) }
   grid = Grid.over(box) else fail :bad_box
-  sights = views.map(view => Sight { camera: Camera.new(view.projection, grid), mask: view.mask })
+  sights = sights_of(views, grid)
 
   var all = List<read Sight>()
   for sight in sights { all.push(sight) }
@@ -53,6 +80,15 @@ pub fn Hull.new(views: [View], box: Bounds, depth: Int) -> Hull fails CarveError
   upper_count = lower_count + tree.count(:undecided, depth)
   gaps = parallel.map(sights, sight => unexplained.find(sight, tree, depth))
   Hull { grid, tree, depth, lower_count, upper_count, unexplained: gaps }
+}
+
+fn sights_of(views: [View], grid: Grid) -> List<Sight> {
+  claim result.size == views.size
+  claim every i, view in views {
+    result[i].mask == view.mask and result[i].camera == Camera.new(view.projection, grid)
+  }
+
+  views.map(view => Sight { camera: Camera.new(view.projection, grid), mask: view.mask })
 }
 
 // The carved volume is at least this. The object itself may be smaller, since no outline shows a
@@ -84,6 +120,12 @@ pub fn Hull.each_cube(self, visit: fn(Cube)) {
 
 // Returns the state of the cube that holds a point. A point outside the box is excluded.
 pub fn Hull.state_at(self, point: Vec3<F64>) -> State {
+  claim if @grid.locate(point) is some(corner) {
+    every exact: Point {
+      if corner.is_ceiling_of(exact) { result == @tree.state_of(root, exact) }
+    }
+  }
+
   corner = @grid.locate(point) else return :excluded
   @tree.state_at(root, corner)
 }

@@ -1,6 +1,8 @@
 // Carves the grid into a tree of cubes.
 
-import ./cells { Cell, Corner, Extent, Level, State, max_depth }
+part proofs/octree
+
+import ./cells { Cell, Corner, Extent, Level, Point, State, max_depth }
 import ./sights { Sight }
 
 // A cube with this many levels below it is enough work to share among the cores.
@@ -9,16 +11,49 @@ const parallel_levels = 6
 // A node's children are in the order of their octants.
 internal type Node = leaf(State) | split([Node; 8])
 
+// The state of the leaf that owns a point of `cell`, which is this node's cube.
+internal spec fn Node.state_of(self, cell: Cell, point: Point) -> State {
+  match self {
+    :leaf(state) => state
+    :split(children) => {
+      if cell.level == max_depth { return :undecided }
+      octant = cell.octant_owning(point)
+      children[octant].state_of(cell.child(octant), point)
+    }
+  }
+}
+
+// Says whether the box and the pictures bear out this state for a point.
+internal spec fn is_right(state: State, point: Point, sights: [Sight], extent: Extent) -> Bool {
+  match state {
+    :excluded => not extent.outer.bounds(point) or any sight in sights { sight.excludes(point) }
+    :certain => extent.inner.bounds(point) and every sight in sights { sight.keeps(point) }
+    :undecided => true
+  }
+}
+
+internal spec fn Node.is_sound(self, cell: Cell, sights: [Sight], extent: Extent) -> Bool {
+  every point: Point {
+    if cell.owns(point) { is_right(@state_of(cell, point), point, sights, extent) }
+  }
+}
+
 // Subdivides `cell` wherever the box or a picture is undecided, down to the level `depth`.
 internal fn build(sights: [read Sight], extent: Extent, cell: Cell, depth: Level) -> Node {
   require cell.level <= depth
+
+  decreases depth - cell.level
+  claim result.is_sound(cell, sights, extent)
 
   in_box = extent.judge(cell)
   if in_box is :excluded { return :leaf(:excluded) }
 
   // A picture that keeps all of a cube has nothing to say about its children.
   var undecided = List<read Sight>()
-  for sight in sights {
+  for at, sight in sights {
+    invariant undecided == undecided_on(cell, sights[..at])
+    invariant every done in sights[..at] { done.judge(cell) is not :excluded }
+
     match sight.judge(cell) {
       :excluded => return :leaf(:excluded)
       :undecided => undecided.push(sight)
@@ -32,19 +67,30 @@ internal fn build(sights: [read Sight], extent: Extent, cell: Cell, depth: Level
   var children = [Node.leaf(:excluded); 8]
   if depth - cell.level >= parallel_levels {
     children.parallel_each((octant, edit child) => {
+      invariant every done in 0..octant {
+        children[done].is_sound(cell.child(done), undecided, extent)
+      }
+
       child = build(undecided, extent, cell.child(octant), depth)
     })
   } else {
     for octant, edit child in children {
+      invariant every done in 0..octant {
+        children[done].is_sound(cell.child(done), undecided, extent)
+      }
+
       child = build(undecided, extent, cell.child(octant), depth)
     }
   }
 
+  proof children_make_it_sound(children, cell, sights, extent)
   joined(children)
 }
 
 // Eight children that were all settled the same way become one cube.
 fn joined(take children: [Node; 8]) -> Node {
+  claim is_join_of(result, old children)
+
   if children.all(child => child is :leaf(:excluded)) { return :leaf(:excluded) }
   if children.all(child => child is :leaf(:certain)) { return :leaf(:certain) }
   :split(children)
@@ -60,6 +106,10 @@ internal fn Node.count(self, state: State, levels: Level) -> Int {
 
 // Returns the state of the leaf that holds a point of `cell`, which is this node's cube.
 internal fn Node.state_at(self, cell: Cell, point: Corner) -> State {
+  claim every exact: Point {
+    if point.is_ceiling_of(exact) { result == @state_of(cell, exact) }
+  }
+
   match self {
     :leaf(state) => state
     :split(children) => {
