@@ -1,5 +1,7 @@
 // The result of a carving, in the caller's units.
 
+part proofs/hulls
+
 import parallel
 import vectors { Vec3 }
 import ./cameras { Camera, Image }
@@ -41,7 +43,7 @@ pub type Hull {
   pub readonly unexplained: List<Mask>,
 }
 
-pub fn Hull.new(views: [View], box: Bounds, depth: Int) -> Hull fails CarveError {
+internal fn Hull.new(views: [View], box: Bounds, depth: Int) -> Hull fails CarveError {
   claim fails == (not (0 <= depth <= max_depth) or Grid.over(box) is none)
   claim if succeeds {
     result.depth == depth and Grid.over(box) is some(grid) and identical(grid, result.grid)
@@ -49,6 +51,12 @@ pub fn Hull.new(views: [View], box: Bounds, depth: Int) -> Hull fails CarveError
 
   claim if succeeds {
     result.tree.is_sound(root, sights_of(views, result.grid), result.grid.extent)
+  }
+
+  claim if succeeds {
+    sights_of(views, result.grid) returns _
+      and result.upper_count
+        == octree.survivors(sights_of(views, result.grid), result.grid.extent, root, depth)
   }
 
   // A point of the box stays if each picture has it in its silhouette, or doesn't show it.

@@ -38,12 +38,38 @@ internal spec fn Node.is_sound(self, cell: Cell, sights: [Sight], extent: Extent
   }
 }
 
+// The smallest cubes in this state, if the smallest are `levels` below this node.
+internal spec fn Node.tally(self, state: State, levels: Int) -> Int {
+  match self {
+    :leaf(found) => if found == state { cubes_in(levels) } else { 0 }
+    :split(children) => children.sum(child => child.tally(state, levels - 1))
+  }
+}
+
+spec fn cubes_in(levels: Int) -> Int { 1 << (3 * max(levels, 0)) }
+
+internal spec fn Node.remaining(self, levels: Int) -> Int {
+  @tally(:certain, levels) + @tally(:undecided, levels)
+}
+
+// The smallest cubes of `cell` that a carving leaves, worked out with no tree.
+internal spec fn survivors(sights: [Sight], extent: Extent, cell: Cell, levels: Int) -> Int {
+  decreases levels
+
+  if is_ruled_out(cell, sights, extent) { return 0 }
+  undecided = undecided_on(cell, sights)
+  is_certain = extent.judge(cell) is :certain and undecided.size == 0
+  if is_certain or levels <= 0 or cell.level == max_depth { return cubes_in(levels) }
+  range_list(0, 8).sum(octant => survivors(undecided, extent, cell.child(octant), levels - 1))
+}
+
 // Subdivides `cell` wherever the box or a picture is undecided, down to the level `depth`.
 internal fn build(sights: [read Sight], extent: Extent, cell: Cell, depth: Level) -> Node {
   require cell.level <= depth
 
   decreases depth - cell.level
   claim result.is_sound(cell, sights, extent)
+  claim result.remaining(depth - cell.level) == survivors(sights, extent, cell, depth - cell.level)
 
   in_box = extent.judge(cell)
   if in_box is :excluded { return :leaf(:excluded) }
@@ -68,7 +94,7 @@ internal fn build(sights: [read Sight], extent: Extent, cell: Cell, depth: Level
   if depth - cell.level >= parallel_levels {
     children.parallel_each((octant, edit child) => {
       invariant every done in 0..octant {
-        children[done].is_sound(cell.child(done), undecided, extent)
+        is_built(children[done], undecided, extent, cell.child(done), depth)
       }
 
       child = build(undecided, extent, cell.child(octant), depth)
@@ -76,7 +102,7 @@ internal fn build(sights: [read Sight], extent: Extent, cell: Cell, depth: Level
   } else {
     for octant, edit child in children {
       invariant every done in 0..octant {
-        children[done].is_sound(cell.child(done), undecided, extent)
+        is_built(children[done], undecided, extent, cell.child(done), depth)
       }
 
       child = build(undecided, extent, cell.child(octant), depth)
@@ -84,6 +110,7 @@ internal fn build(sights: [read Sight], extent: Extent, cell: Cell, depth: Level
   }
 
   proof children_make_it_sound(children, cell, sights, extent)
+  proof children_add_up(children, cell, sights, extent, depth)
   joined(children)
 }
 
@@ -98,6 +125,8 @@ fn joined(take children: [Node; 8]) -> Node {
 
 // Returns how many smallest cubes are in this state, if the smallest are `levels` below this node.
 internal fn Node.count(self, state: State, levels: Level) -> Int {
+  claim result == @tally(state, levels)
+
   match self {
     :leaf(found) => if found == state { 1 << (3 * levels) } else { 0 }
     :split(children) => children.sum(child => child.count(state, levels - 1))

@@ -32,3 +32,121 @@ proof fn children_make_it_sound(children: [Node; 8], cell: Cell, sights: [Sight]
     }
   }
 }
+
+spec fn is_ruled_out(cell: Cell, sights: [Sight], extent: Extent) -> Bool {
+  extent.judge(cell) is :excluded or any sight in sights { sight.judge(cell) is :excluded }
+}
+
+// What `build` claims of its result.
+spec fn is_built(node: Node, sights: [Sight], extent: Extent, cell: Cell, depth: Level) -> Bool {
+  levels = depth - cell.level
+  node.is_sound(cell, sights, extent)
+    and node.remaining(levels) == survivors(sights, extent, cell, levels)
+}
+
+proof fn a_join_keeps_the_count(node: Node, children: [Node; 8], levels: Int) {
+  require is_join_of(node, children), 0 < levels <= max_depth
+
+  claim node.remaining(levels)
+    == range_list(0, 8).sum(octant => children[octant].remaining(levels - 1))
+
+  prove cubes_in(levels) == 8 * cubes_in(levels - 1)
+}
+
+proof fn children_add_up(
+  children: [Node; 8],
+  cell: Cell,
+  sights: [Sight],
+  extent: Extent,
+  depth: Level,
+) {
+  require cell.level < depth, not is_ruled_out(cell, sights, extent)
+  require extent.judge(cell) is :undecided or undecided_on(cell, sights).size > 0
+  require every octant in 0..8 {
+    is_built(children[octant], undecided_on(cell, sights), extent, cell.child(octant), depth)
+  }
+
+  spec levels = depth - cell.level
+  claim every node: Node {
+    if is_join_of(node, children) {
+      node.remaining(levels) == survivors(sights, extent, cell, levels)
+    }
+  } by {
+    a_join_keeps_the_count(node, children, levels)
+  }
+
+  prove every octant in 0..8 {
+    children[octant].remaining(levels - 1)
+      == survivors(undecided_on(cell, sights), extent, cell.child(octant), levels - 1)
+  }
+}
+
+proof fn survivors_fit(sights: [Sight], extent: Extent, cell: Cell, levels: Int) {
+  require 0 <= levels <= max_depth - cell.level
+  decreases levels
+
+  claim 0 <= survivors(sights, extent, cell, levels) <= cubes_in(levels)
+
+  if levels > 0 {
+    undecided = undecided_on(cell, sights)
+    prove every octant in 0..8 {
+      0 <= survivors(undecided, extent, cell.child(octant), levels - 1) <= cubes_in(levels - 1)
+    } by {
+      survivors_fit(undecided, extent, cell.child(octant), levels - 1)
+    }
+
+    prove cubes_in(levels) == 8 * cubes_in(levels - 1)
+    prove range_list(0, 8)
+        .sum(octant => survivors(undecided, extent, cell.child(octant), levels - 1))
+      <= 8 * cubes_in(levels - 1)
+  }
+}
+
+internal proof fn more_sights_leave_less(
+  few: [Sight],
+  many: [Sight],
+  extent: Extent,
+  cell: Cell,
+  levels: Int,
+) {
+  require 0 <= levels <= max_depth - cell.level, every sight in few { many.has(sight) }
+  decreases levels
+
+  claim survivors(many, extent, cell, levels) <= survivors(few, extent, cell, levels)
+
+  survivors_fit(few, extent, cell, levels)
+  survivors_fit(many, extent, cell, levels)
+  if levels > 0 {
+    of_few = undecided_on(cell, few)
+    of_many = undecided_on(cell, many)
+    prove every octant in 0..8 {
+      survivors(of_many, extent, cell.child(octant), levels - 1)
+        <= survivors(of_few, extent, cell.child(octant), levels - 1)
+    } by {
+      more_sights_leave_less(of_few, of_many, extent, cell.child(octant), levels - 1)
+    }
+  }
+}
+
+internal proof fn another_level_leaves_less(
+  sights: [Sight],
+  extent: Extent,
+  cell: Cell,
+  levels: Int,
+) {
+  require 0 <= levels < max_depth - cell.level
+  decreases levels
+
+  claim survivors(sights, extent, cell, levels + 1) <= 8 * survivors(sights, extent, cell, levels)
+
+  survivors_fit(sights, extent, cell, levels + 1)
+  if levels > 0 {
+    undecided = undecided_on(cell, sights)
+    prove every octant in 0..8 {
+      survivors(undecided, extent, cell.child(octant), levels)
+        <= 8 * survivors(undecided, extent, cell.child(octant), levels - 1)
+    } by {
+      another_level_leaves_less(undecided, extent, cell.child(octant), levels - 1)
+    }
+  }
+}
