@@ -12,13 +12,9 @@ proof fn holds_inside(j: Int, a: Row, k: Int, b: Row, constant: Int, cell: Cell,
   // The function is least at this corner.
   (x, y, z) = (j * a.x + k * b.x, j * a.y + k * b.y, j * a.z + k * b.z)
   corner = cell.corner(Int(x < 0) + 2 * Int(y < 0) + 4 * Int(z < 0))
-  least = j * a.at(corner) + k * b.at(corner) + constant
-  prove least >= 0
-  prove least == x * corner.x + y * corner.y + z * corner.z + j * a.offset + k * b.offset + constant
   prove x * (point.x - corner.x * point.scale) >= 0
   prove y * (point.y - corner.y * point.scale) >= 0
   prove z * (point.z - corner.z * point.scale) >= 0
-  mul_nonnegative(least, point.scale)
 }
 
 // Says whether the corner is in front, and in a pixel from `first` to `last`, however it was
@@ -40,12 +36,6 @@ proof fn pixel_bounds(value: Int, w: Int, n: Int) {
   claim if pixel_at(value, w) <= n { n >= -1 and value < (n + 1) * w }
 }
 
-proof fn floor_bounds(value: Int, w: Int, n: Int) {
-  require w > 0
-
-  claim (n <= value.floor_div(w)) == (n * w <= value)
-}
-
 proof fn falls_between(
   row: Row,
   w: Row,
@@ -62,7 +52,6 @@ proof fn falls_between(
   claim depth > 0 and first <= max(value.floor_div(depth), -1) <= last
 
   holds_inside(0, row, 1, w, -max_error - 1, cell, point)
-  prove depth > 0
   if first >= 0 {
     prove every octant in 0..8 {
       first * (w.at(cell.corner(octant)) + max_error) <= row.at(cell.corner(octant)) - max_error
@@ -75,11 +64,8 @@ proof fn falls_between(
     }
 
     holds_inside(1, row, -first, w, -(first + 1) * max_error, cell, point)
-    mul_monotonic(depth, w.value(point) + max_error * point.scale, first)
-    floor_bounds(value, depth, first)
   }
 
-  prove brackets(first, last, row, w, cell.corner(0))
   prove last >= -1
   prove every octant in 0..8 {
     row.at(cell.corner(octant)) + max_error < (last + 1) * (w.at(cell.corner(octant)) - max_error)
@@ -92,8 +78,6 @@ proof fn falls_between(
   }
 
   holds_inside(-1, row, last + 1, w, -(last + 2) * max_error - 1, cell, point)
-  mul_monotonic(w.value(point) - max_error * point.scale, depth, last + 1)
-  floor_bounds(value, depth, last + 1)
 }
 
 proof fn corners_bound_the_cube(camera: Camera, cell: Cell, rect: Rect) {
@@ -149,8 +133,6 @@ proof fn falls_outside(
   if has_negative_corners(row, cell) { holds_inside(-1, row, 0, w, -max_error - 1, cell, point) }
   if has_corners_beyond(row, w, edge, cell) and depth > 0 {
     holds_inside(1, row, -edge, w, -(edge + 1) * max_error, cell, point)
-    mul_monotonic(depth, w.value(point) + max_error * point.scale, edge)
-    floor_bounds(value, depth, edge)
   }
 }
 

@@ -25,10 +25,6 @@ proof fn children_make_it_sound(children: [Node; 8], cell: Cell, sights: [Sight]
       if cell.owns(point) { is_right(node.state_of(cell, point), point, sights, extent) }
     } by {
       cells.a_child_owns(cell, point)
-      octant = cell.octant_owning(point)
-      state = children[octant].state_of(cell.child(octant), point)
-      prove node.state_of(cell, point) == state
-      prove is_right(state, point, undecided_on(cell, sights), extent)
     }
   }
 }
@@ -95,7 +91,6 @@ proof fn survivors_fit(sights: [Sight], extent: Extent, cell: Cell, levels: Int)
       survivors_fit(undecided, extent, cell.child(octant), levels - 1)
     }
 
-    prove cubes_in(levels) == 8 * cubes_in(levels - 1)
     prove range_list(0, 8)
         .sum(octant => survivors(undecided, extent, cell.child(octant), levels - 1))
       <= 8 * cubes_in(levels - 1)
