@@ -3,7 +3,6 @@
 
 part proofs/cameras
 
-import arrays
 import ./cells { Cell, Corner, Point, max_depth, span }
 import ./exact { Exact }
 import ./grids { Grid }
@@ -72,14 +71,14 @@ internal fn Camera.new(projection: Projection, grid: Grid) -> Camera {
 
 // Rewrites a row of the caller's matrix to take grid coordinates.
 fn on_grid(row: [F64; 4], grid: Grid) -> [Exact; 4] {
-  [x, y, z, offset] = arrays.map(row, entry => Exact.of(entry))
+  (x, y, z) = (Exact.of(row[0]), Exact.of(row[1]), Exact.of(row[2]))
   at_origin = x.times(grid.origin[0]).plus(y.times(grid.origin[1])).plus(z.times(grid.origin[2]))
-  [x.times(grid.step), y.times(grid.step), z.times(grid.step), at_origin.plus(offset)]
+  [x.times(grid.step), y.times(grid.step), z.times(grid.step), at_origin.plus(Exact.of(row[3]))]
 }
 
 fn rounded(row: [Exact; 4], power: Int) -> Row {
-  [x, y, z, offset] = arrays.map(row, entry => entry.scaled(power).floor())
-  Row { x, y, z, offset }
+  whole = row.map(entry => entry.scaled(power).floor())
+  Row { x: whole[0], y: whole[1], z: whole[2], offset: whole[3] }
 }
 
 internal fn Row.at(self, corner: Corner) -> Value {

@@ -24,6 +24,7 @@ test "a cube that reaches the camera's plane has no footprint, but may still mis
 }
 
 type Finite = F64 where it.is_finite()
+type Rows = [[F64; 4]; 3] where it.all(row => row.all(entry => entry.is_finite()))
 
 // Checks the bound that all the carving rests on. An error is greatest at a corner of the grid.
 fn is_within_error(rows: [[F64; 4]; 3], box: Bounds) -> Bool {
@@ -53,13 +54,13 @@ fn is_within_error(rows: [[F64; 4]; 3], box: Bounds) -> Bool {
   }))
 }
 
-test "rounding stays within its bound for any floats" (rows: [[Finite; 4]; 3], ends: [Finite; 6]) {
+test "rounding stays within its bound for any floats" (rows: Rows, ends: [Finite; 6]) {
   box = Bounds {
     low: vec3(min(ends[0], ends[1]), min(ends[2], ends[3]), min(ends[4], ends[5])),
     high: vec3(max(ends[0], ends[1]), max(ends[2], ends[3]), max(ends[4], ends[5])),
   }
 
-  expect is_within_error(arrays.map(rows, row => arrays.map(row, entry => F64(entry))), box)
+  expect is_within_error(rows, box)
 }
 
 test "rounding stays within its bound for everyday numbers" (seed: u64) {
