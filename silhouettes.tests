@@ -1,5 +1,6 @@
 import random
 import vectors { Vec3, vec3 }
+import ./exact { Exact }
 import ./scenes { flat_view, point_in, random_scene, random_view, unit_box }
 
 test "with no views, the whole box is certain" {
@@ -175,4 +176,62 @@ test "a tiny box far from the origin is carved as finely as any other" {
   rows = [[3.0, 0.0, 0.0, 0.0 - 3.0 * far], [0.0, 0.0, 0.0, 0.5], [0.0, 0.0, 0.0, 1.0]]
   hull = carve([View { mask: Mask.parse("#..."), projection: Projection.from_rows(rows) }], box, 6)
   expect (hull.lower_count, hull.upper_count) == (21 * 64 * 64, 22 * 64 * 64)
+}
+
+test "one pixel of the widest masks is carved at the deepest level" {
+  // The box fills the frames, and a pixel is a little over 16 smallest cubes wide.
+  mask = Mask.filled_by(65_535, 1, (x, _) => x == 40_000)
+  hull = carve(
+    [flat_view(0, 1, mask), flat_view(1, 2, mask), flat_view(2, 0, mask)],
+    unit_box,
+    max_depth,
+  )
+  expect (hull.lower_count, hull.upper_count) == (15 * 15 * 15, 17 * 17 * 17)
+  expect hull.unexplained.all(gaps => gaps.count() == 0)
+}
+
+// The model again, for numbers whose products would overflow or be rounded away.
+fn is_exactly_on_background(view: View, point: Vec3<F64>) -> Bool {
+  [u, v, w] = view.projection.rows.map(row => {
+    var sum = Exact.of(row[3])
+    for axis in 0..3 {
+      sum = sum.plus(Exact.of(row[axis]).times(Exact.of(point.component(axis))))
+    }
+
+    sum
+  }) else panic("there are three rows")
+
+  for y in 0..view.mask.height {
+    for x in 0..view.mask.width {
+      if is_in_pixel(u, w, x) and is_in_pixel(v, w, y) { return not view.mask.has(x, y) }
+    }
+  }
+
+  false
+}
+
+fn is_in_pixel(value: Exact, w: Exact, pixel: Int) -> Bool {
+  not value.is_less(w.times(Exact.of_int(pixel)))
+    and value.is_less(w.times(Exact.of_int(pixel + 1)))
+}
+
+test "the rules hold on edges, and for huge, tiny and degenerate numbers" (seed: u64) {
+  var rng = random.new(seed), rows = [[0.0; 4]; 3]
+  odd = [1e300, -1e300, 1e-300, 5e-324, F64.max_value(), 0.1, 1e15, -1e-15]
+  for edit row in rows {
+    for edit entry in row {
+      entry = if rng.below(12) == 0 { odd[rng.below(8)] } else { F64(rng.below(5) - 1) }
+    }
+  }
+
+  projection = Projection.from_rows(rows) catch :nothing_in_front { return }
+  view = View { mask: Mask.filled_by(3, 3, (_, _) => rng.below(3) == 0), projection }
+  size = [1.0, 1.0, 4.0, 1e-320, 1e308][rng.below(5)]
+  hull = carve([view], Bounds { low: vec3(-size, 0.0, 0.0), high: vec3(size, size, size) }, 3)
+  expect 0.0 <= hull.lower_volume() <= hull.upper_volume()
+  for _ in 0..30 {
+    point = vec3(F64(rng.below(9) - 4), F64(rng.below(5)), F64(rng.below(5))) / 4.0 * size
+    expect hull.state_at(point)
+      != if is_exactly_on_background(view, point) { :certain } else { :excluded }
+  }
 }
