@@ -15,3 +15,21 @@
 4. No point of a certain cube is outside the box, or falls on any picture's background.
 5. The carved volume lies between the two bounds.
 6. A pixel is only called unexplained if it's in the silhouette and no remaining cube falls on it.
+
+## Other rules
+- A cube that only touches an outline, or the edge of a frame from the background side, is undecided.
+  So a box that exactly fills a blank frame keeps a skin of undecided cubes.
+- A cube is judged by the block of pixels around its shadow, so an undecided one may in fact be just
+  clear of an outline. Unexplained pixels go by the shadow itself.
+- Undecided cubes explain pixels as certain ones do, and a cube explains a pixel that it only touches.
+  A cube around a camera explains all of that camera's picture.
+- For a camera that sees nearly half of space, remaining cubes on its plane may be taken to explain
+  pixels that they don't fall on.
+- An undecided cube may stick out of a box that isn't a cube, and counts in full. So the upper bound
+  can exceed the box's volume.
+- Undecided cubes are all of the smallest size. Eight certain siblings are returned as one cube.
+- The box's faces are part of it. A point on a face between two cubes has the lower one's state.
+- Volumes and cubes' faces are rounded outward. An upper volume that's too large for a float is infinite.
+- A box with no volume is refused, and so is a matrix that isn't finite or has nothing in front of it.
+  A pinhole matrix with the wrong sign can't be told from a camera that faces away: it carves nothing
+  in the box, and its whole silhouette is unexplained.

@@ -1,3 +1,84 @@
 # silhouettes
 
-A Stet package that carves a solid from an object's outlines.
+A Stet package that carves a solid from an object's outlines. Give it black-and-white masks, the
+projection for each and a starting box. It subdivides the box as an octree, and returns the cubes
+that remain, bounds on their volume, and the parts of each silhouette that none of them explains.
+
+Add it to your project with `stet add PATH/TO/THIS/FOLDER local/silhouettes`.
+
+```stet
+import local/silhouettes { Bounds, Mask, Pose, Projection, View }
+import vectors { vec3 }
+
+fn main() {
+  // A disc of radius 1, at 100 pixels to the unit. For a real picture, use Mask.from_bytes.
+  disc = Mask.filled_by(256, 256, (x, y) => (F64(x) - 127.5).hypot(F64(y) - 127.5) < 100.0)
+  views = [vec3(5.0, 0.0, 0.0), vec3(0.0, 5.0, 0.0)].map(eye => {
+    pose = Pose { eye, target: vec3(0.0, 0.0, 0.0), up: vec3(0.0, 0.0, 1.0) }
+    View { mask: disc, projection: Projection.orthographic(pose, 100.0, disc.width, disc.height) }
+  })
+
+  box = Bounds { low: vec3(-1.2, -1.2, -1.2), high: vec3(1.2, 1.2, 1.2) }
+  hull = silhouettes.carve(views, box, 8)
+
+  // Two cylinders meet in a solid whose volume is 16/3.
+  Console.print("from {hull.lower_volume().to_fixed(2)} to {hull.upper_volume().to_fixed(2)}")
+  Console.print("{hull.cubes().size} cubes, {hull.unexplained[0].count()} pixels unexplained")
+}
+```
+
+demo/main.stet carves a ring from twelve pinhole cameras. Build it with
+`stet build demo/main.stet -o tmp/demo`, and run tmp/demo.
+
+## What goes in
+
+| Call | What it does |
+|-|-|
+| `Mask.from_bytes(width, height, pixels)` | Reads a byte for each pixel, row by row. 0 is background. There's also `Mask.filled_by`, and `Mask.parse` for lines of `#` and `.`. A side is at most 65,535 pixels. |
+| `Projection.from_rows(rows)` | Takes a 3 by 4 matrix from (x, y, z, 1) to (u, v, w). A point falls at (u / w, v / w), and is in front of the camera if w > 0. |
+| `Projection.perspective`, `Projection.orthographic` | Make that matrix from a camera's pose. |
+| `carve(views, box, depth)` | Carves the box. The smallest cubes' side is the box's longest side over 2^depth, and the depth is from 0 to 20. |
+
+The top left pixel covers the square from (0, 0) to (1, 1). If your calibration puts that pixel's
+middle at (0, 0), as OpenCV's does, add 0.5 to its principal point. Undo lens distortion first.
+
+## What comes out
+
+The *carved volume* is the part of the box that no picture shows to be background. It includes space
+that's outside the pictures' frames. A cube is `:certain` if it's known to be wholly inside that
+volume, `:excluded` if it's known to be outside, and otherwise `:undecided`. The object itself may be
+smaller than the lower bound, since no outline shows a dent.
+
+| On a `Hull` | What it is |
+|-|-|
+| `cubes()`, `each_cube(visit)` | The certain and undecided cubes, each with its `bounds`, `level` and `state`. |
+| `state_at(point)` | The state of the cube that holds a point. |
+| `lower_volume()`, `upper_volume()` | Bounds on the carved volume, in your units. |
+| `lower_count`, `upper_count` | The same, in whole smallest cubes. Eight at one depth make one at the depth before. |
+| `unexplained` | For each view, a mask of its silhouette's pixels on which no remaining cube falls. These mean that the views disagree, or that the box is too small. |
+
+On four cores, 36 views of 2048 by 2048 pixels take 1.5 s and 330 MB at depth 10, and leave 5.8
+million cubes (bench/main.stet). Each extra level takes up to about four times as much of each.
+
+## What's proved
+
+`carve` first puts the box and each matrix on a grid of whole numbers, which rounds them by a bounded
+amount. The proofs start from that grid, and hold for any rounding within the bound.
+
+- A point of the box is only carved away if some picture shows it, inside its frame and in front of
+  its camera, on a background pixel. So a point inside every silhouette stays, and no picture excludes
+  space outside its frame.
+- A point is only certain if it's in the box and falls on no picture's background.
+- Adding views, in any order, never raises `upper_count`. Adding a level never makes it more than
+  eight times as large, so the space that it counts never grows.
+
+## What's only tested
+
+- The way onto the grid and back: that the rounding is within its bound, and that points, cubes and
+  volumes are converted correctly. This is compared with exact arithmetic and with a plain model.
+- That the cubes add up to the two counts, and that the true volume lies between the bounds.
+- That background does get carved, and that the bounds close in as the depth grows.
+- The unexplained pixels, against a model that clips each cube to each pixel's rays.
+- Building masks and projections, and that a mask gives back the pixels that it was given.
+
+Some indexes and sums inside the package are checked at run time, and not proved safe.
