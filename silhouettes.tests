@@ -235,3 +235,37 @@ test "the rules hold on edges, and for huge, tiny and degenerate numbers" (seed:
       != if is_exactly_on_background(view, point) { :certain } else { :excluded }
   }
 }
+
+test "a point on a face has the lower cube's state, and one just past it has the upper cube's" {
+  // Along this axis, the four layers of cubes are certain, undecided, undecided and excluded.
+  axis = each(0..3)
+  hull = carve([flat_view(axis, (axis + 1) % 3, Mask.parse("#."))], unit_box, 2)
+  (face, below, above) = each((0.25, State.certain, State.undecided), (0.75, :undecided, :excluded))
+
+  var point = [0.5; 3]
+  point[axis] = face
+  expect hull.state_at(vec3(point[0], point[1], point[2])) == below
+  point[axis] = face.nextafter(1.0)
+  expect hull.state_at(vec3(point[0], point[1], point[2])) == above
+}
+
+test "a volume that has no exact float is between the two floats around it" {
+  side = each(0.1, 0.3, 1e-200, 1e200)
+  hull = carve([], Bounds { ..unit_box, high: vec3(side, side, side) }, each(0, 3))
+  (lower, upper) = (hull.lower_volume(), hull.upper_volume())
+  expect Exact.of(lower).is_less(Exact.of(side).times(Exact.of(side)).times(Exact.of(side)))
+  expect upper == lower.nextafter(F64.infinity())
+  if upper.is_finite() {
+    expect Exact.of(side).times(Exact.of(side)).times(Exact.of(side)).is_less(Exact.of(upper))
+  }
+}
+
+test "a face that has no exact float is rounded outward" {
+  // Floats are an eighth apart here, so the box's middle is halfway between two of them.
+  far = each(1e15, -1e15)
+  low = vec3(far, far, far)
+  cubes = carve([], Bounds { low, high: low + vec3(0.375, 0.25, 0.25) }, 1).cubes()
+  expect cubes.size == 8
+  expect cubes[0].bounds == Bounds { low, high: low + 0.25 }
+  expect cubes[7].bounds == Bounds { low: low + 0.125, high: low + 0.375 }
+}
