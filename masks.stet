@@ -32,14 +32,48 @@ pub MaskError is Shown {
 // A block of pixels. All four edges are included.
 internal data Rect { left: Int, top: Int, right: Int, bottom: Int }
 
+internal spec fn Rect.has(self, x: Int, y: Int) -> Bool {
+  @left <= x <= @right and @top <= y <= @bottom
+}
+
+spec fn is_valid_size(width: Int, height: Int) -> Bool {
+  1 <= width <= max_side and 1 <= height <= max_side
+}
+
+// The pixel in column x and row y, if each row takes `stride` words.
+spec fn pixel_in(words: [u64], stride: Int, x: Size, y: Int) -> Bool {
+  words.get(y * stride + x / 64) is some(word) and ((word >> (x % 64)) & 1) == 1
+}
+
 // Makes a mask by asking whether the pixel in each column and row shows the object.
 pub fn Mask.filled_by(width: Int, height: Int, is_object: fn(Int, Int) -> Bool) -> Mask
     fails MaskError {
+  claim fails == not is_valid_size(width, height)
+  claim if succeeds { result.width == width and result.height == height }
+  claim if succeeds {
+    every y in 0..height {
+      every x in 0..width { result.has(x, y) == is_object(x, y) }
+    }
+  }
+
   check_size(width, height)
   stride = words_in_row(width)
   var words = List.filled(height * stride, u64(0))
   for y in 0..height {
+    invariant every row in 0..height {
+      every column in 0..width {
+        pixel_in(words, stride, column, row) == (row < y and is_object(column, row))
+      }
+    }
+
     for x in 0..width {
+      invariant every row in 0..height {
+        every column in 0..width {
+          pixel_in(words, stride, column, row)
+            == ((row < y or row == y and column < x) and is_object(column, row))
+        }
+      }
+
       words[y * stride + x / 64] |= u64(is_object(x, y)) << (x % 64)
     }
   }
@@ -49,6 +83,14 @@ pub fn Mask.filled_by(width: Int, height: Int, is_object: fn(Int, Int) -> Bool) 
 
 // Reads one byte for each pixel, row by row. 0 is background, and anything else is the object.
 pub fn Mask.from_bytes(width: Int, height: Int, pixels: [u8]) -> Mask fails MaskError {
+  claim fails == not (is_valid_size(width, height) and pixels.size == width * height)
+  claim if succeeds { result.width == width and result.height == height }
+  claim if succeeds {
+    every y in 0..height {
+      every x in 0..width { result.has(x, y) == (pixels[y * width + x] != 0) }
+    }
+  }
+
   check_size(width, height)
   if pixels.size != width * height {
     fail MaskError.wrong_pixel_count(width * height, pixels.size)
@@ -59,6 +101,12 @@ pub fn Mask.from_bytes(width: Int, height: Int, pixels: [u8]) -> Mask fails Mask
 
 // Reads a line for each row, with # for the object and . for background.
 pub fn Mask.parse(drawing: Str) -> Mask fails MaskError {
+  claim if succeeds {
+    result.height == drawing.lines().size and every y, line in drawing.lines() {
+      line.size == result.width and every x in 0..line.size { result.has(x, y) == (line[x] == '#') }
+    }
+  }
+
   rows = drawing.lines()
   width = rows.first()?.size else 0
   for y, row in rows {
@@ -126,9 +174,27 @@ internal fn Mask.is_all(self, rect: Rect, value: Bool) -> Bool {
 internal fn Mask.erase(edit self, rect: Rect) {
   require @encloses(rect)
 
+  claim @width == old @width and @height == old @height
+  claim every x: Int, y: Int { @has(x, y) == ((old self).has(x, y) and not rect.has(x, y)) }
+
   stride = words_in_row(@width)
   for y in rect.top..rect.bottom + 1 {
+    invariant every row in 0..@height {
+      every column in 0..@width {
+        pixel_in(@words, stride, column, row)
+          == (pixel_in(old @words, stride, column, row) and not (row < y and rect.has(column, row)))
+      }
+    }
+
     for at in rect.left / 64..rect.right / 64 + 1 {
+      invariant every row in 0..@height {
+        every column in 0..@width {
+          pixel_in(@words, stride, column, row)
+            == (pixel_in(old @words, stride, column, row)
+              and not ((row < y or row == y and column / 64 < at) and rect.has(column, row)))
+        }
+      }
+
       @words[y * stride + at] &= ~bits_in_word(at, rect.left, rect.right)
     }
   }
