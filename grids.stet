@@ -1,23 +1,92 @@
 // Lays the cells' whole-number coordinates over the caller's box.
 
+part proofs/grids
+
+import big
 import vectors { Axis, Vec3, vec3 }
-import ./cells { Cell, Corner, Extent, Level, max_depth }
+import ./cells { Cell, Corner, Extent, Level, Point, max_depth, root, span }
 import ./exact { Exact }
+import ./floats { is_at_least, is_at_most, tick, ticks }
 
 // A box whose faces are parallel to the axes, and are part of it.
 pub data Bounds { low: Vec3<F64>, high: Vec3<F64> }
 
+// Any point of the caller's space with rational coordinates. They're in ticks: (x / scale,
+// y / scale, z / scale).
+internal spec data Position { x: Int, y: Int, z: Int, scale: Int }
+
+internal spec fn position_of(point: Vec3<F64>) -> Position {
+  Position { x: ticks(point.x), y: ticks(point.y), z: ticks(point.z), scale: 1 }
+}
+
+internal spec fn is_finite(point: Vec3<F64>) -> Bool {
+  point.x.is_finite() and point.y.is_finite() and point.z.is_finite()
+}
+
+internal spec fn Bounds.holds(self, position: Position) -> Bool {
+  position.scale > 0
+    and is_between(@low.x, @high.x, position.x, position.scale)
+    and is_between(@low.y, @high.y, position.y, position.scale)
+    and is_between(@low.z, @high.z, position.z, position.scale)
+}
+
+spec fn is_between(low: F64, high: F64, count: Int, scale: Int) -> Bool {
+  is_at_most(low, count, scale) and is_at_least(high, count, scale)
+}
+
+internal spec fn Bounds.has_volume(self) -> Bool {
+  is_finite(@low)
+    and is_finite(@high)
+    and @low.x < @high.x
+    and @low.y < @high.y
+    and @low.z < @high.z
+}
+
+// In ticks.
+internal spec fn Bounds.longest_side(self) -> Int {
+  max(
+    ticks(@high.x) - ticks(@low.x),
+    max(ticks(@high.y) - ticks(@low.y), ticks(@high.z) - ticks(@low.z)),
+  )
+}
+
+// Where a position is on the grid over this box.
+internal spec fn Bounds.point_of(self, position: Position) -> Point {
+  Point {
+    x: (position.x - ticks(@low.x) * position.scale) * span,
+    y: (position.y - ticks(@low.y) * position.scale) * span,
+    z: (position.z - ticks(@low.z) * position.scale) * span,
+    scale: @longest_side() * position.scale,
+  }
+}
+
+// Says whether all of the box is within `outer`, and all that's within `inner` is in the box.
+internal spec fn brackets(extent: Extent, box: Bounds) -> Bool {
+  every position: Position {
+    point = box.point_of(position)
+    (if box.holds(position) { root.holds(point) and extent.outer.bounds(point) })
+      and (if root.holds(point) and extent.inner.bounds(point) { box.holds(position) })
+  }
+}
+
 // Grid coordinate t on an axis stands for origin[axis] + t * step.
 internal type Grid {
-  box: Bounds,
+  internal readonly box: Bounds,
   internal readonly origin: [Exact; 3],
   internal readonly step: Exact,
   internal readonly extent: Extent,
 }
+  claim @box.has_volume() and @box.longest_side() > 0
+  claim every axis in 0..3 { @origin[axis].equals(ticks(@box.low.component(axis)), tick) }
+  claim @step.equals(@box.longest_side(), tick - max_depth)
+  claim brackets(@extent, @box)
 
 // The largest cube shares the box's low corner and its longest side. Returns none unless the box is
 // finite and has some volume.
 internal fn Grid.over(box: Bounds) -> Grid? {
+  claim (result is not none) == box.has_volume()
+  claim if result is some(grid) { identical(grid.box, box) }
+
   lengths = [
     try length(box.low.x, box.high.x),
     try length(box.low.y, box.high.y),
@@ -30,6 +99,10 @@ internal fn Grid.over(box: Bounds) -> Grid? {
     outer: corner_by(axis => lengths[axis].ceil_div(step)),
   }
 
+  proof in_steps(lengths[0])
+  proof in_steps(lengths[1])
+  proof in_steps(lengths[2])
+  proof the_ends_bracket_the_box(extent, box)
   Grid {
     box,
     origin: [Exact.of(box.low.x), Exact.of(box.low.y), Exact.of(box.low.z)],
@@ -40,6 +113,9 @@ internal fn Grid.over(box: Bounds) -> Grid? {
 
 // Returns the volume of `count` cubes at this level.
 internal fn Grid.volume_of(self, count: Int, level: Level) -> Exact {
+  spec longest = @box.longest_side()
+  claim result.equals(longest * longest * longest * count, 3 * (tick - level))
+
   side = @step.scaled(max_depth - level)
   side.times(side).times(side).times(Exact.of_int(count))
 }
@@ -47,13 +123,27 @@ internal fn Grid.volume_of(self, count: Int, level: Level) -> Exact {
 // Returns the point's coordinates, rounded up, or none if it isn't in the box. That corner is in
 // the same cells as the point is, if a point on a face goes to the lower side.
 internal fn Grid.locate(self, point: Vec3<F64>) -> Corner? {
+  claim (result is not none) == (is_finite(point) and @box.holds(position_of(point)))
+  claim if result is some(corner) { corner.is_ceiling_of(@box.point_of(position_of(point))) }
+
+  proof compares_as_ticks(@box.low.x, point.x, @box.high.x)
+  proof compares_as_ticks(@box.low.y, point.y, @box.high.y)
+  proof compares_as_ticks(@box.low.z, point.z, @box.high.z)
   for axis in 0..3 {
+    invariant every done in 0..axis {
+      @box.low.component(done) <= point.component(done) <= @box.high.component(done)
+    }
+
     if not (@box.low.component(axis) <= point.component(axis) <= @box.high.component(axis)) {
       return none
     }
   }
 
-  corner_by(axis => Exact.of(point.component(axis)).minus(@origin[axis]).ceil_div(@step))
+  corner_by(axis => {
+    offset = Exact.of(point.component(axis)).minus(@origin[axis])
+    proof in_steps(offset)
+    offset.ceil_div(@step)
+  })
 }
 
 // Remembers the floats below and above each axis's coordinates. Exact arithmetic is slow, and many
@@ -80,6 +170,12 @@ fn Grid.plane(self, axis: Axis, coordinate: Int, edit planes: Planes) -> (F64, F
 }
 
 fn length(low: F64, high: F64) -> Exact? {
+  claim (result is not none) == (low.is_finite() and high.is_finite() and low < high)
+  claim if result is some(found) {
+    found.equals(ticks(high) - ticks(low), tick) and ticks(low) < ticks(high)
+  }
+
+  proof floats.ticks_keep_the_order(low, high)
   if low.is_finite() and high.is_finite() and low < high {
     Exact.of(high).minus(Exact.of(low))
   } else {

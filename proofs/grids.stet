@@ -1,0 +1,57 @@
+part of grids
+
+// The step is a whole number of this finer unit.
+internal proof fn in_steps(x: Exact) {
+  require x.is_whole_in(tick)
+
+  claim x.equals(x.count(tick) * span, tick - max_depth)
+
+  exact.in_a_finer_unit(x, tick, tick - max_depth)
+  big.power_of_two_is_shift(max_depth)
+}
+
+// Says whether the box's end on this axis is between these two grid coordinates.
+spec fn ends_between(inner: Int, outer: Int, box: Bounds, axis: Axis) -> Bool {
+  inner * box.longest_side()
+    <= (ticks(box.high.component(axis)) - ticks(box.low.component(axis))) * span
+    <= outer * box.longest_side()
+}
+
+proof fn along_an_axis(inner: Int, outer: Int, box: Bounds, axis: Axis, count: Int, scale: Int) {
+  require box.longest_side() > 0, scale > 0, ends_between(inner, outer, box, axis)
+
+  spec offset = (count - ticks(box.low.component(axis)) * scale) * span
+  spec high = ticks(box.high.component(axis)) * scale
+  claim if count <= high { offset <= outer * (box.longest_side() * scale) }
+  claim if offset <= inner * (box.longest_side() * scale) { count <= high }
+}
+
+proof fn the_ends_bracket_the_box(extent: Extent, box: Bounds) {
+  require box.has_volume(), box.longest_side() > 0
+  require ends_between(extent.inner.x, extent.outer.x, box, 0)
+  require ends_between(extent.inner.y, extent.outer.y, box, 1)
+  require ends_between(extent.inner.z, extent.outer.z, box, 2)
+
+  claim brackets(extent, box)
+
+  prove every position: Position {
+    point = box.point_of(position)
+    (if box.holds(position) { root.holds(point) and extent.outer.bounds(point) })
+      and (if root.holds(point) and extent.inner.bounds(point) { box.holds(position) })
+  } by {
+    if position.scale > 0 {
+      along_an_axis(extent.inner.x, extent.outer.x, box, 0, position.x, position.scale)
+      along_an_axis(extent.inner.y, extent.outer.y, box, 1, position.y, position.scale)
+      along_an_axis(extent.inner.z, extent.outer.z, box, 2, position.z, position.scale)
+    }
+  }
+}
+
+proof fn compares_as_ticks(low: F64, x: F64, high: F64) {
+  require low.is_finite(), high.is_finite()
+
+  claim (low <= x <= high) == (x.is_finite() and is_between(low, high, ticks(x), 1))
+
+  floats.ticks_keep_the_order(x, low)
+  floats.ticks_keep_the_order(high, x)
+}
