@@ -3,9 +3,10 @@
 
 part proofs/cameras
 
-import ./cells { Cell, Corner, Point, max_depth, span }
-import ./exact { Exact }
-import ./grids { Grid }
+import ./cells { Cell, Corner, Point, max_depth, root, span }
+import ./exact { Exact, is_floor }
+import ./floats { tick, ticks, two_to }
+import ./grids { Bounds, Grid, Position }
 import ./masks { Rect }
 import ./projections { Projection }
 
@@ -24,9 +25,30 @@ internal data Row { x: Slope, y: Slope, z: Slope, offset: Offset }
 // A multiple of the caller's matrix. Anywhere in the grid, each row is within `max_error` of that.
 internal data Camera { u: Row, v: Row, w: Row }
 
-// What the caller's unrounded matrix makes of a Point, at the camera's scale. If it's behind the
-// camera, its column and row are outside every frame.
+// What the caller's unrounded matrix makes of a point, or any positive multiple of that. If it's
+// behind the camera, its column and row are outside every frame.
 internal spec data Image { u: Int, v: Int, w: Int }
+
+internal spec fn image_of(position: Position, projection: Projection) -> Image {
+  rows = projection.rows
+  Image {
+    u: product(rows[0], position),
+    v: product(rows[1], position),
+    w: product(rows[2], position),
+  }
+}
+
+// A row times (x, y, z, 1), where 1 is 2^1074 ticks.
+spec fn product(row: [F64; 4], position: Position) -> Int {
+  ticks(row[0]) * position.x
+    + ticks(row[1]) * position.y
+    + ticks(row[2]) * position.z
+    + ticks(row[3]) * two_to(-tick) * position.scale
+}
+
+spec fn Image.times(self, factor: Int) -> Image {
+  Image { u: @u * factor, v: @v * factor, w: @w * factor }
+}
 
 internal spec fn Image.column(self) -> Int {
   if @w > 0 { @u.floor_div(@w) } else { -1 }
@@ -46,7 +68,30 @@ internal spec fn Image.is_within(self, rect: Rect) -> Bool {
 
 // Says whether a matrix that was rounded to this camera could take the point to this image.
 internal spec fn Camera.may_take(self, point: Point, image: Image) -> Bool {
-  @u.may_give(point, image.u) and @v.may_give(point, image.v) and @w.may_give(point, image.w)
+  opaque
+
+  any factors: Factors { @takes_by(point, image, factors) }
+}
+
+// What it takes to bring a point and an image to the camera's scale, in whole numbers.
+spec data Factors { of_point: Int, of_image: Int }
+
+spec fn Camera.takes_by(self, point: Point, image: Image, factors: Factors) -> Bool {
+  (at, seen) = (point.times(factors.of_point), image.times(factors.of_image))
+  factors.of_point > 0
+    and factors.of_image > 0
+    and @u.may_give(at, seen.u)
+    and @v.may_give(at, seen.v)
+    and @w.may_give(at, seen.w)
+}
+
+// Says whether this is the caller's matrix to within `max_error`, all over the grid of this box.
+internal spec fn Camera.stands_for(self, projection: Projection, box: Bounds) -> Bool {
+  every position: Position {
+    if root.holds(box.point_of(position)) {
+      @may_take(box.point_of(position), image_of(position, projection))
+    }
+  }
 }
 
 spec fn Row.may_give(self, point: Point, value: Int) -> Bool {
@@ -58,6 +103,8 @@ spec fn Row.value(self, point: Point) -> Int {
 }
 
 internal fn Camera.new(projection: Projection, grid: Grid) -> Camera {
+  claim result.stands_for(projection, grid.box)
+
   rows = projection.rows.map(row => on_grid(row, grid))
   var largest = Exact.of_int(0)
   for row in rows {
@@ -66,18 +113,46 @@ internal fn Camera.new(projection: Projection, grid: Grid) -> Camera {
   }
 
   power = term_bits - largest.bit_length()
-  Camera { u: rounded(rows[0], power), v: rounded(rows[1], power), w: rounded(rows[2], power) }
+  camera = Camera {
+    u: rounded(rows[0], power),
+    v: rounded(rows[1], power),
+    w: rounded(rows[2], power),
+  }
+
+  proof floors_stand_for_the_matrix(camera, projection, grid.box, entry_unit + power)
+  camera
 }
 
 // Rewrites a row of the caller's matrix to take grid coordinates.
 fn on_grid(row: [F64; 4], grid: Grid) -> [Exact; 4] {
+  claim every i in 0..4 {
+    result[i].equals(entry_on_grid(row, grid.box, i), entry_unit)
+  }
+
   (x, y, z) = (Exact.of(row[0]), Exact.of(row[1]), Exact.of(row[2]))
   at_origin = x.times(grid.origin[0]).plus(y.times(grid.origin[1])).plus(z.times(grid.origin[2]))
-  [x.times(grid.step), y.times(grid.step), z.times(grid.step), at_origin.plus(Exact.of(row[3]))]
+  prove at_origin.equals(
+    ticks(row[0]) * ticks(grid.box.low.x)
+      + ticks(row[1]) * ticks(grid.box.low.y)
+      + ticks(row[2]) * ticks(grid.box.low.z),
+    2 * tick,
+  )
+  constant = Exact.of(row[3])
+  proof exact.in_a_finer_unit(constant, tick, 2 * tick)
+  offset = at_origin.plus(constant)
+  prove offset.equals(product(row, grids.position_of(grid.box.low)), 2 * tick)
+  proof grids.in_steps(offset, 2 * tick)
+  [x.times(grid.step), y.times(grid.step), z.times(grid.step), offset]
 }
 
 fn rounded(row: [Exact; 4], power: Int) -> Row {
-  whole = row.map(entry => entry.scaled(power).floor())
+  claim every i in 0..4 {
+    if row[i].is_whole_in(entry_unit) {
+      is_floor(result.entry(i), row[i].count(entry_unit), entry_unit + power)
+    }
+  }
+
+  whole = row.map(entry => entry.floor(power))
   Row { x: whole[0], y: whole[1], z: whole[2], offset: whole[3] }
 }
 

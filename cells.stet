@@ -22,6 +22,11 @@ internal type Octant = Int where 0 <= it < 8
 // Any point with rational coordinates: (x / scale, y / scale, z / scale).
 internal spec data Point { x: Int, y: Int, z: Int, scale: Int }
 
+// The same point, in larger numbers.
+internal spec fn Point.times(self, factor: Int) -> Point {
+  Point { x: @x * factor, y: @y * factor, z: @z * factor, scale: @scale * factor }
+}
+
 internal spec fn Cell.holds(self, point: Point) -> Bool {
   point.scale > 0
     and @x * point.scale <= point.x <= (@x + @side()) * point.scale

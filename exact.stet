@@ -114,15 +114,15 @@ internal fn Exact.abs(self) -> Exact { Exact { mantissa: @mantissa.abs(), expone
 // Returns an n such that the magnitude is under 2^n. Except for 0, it's the least one.
 internal fn Exact.bit_length(self) -> Int { @mantissa.magnitude.bit_length() + @exponent }
 
-// The answer must fit in an Int.
-internal fn Exact.floor(self) -> Int {
+// Returns this number times 2^power, rounded down. The answer must fit in an Int.
+internal fn Exact.floor(self, power: Int = 0) -> Int {
   claim every unit: Int {
-    if @is_whole_in(unit) { is_floor(result, @count(unit), unit) }
+    if @is_whole_in(unit) { is_floor(result, @count(unit), unit + power) }
   } by {
-    a_floor_suits_a_finer_unit(result, @mantissa.value(), @exponent, unit)
+    a_floor_suits_a_finer_unit(result, @mantissa.value(), @exponent + power, unit + power)
   }
 
-  @in_units_of(0).to_int() else panic("the caller scaled this number to fit")
+  @in_units_of(-power).to_int() else panic("the caller chose a power that fits")
 }
 
 // The divisor mustn't be 0, and the answer must fit in an Int.
@@ -161,7 +161,7 @@ internal fn Exact.round_down(self) -> F64 {
 
   // This is the value of a float's last bit, which stops shrinking among the subnormals.
   last_bit = max(@bit_length() - 53, tick)
-  whole = @scaled(-last_bit).floor()
+  whole = @floor(-last_bit)
   rounded = floats.join_down(whole, last_bit)
   proof a_float_under_the_floor_is_under(self, whole, last_bit, rounded)
   rounded

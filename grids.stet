@@ -99,9 +99,9 @@ internal fn Grid.over(box: Bounds) -> Grid? {
     outer: corner_by(axis => lengths[axis].ceil_div(step)),
   }
 
-  proof in_steps(lengths[0])
-  proof in_steps(lengths[1])
-  proof in_steps(lengths[2])
+  proof in_steps(lengths[0], tick)
+  proof in_steps(lengths[1], tick)
+  proof in_steps(lengths[2], tick)
   proof the_ends_bracket_the_box(extent, box)
   Grid {
     box,
@@ -141,7 +141,7 @@ internal fn Grid.locate(self, point: Vec3<F64>) -> Corner? {
 
   corner_by(axis => {
     offset = Exact.of(point.component(axis)).minus(@origin[axis])
-    proof in_steps(offset)
+    proof in_steps(offset, tick)
     offset.ceil_div(@step)
   })
 }

@@ -1,12 +1,12 @@
 part of grids
 
-// The step is a whole number of this finer unit.
-internal proof fn in_steps(x: Exact) {
-  require x.is_whole_in(tick)
+// A step is `span` times finer than the numbers that it's compared with.
+internal proof fn in_steps(x: Exact, unit: Int) {
+  require x.is_whole_in(unit)
 
-  claim x.equals(x.count(tick) * span, tick - max_depth)
+  claim x.equals(x.count(unit) * span, unit - max_depth)
 
-  exact.in_a_finer_unit(x, tick, tick - max_depth)
+  exact.in_a_finer_unit(x, unit, unit - max_depth)
   big.power_of_two_is_shift(max_depth)
 }
 
