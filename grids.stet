@@ -150,21 +150,63 @@ internal fn Grid.locate(self, point: Vec3<F64>) -> Corner? {
 // cubes share each plane.
 internal data Planes { known: Map<(Int, Int), (F64, F64)> = Map() }
 
+internal spec fn Planes.are_of(self, box: Bounds) -> Bool {
+  every key, around in @known { 0 <= key.0 < 3 and is_around(around, box, key.0, key.1) }
+}
+
+// Says whether the plane at this grid coordinate is between the two floats.
+spec fn is_around(around: (F64, F64), box: Bounds, axis: Axis, coordinate: Int) -> Bool {
+  is_between(
+    around.0,
+    around.1,
+    ticks(box.low.component(axis)) * span + box.longest_side() * coordinate,
+    span,
+  )
+}
+
+// Says whether these bounds have every point of a cube on the grid over `box`.
+internal spec fn Bounds.encloses(self, cell: Cell, box: Bounds) -> Bool {
+  every position: Position {
+    if cell.holds(box.point_of(position)) { @holds(position) }
+  }
+}
+
 // Returns the cube in the caller's units, rounded outward.
 internal fn Grid.bounds_of(self, cell: Cell, edit planes: Planes) -> Bounds {
+  proved require planes.are_of(@box)
+
+  claim planes.are_of(@box) and result.encloses(cell, @box)
+
   low = [cell.x, cell.y, cell.z]
   var below = [0.0; 3], above = [0.0; 3]
   for axis in 0..3 {
+    invariant planes.are_of(@box)
+    invariant every done in 0..axis {
+      is_outside_of(below[done], above[done], @box, done, low[done], cell.side())
+    }
+
     below[axis] = @plane(axis, low[axis], edit planes).0
     above[axis] = @plane(axis, low[axis] + cell.side(), edit planes).1
   }
 
-  Bounds { low: vec3(below[0], below[1], below[2]), high: vec3(above[0], above[1], above[2]) }
+  bounds = Bounds {
+    low: vec3(below[0], below[1], below[2]),
+    high: vec3(above[0], above[1], above[2]),
+  }
+
+  proof outer_faces_enclose_the_cube(bounds, cell, @box)
+  bounds
 }
 
 fn Grid.plane(self, axis: Axis, coordinate: Int, edit planes: Planes) -> (F64, F64) {
+  proved require planes.are_of(@box)
+
+  claim planes.are_of(@box) and is_around(result, @box, axis, coordinate)
+
   planes.known.get_or_insert_by((axis, coordinate), () => {
+    proof in_steps(@origin[axis], tick)
     position = @origin[axis].plus(@step.times(Exact.of_int(coordinate)))
+    proof big.power_of_two_is_shift(max_depth)
     (position.round_down(), position.round_up())
   })
 }

@@ -8,7 +8,7 @@ import ./cameras { Camera, Image }
 import ./cells { Level, Point, State, max_depth, root }
 import ./grids { Bounds, Grid, Planes }
 import ./masks { Mask }
-import ./octree { Node }
+import ./octree { Leaf, Node }
 import ./projections { Projection }
 import ./sights { Sight }
 import ./unexplained
@@ -113,17 +113,41 @@ pub data Cube { bounds: Bounds, level: Level, state: State }
 // Returns the remaining cubes, whose insides don't overlap. Undecided ones are all of the smallest
 // size.
 pub fn Hull.cubes(self) -> List<Cube> {
+  claim result.size == @leaves().size and @are_first_cubes(result)
+
   var cubes = List<Cube>()
-  @each_cube(cube => cubes.push(cube))
+  @each_cube(cube => {
+    invariant @are_first_cubes(cubes)
+
+    cubes.push(cube)
+  })
+
   cubes
+}
+
+spec fn Hull.leaves(self) -> [Leaf] { @tree.leaves(root) }
+
+spec fn Hull.are_first_cubes(self, cubes: [Cube]) -> Bool {
+  cubes.size <= @leaves().size and every i, cube in cubes {
+    leaf = @leaves()[i]
+    cube.state == leaf.state
+      and cube.level == leaf.cell.level
+      and cube.bounds.encloses(leaf.cell, @grid.box)
+  }
 }
 
 // Visits the same cubes, without the memory for a list of them.
 pub fn Hull.each_cube(self, visit: fn(Cube)) {
   var planes = Planes {}
-  @tree.each_remaining(root, (cell, state) => {
-    visit(Cube { bounds: @grid.bounds_of(cell, edit planes), level: cell.level, state })
-  })
+  spec var done = 0
+  for leaf in @tree.walk() {
+    invariant planes.are_of(@grid.box)
+    invariant 0 <= done <= @leaves().size and _rest.remaining() == @leaves()[done..]
+
+    bounds = @grid.bounds_of(leaf.cell, edit planes)
+    visit(Cube { bounds, level: leaf.cell.level, state: leaf.state })
+    spec done += 1
+  }
 }
 
 // Returns the state of the cube that holds a point. A point outside the box is excluded.

@@ -2,7 +2,7 @@
 
 part proofs/octree
 
-import ./cells { Cell, Corner, Extent, Level, Point, State, max_depth }
+import ./cells { Cell, Corner, Extent, Level, Point, State, max_depth, root }
 import ./sights { Sight }
 
 // A cube with this many levels below it is enough work to share among the cores.
@@ -148,13 +148,67 @@ internal fn Node.state_at(self, cell: Cell, point: Corner) -> State {
   }
 }
 
-// Visits the leaves that aren't excluded.
-internal fn Node.each_remaining(self, cell: Cell, visit: fn(Cell, State)) {
+// A cube that isn't split or excluded.
+internal data Leaf { cell: Cell, state: State }
+
+// The leaves under this node, whose cube is `cell`.
+internal spec fn Node.leaves(self, cell: Cell) -> [Leaf] {
+  decreases (max_depth - cell.level, 9)
+
   match self {
-    :leaf(:excluded) => {}
-    :leaf(state) => visit(cell, state)
-    :split(children) => for octant, child in children {
-      child.each_remaining(cell.child(octant), visit)
+    :leaf(state) => if state is :excluded { [] } else { [Leaf { cell, state }] }
+    :split(children) => leaves_from(children, cell, 0)
+  }
+}
+
+// The leaves under the children from the octant `first` on.
+spec fn leaves_from(children: [Node; 8], cell: Cell, first: Int) -> [Leaf] {
+  decreases (max_depth - cell.level, max(8 - first, 0))
+
+  if cell.level == max_depth or not (0 <= first < 8) { return [] }
+  children[first].leaves(cell.child(first)) + leaves_from(children, cell, first + 1)
+}
+
+// A cube, and the node that it is or that it's a piece of.
+internal data Piece { node: read Node, cell: Cell }
+
+// Goes through a tree's leaves. It's an iterator because a proof can't follow a closure into a
+// recursion.
+internal type Walk { pending: List<Piece> }
+
+internal fn Node.walk(self) -> Walk {
+  claim result.remaining() == @leaves(root)
+
+  Walk { pending: [Piece { node: self, cell: root }] }
+}
+
+internal spec fn Walk.remaining(self) -> [Leaf] { leaves_under(@pending) }
+
+pub Walk is Iterator {
+  fn next(edit self) -> Leaf? {
+    claim if result is some(leaf) {
+      (old self).remaining() == [leaf] + @remaining()
+    } else {
+      (old self).remaining().size == 0 and @remaining().size == 0
     }
+
+    while @pending.pop() is some(piece) {
+      invariant @remaining() == (old self).remaining()
+
+      match piece.node {
+        :leaf(:excluded) => {}
+        :leaf(state) => return Leaf { cell: piece.cell, state }
+        :split(children) => {
+          spec before = @remaining()
+          for octant in reverse 0..8 {
+            invariant @remaining() == leaves_from(children, piece.cell, octant) + before
+
+            @pending.push(Piece { node: children[octant], cell: piece.cell.child(octant) })
+          }
+        }
+      }
+    }
+
+    none
   }
 }

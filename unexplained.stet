@@ -3,7 +3,7 @@
 import ./cameras { Camera }
 import ./cells { Cell, Level, max_depth, root }
 import ./masks { Mask, Rect }
-import ./octree { Node }
+import ./octree { Node, Piece }
 import ./shadows { Shadow }
 import ./sights { Sight }
 
@@ -14,9 +14,6 @@ const max_depth_ratio = 16
 // That takes a few pieces at each level. But it would take four times as many at each for a camera
 // that sees nearly half of space, so the cutting stops here, and the pieces explain all they might.
 const max_pieces = 4096
-
-// A cube, and the node that it is or that it's a piece of.
-data Piece { node: read Node, cell: Cell }
 
 // Starts from the silhouette, and erases each remaining cube's shadow. Larger cubes go first, since
 // most of the smaller ones can then be skipped.

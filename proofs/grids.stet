@@ -55,3 +55,51 @@ proof fn compares_as_ticks(low: F64, x: F64, high: F64) {
   floats.ticks_keep_the_order(x, low)
   floats.ticks_keep_the_order(high, x)
 }
+
+// Says whether two floats are outside of a cube's two faces on this axis.
+spec fn is_outside_of(
+  below: F64,
+  above: F64,
+  box: Bounds,
+  axis: Axis,
+  low: Int,
+  side: Int,
+) -> Bool {
+  origin = ticks(box.low.component(axis)) * span
+  is_at_most(below, origin + box.longest_side() * low, span)
+    and is_at_least(above, origin + box.longest_side() * (low + side), span)
+}
+
+proof fn between_the_faces(
+  below: F64,
+  above: F64,
+  box: Bounds,
+  axis: Axis,
+  low: Int,
+  side: Int,
+  count: Int,
+  scale: Int,
+) {
+  require box.longest_side() > 0, scale > 0, is_outside_of(below, above, box, axis, low, side)
+  require low * (box.longest_side() * scale)
+    <= (count - ticks(box.low.component(axis)) * scale) * span
+    <= (low + side) * (box.longest_side() * scale)
+
+  claim is_between(below, above, count, scale)
+}
+
+proof fn outer_faces_enclose_the_cube(bounds: Bounds, cell: Cell, box: Bounds) {
+  require box.longest_side() > 0
+  require is_outside_of(bounds.low.x, bounds.high.x, box, 0, cell.x, cell.side())
+  require is_outside_of(bounds.low.y, bounds.high.y, box, 1, cell.y, cell.side())
+  require is_outside_of(bounds.low.z, bounds.high.z, box, 2, cell.z, cell.side())
+
+  claim every position: Position {
+    if cell.holds(box.point_of(position)) { bounds.holds(position) }
+  } by {
+    (low, high, side) = (bounds.low, bounds.high, cell.side())
+    between_the_faces(low.x, high.x, box, 0, cell.x, side, position.x, position.scale)
+    between_the_faces(low.y, high.y, box, 1, cell.y, side, position.y, position.scale)
+    between_the_faces(low.z, high.z, box, 2, cell.z, side, position.z, position.scale)
+  }
+}

@@ -145,3 +145,9 @@ internal proof fn another_level_leaves_less(
     }
   }
 }
+
+// The leaves under a stack of pieces, whose top is its last.
+spec fn leaves_under(pieces: [Piece]) -> [Leaf] {
+  top = pieces.last() else return []
+  top.node.leaves(top.cell) + leaves_under(pieces[..pieces.size - 1])
+}
