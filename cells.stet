@@ -57,6 +57,15 @@ internal proof fn a_child_owns(cell: Cell, point: Point) {
   claim cell.child(cell.octant_owning(point)).owns(point)
 }
 
+internal proof fn children_fill_the_cube(cell: Cell, point: Point) {
+  require cell.level < max_depth
+
+  claim if cell.holds(point) { cell.child(cell.octant_owning(point)).holds(point) }
+  claim every octant in 0..8 {
+    if cell.child(octant).holds(point) { cell.holds(point) }
+  }
+}
+
 // Says whether the point is no higher than this corner on any axis.
 internal spec fn Corner.bounds(self, point: Point) -> Bool {
   point.x <= @x * point.scale and point.y <= @y * point.scale and point.z <= @z * point.scale

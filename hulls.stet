@@ -5,8 +5,8 @@ part proofs/hulls
 import parallel
 import vectors { Vec3 }
 import ./cameras { Camera, Image }
-import ./cells { Level, Point, State, max_depth, root }
-import ./grids { Bounds, Grid, Planes }
+import ./cells { Cell, Level, Point, State, max_depth, root }
+import ./grids { Bounds, Grid, Planes, Position }
 import ./masks { Mask }
 import ./octree { Leaf, Node }
 import ./projections { Projection }
@@ -15,6 +15,17 @@ import ./unexplained
 
 // An outline of the object, and the projection that it was seen through.
 pub data View { mask: Mask, projection: Projection }
+
+// Says whether the picture shows a point, in front of its camera and in its frame, on background.
+internal spec fn View.excludes(self, position: Position) -> Bool {
+  image = cameras.image_of(position, @projection)
+  image.is_in_frame(@mask.width, @mask.height) and not @mask.has(image.column(), image.row())
+}
+
+// Says whether a point is in the carved volume. There's no grid or rounding in this.
+internal spec fn stays(position: Position, views: [View], box: Bounds) -> Bool {
+  box.holds(position) and every view in views { not view.excludes(position) }
+}
 
 pub type CarveError = bad_box | bad_depth(Int)
 
@@ -42,6 +53,31 @@ pub type Hull {
   // that the views disagree, or that the object reaches beyond the box.
   pub readonly unexplained: List<Mask>,
 }
+  claim @tree.fits(@depth)
+
+// The state of the cube that owns a point of the box.
+internal spec fn Hull.state_of(self, position: Position) -> State {
+  @tree.state_of(root, @grid.box.point_of(position))
+}
+
+// Says whether a cube in this state holds the point, if its faces aren't rounded.
+internal spec fn Hull.has(self, position: Position, state: State) -> Bool {
+  @tree.has(root, @grid.box.point_of(position), state)
+}
+
+// Says whether every point that stays is kept, and every point that's certain stays.
+internal spec fn Hull.is_true_to(self, views: [View], box: Bounds) -> Bool {
+  identical(@grid.box, box) and every position: Position { is_true_at(position, @tree, views, box) }
+}
+
+spec fn is_true_at(position: Position, tree: Node, views: [View], box: Bounds) -> Bool {
+  point = box.point_of(position)
+  if stays(position, views, box) {
+    tree.state_of(root, point) is not :excluded
+  } else {
+    not tree.has(root, point, :certain)
+  }
+}
 
 internal fn Hull.new(views: [View], box: Bounds, depth: Int) -> Hull fails CarveError {
   claim fails == (not (0 <= depth <= max_depth) or Grid.over(box) is none)
@@ -58,6 +94,8 @@ internal fn Hull.new(views: [View], box: Bounds, depth: Int) -> Hull fails Carve
       and result.upper_count
         == octree.survivors(sights_of(views, result.grid), result.grid.extent, root, depth)
   }
+
+  claim if succeeds { result.is_true_to(views, box) }
 
   // A point of the box stays if each picture has it in its silhouette, or doesn't show it.
   claim if succeeds {
@@ -87,6 +125,10 @@ internal fn Hull.new(views: [View], box: Bounds, depth: Int) -> Hull fails Carve
   lower_count = tree.count(:certain, depth)
   upper_count = lower_count + tree.count(:undecided, depth)
   gaps = parallel.map(sights, sight => unexplained.find(sight, tree, depth))
+  prove every position: Position { is_true_at(position, tree, views, box) } by {
+    a_sound_tree_is_true(position, tree, views, sights, grid)
+  }
+
   Hull { grid, tree, depth, lower_count, upper_count, unexplained: gaps }
 }
 
@@ -95,6 +137,8 @@ fn sights_of(views: [View], grid: Grid) -> List<Sight> {
   claim every i, view in views {
     result[i].mask == view.mask and result[i].camera == Camera.new(view.projection, grid)
   }
+
+  claim every i, view in views { result[i].camera.stands_for(view.projection, grid.box) }
 
   views.map(view => Sight { camera: Camera.new(view.projection, grid), mask: view.mask })
 }
@@ -113,7 +157,7 @@ pub data Cube { bounds: Bounds, level: Level, state: State }
 // Returns the remaining cubes, whose insides don't overlap. Undecided ones are all of the smallest
 // size.
 pub fn Hull.cubes(self) -> List<Cube> {
-  claim result.size == @leaves().size and @are_first_cubes(result)
+  claim @are_the_cubes(result)
 
   var cubes = List<Cube>()
   @each_cube(cube => {
@@ -126,6 +170,10 @@ pub fn Hull.cubes(self) -> List<Cube> {
 }
 
 spec fn Hull.leaves(self) -> [Leaf] { @tree.leaves(root) }
+
+internal spec fn Hull.are_the_cubes(self, cubes: [Cube]) -> Bool {
+  cubes.size == @leaves().size and @are_first_cubes(cubes)
+}
 
 spec fn Hull.are_first_cubes(self, cubes: [Cube]) -> Bool {
   cubes.size <= @leaves().size and every i, cube in cubes {
@@ -157,6 +205,14 @@ pub fn Hull.state_at(self, point: Vec3<F64>) -> State {
       if corner.is_ceiling_of(exact) { result == @tree.state_of(root, exact) }
     }
   }
+
+  spec position = grids.position_of(point)
+  claim result
+    == if grids.is_finite(point) and @grid.box.holds(position) {
+      @state_of(position)
+    } else {
+      State.excluded
+    }
 
   corner = @grid.locate(point) else return :excluded
   @tree.state_at(root, corner)

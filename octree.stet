@@ -23,6 +23,25 @@ internal spec fn Node.state_of(self, cell: Cell, point: Point) -> State {
   }
 }
 
+// Says whether some leaf in this state holds the point. A point on a face is in several leaves.
+internal spec fn Node.has(self, cell: Cell, point: Point, state: State) -> Bool {
+  decreases max_depth - cell.level
+
+  match self {
+    :leaf(found) => found == state and cell.holds(point)
+    :split(children) => cell.level < max_depth
+      and any octant in 0..8 { children[octant].has(cell.child(octant), point, state) }
+  }
+}
+
+// Says whether the tree is at most this deep, and is only undecided at that depth.
+internal spec fn Node.fits(self, levels: Int) -> Bool {
+  match self {
+    :leaf(state) => levels == 0 or levels > 0 and state is not :undecided
+    :split(children) => levels > 0 and every child in children { child.fits(levels - 1) }
+  }
+}
+
 // Says whether the box and the pictures bear out this state for a point.
 internal spec fn is_right(state: State, point: Point, sights: [Sight], extent: Extent) -> Bool {
   match state {
@@ -35,6 +54,13 @@ internal spec fn is_right(state: State, point: Point, sights: [Sight], extent: E
 internal spec fn Node.is_sound(self, cell: Cell, sights: [Sight], extent: Extent) -> Bool {
   every point: Point {
     if cell.owns(point) { is_right(@state_of(cell, point), point, sights, extent) }
+  }
+}
+
+// A certain cube is right on all six faces, and not just on those that it owns.
+internal spec fn Node.is_sure(self, cell: Cell, sights: [Sight], extent: Extent) -> Bool {
+  every point: Point {
+    if @has(cell, point, :certain) { is_right(:certain, point, sights, extent) }
   }
 }
 
@@ -69,6 +95,8 @@ internal fn build(sights: [read Sight], extent: Extent, cell: Cell, depth: Level
 
   decreases depth - cell.level
   claim result.is_sound(cell, sights, extent)
+  claim result.is_sure(cell, sights, extent)
+  claim result.fits(depth - cell.level)
   claim result.remaining(depth - cell.level) == survivors(sights, extent, cell, depth - cell.level)
 
   in_box = extent.judge(cell)
@@ -110,6 +138,7 @@ internal fn build(sights: [read Sight], extent: Extent, cell: Cell, depth: Level
   }
 
   proof children_make_it_sound(children, cell, sights, extent)
+  proof children_make_it_sure(children, cell, sights, extent)
   proof children_add_up(children, cell, sights, extent, depth)
   joined(children)
 }

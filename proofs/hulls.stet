@@ -1,5 +1,94 @@
 part of hulls
 
+proof fn a_sound_tree_is_true(
+  position: Position,
+  tree: Node,
+  views: [View],
+  sights: [Sight],
+  grid: Grid,
+) {
+  require tree.is_sound(root, sights, grid.extent), tree.is_sure(root, sights, grid.extent)
+  require sights.size == views.size
+  require every i, view in views {
+    sights[i].mask == view.mask and sights[i].camera.stands_for(view.projection, grid.box)
+  }
+
+  claim is_true_at(position, tree, views, grid.box)
+
+  point = grid.box.point_of(position)
+  octree.a_leaf_is_in_its_cube(tree, root, point, :certain)
+  if root.holds(point) {
+    prove every i, view in views {
+      if view.excludes(position) {
+        not sights[i].keeps(point)
+      } else {
+        not sights[i].excludes(point)
+      }
+    } by {
+      prove sights[i].camera.may_take(point, cameras.image_of(position, view.projection))
+    }
+  }
+}
+
+internal proof fn some_cube_holds(position: Position, hull: Hull, cubes: [Cube]) {
+  require hull.are_the_cubes(cubes), hull.grid.box.holds(position)
+  require hull.state_of(position) is not :excluded
+
+  claim any cube in cubes {
+    cube.bounds.holds(position) and cube.state == hull.state_of(position)
+  }
+
+  (point, state) = (hull.grid.box.point_of(position), hull.state_of(position))
+  octree.the_owner_has_it(hull.tree, root, hull.depth, point)
+  octree.the_leaves_have_it(hull.tree, root, point, state)
+  if hull.leaves().find_where(leaf => leaf.state == state and leaf.cell.holds(point)) is some(i) {
+    prove cubes[i].bounds.holds(position)
+  }
+}
+
+// Says whether this is a cube of the grid whose points all stay, with its faces rounded outward.
+internal spec fn Cube.stays(self, views: [View], box: Bounds) -> Bool {
+  any cell: Cell {
+    cell.level == @level and @bounds.encloses(cell, box) and all_stay(cell, views, box)
+  }
+}
+
+spec fn all_stay(cell: Cell, views: [View], box: Bounds) -> Bool {
+  every position: Position {
+    if cell.holds(box.point_of(position)) { stays(position, views, box) }
+  }
+}
+
+internal proof fn certain_cubes_stay(hull: Hull, cubes: [Cube], views: [View], box: Bounds) {
+  require hull.is_true_to(views, box), hull.are_the_cubes(cubes)
+
+  claim every i, cube in cubes {
+    if cube.state is :certain { cube.stays(views, box) }
+  } by {
+    cell = hull.leaves()[i].cell
+    prove every position: Position {
+      if cell.holds(box.point_of(position)) { stays(position, views, box) }
+    } by {
+      octree.the_leaves_have_it(hull.tree, root, box.point_of(position), :certain)
+    }
+
+    prove all_stay(cell, views, box)
+  }
+}
+
+internal proof fn a_certain_point_stays(
+  position: Position,
+  hull: Hull,
+  views: [View],
+  box: Bounds,
+) {
+  require hull.is_true_to(views, box), box.holds(position)
+
+  claim if hull.state_of(position) is :certain { stays(position, views, box) }
+
+  octree.the_owner_has_it(hull.tree, root, hull.depth, box.point_of(position))
+}
+
 // The new views can go anywhere in the list, and the old ones can be in another order.
 pub proof fn more_views_never_raise_the_upper_bound(
   few: [View],

@@ -29,6 +29,42 @@ proof fn children_make_it_sound(children: [Node; 8], cell: Cell, sights: [Sight]
   }
 }
 
+internal proof fn a_leaf_is_in_its_cube(node: Node, cell: Cell, point: Point, state: State) {
+  decreases max_depth - cell.level
+
+  claim if node.has(cell, point, state) { cell.holds(point) }
+
+  if node is :split(children) and cell.level < max_depth {
+    cells.children_fill_the_cube(cell, point)
+    prove every octant in 0..8 {
+      if children[octant].has(cell.child(octant), point, state) { cell.holds(point) }
+    } by {
+      a_leaf_is_in_its_cube(children[octant], cell.child(octant), point, state)
+    }
+  }
+}
+
+proof fn children_make_it_sure(children: [Node; 8], cell: Cell, sights: [Sight], extent: Extent) {
+  require cell.level < max_depth
+  require every sight in sights { sight.judge(cell) is not :excluded }
+  require every octant in 0..8 {
+    children[octant].is_sure(cell.child(octant), undecided_on(cell, sights), extent)
+  }
+
+  claim every node: Node {
+    if is_join_of(node, children) { node.is_sure(cell, sights, extent) }
+  } by {
+    prove every point: Point {
+      if node.has(cell, point, :certain) { is_right(:certain, point, sights, extent) }
+    } by {
+      a_leaf_is_in_its_cube(node, cell, point, :certain)
+      cells.children_fill_the_cube(cell, point)
+      prove any octant in 0..8 { children[octant].has(cell.child(octant), point, :certain) }
+      prove is_right(:certain, point, undecided_on(cell, sights), extent)
+    }
+  }
+}
+
 spec fn is_ruled_out(cell: Cell, sights: [Sight], extent: Extent) -> Bool {
   extent.judge(cell) is :excluded or any sight in sights { sight.judge(cell) is :excluded }
 }
@@ -37,6 +73,8 @@ spec fn is_ruled_out(cell: Cell, sights: [Sight], extent: Extent) -> Bool {
 spec fn is_built(node: Node, sights: [Sight], extent: Extent, cell: Cell, depth: Level) -> Bool {
   levels = depth - cell.level
   node.is_sound(cell, sights, extent)
+    and node.is_sure(cell, sights, extent)
+    and node.fits(levels)
     and node.remaining(levels) == survivors(sights, extent, cell, levels)
 }
 
@@ -150,4 +188,62 @@ internal proof fn another_level_leaves_less(
 spec fn leaves_under(pieces: [Piece]) -> [Leaf] {
   top = pieces.last() else return []
   top.node.leaves(top.cell) + leaves_under(pieces[..pieces.size - 1])
+}
+
+internal proof fn the_owner_has_it(node: Node, cell: Cell, levels: Int, point: Point) {
+  require node.fits(levels), levels <= max_depth - cell.level, cell.holds(point)
+  decreases max_depth - cell.level
+
+  claim node.has(cell, point, node.state_of(cell, point))
+
+  if node is :split(children) {
+    octant = cell.octant_owning(point)
+    cells.children_fill_the_cube(cell, point)
+    the_owner_has_it(children[octant], cell.child(octant), levels - 1, point)
+  }
+}
+
+internal spec fn one_has(leaves: [Leaf], point: Point, state: State) -> Bool {
+  any leaf in leaves { leaf.state == state and leaf.cell.holds(point) }
+}
+
+internal proof fn the_leaves_have_it(node: Node, cell: Cell, point: Point, state: State) {
+  decreases (max_depth - cell.level, 9)
+
+  claim one_has(node.leaves(cell), point, state)
+    == (state is not :excluded and node.has(cell, point, state))
+
+  if node is :split(children) and cell.level < max_depth {
+    later_leaves_have_it(children, cell, 0, point, state)
+  }
+}
+
+proof fn later_leaves_have_it(
+  children: [Node; 8],
+  cell: Cell,
+  first: Int,
+  point: Point,
+  state: State,
+) {
+  require cell.level < max_depth, 0 <= first <= 8
+  decreases (max_depth - cell.level, 8 - first)
+
+  claim one_has(leaves_from(children, cell, first), point, state)
+    == (state is not :excluded
+      and any octant in first..8 { children[octant].has(cell.child(octant), point, state) })
+
+  if first < 8 {
+    the_leaves_have_it(children[first], cell.child(first), point, state)
+    later_leaves_have_it(children, cell, first + 1, point, state)
+    one_of_both_has(
+      children[first].leaves(cell.child(first)),
+      leaves_from(children, cell, first + 1),
+      point,
+      state,
+    )
+  }
+}
+
+proof fn one_of_both_has(a: [Leaf], b: [Leaf], point: Point, state: State) {
+  claim one_has(a + b, point, state) == (one_has(a, point, state) or one_has(b, point, state))
 }

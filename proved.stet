@@ -1,0 +1,56 @@
+// The rules of NOTES.md, as claims about the calls that a user makes. A Position is any point with
+// rational coordinates, and `hulls.stays` says whether it's in the carved volume.
+
+import vectors { Vec3 }
+import ./grids { Position, is_finite, position_of }
+import ./hulls { stays }
+import ./silhouettes { Bounds, View, carve }
+
+// Rules 1 and 2.
+pub proof fn a_point_that_stays_is_in_a_cube(views: [View], box: Bounds, depth: Int) {
+  claim if carve(views, box, depth) returns hull and hull.cubes() returns cubes {
+    every position: Position {
+      if stays(position, views, box) {
+        any cube in cubes { cube.bounds.holds(position) }
+      }
+    }
+  }
+
+  if carve(views, box, depth) returns hull and hull.cubes() returns cubes {
+    prove every position: Position {
+      if stays(position, views, box) {
+        any cube in cubes { cube.bounds.holds(position) }
+      }
+    } by {
+      hulls.some_cube_holds(position, hull, cubes)
+    }
+  }
+}
+
+// Rules 1, 2 and 4.
+pub proof fn a_points_state_is_right(views: [View], box: Bounds, depth: Int, point: Vec3<F64>) {
+  claim if carve(views, box, depth) returns hull and hull.state_at(point) returns state {
+    if is_finite(point) and stays(position_of(point), views, box) {
+      state is not :excluded
+    } else {
+      state is not :certain
+    }
+  }
+
+  if carve(views, box, depth) returns hull and box.holds(position_of(point)) {
+    hulls.a_certain_point_stays(position_of(point), hull, views, box)
+  }
+}
+
+// Rule 4.
+pub proof fn all_of_a_certain_cube_stays(views: [View], box: Bounds, depth: Int) {
+  claim if carve(views, box, depth) returns hull and hull.cubes() returns cubes {
+    every cube in cubes {
+      if cube.state is :certain { cube.stays(views, box) }
+    }
+  }
+
+  if carve(views, box, depth) returns hull and hull.cubes() returns cubes {
+    hulls.certain_cubes_stay(hull, cubes, views, box)
+  }
+}
