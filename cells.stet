@@ -57,6 +57,12 @@ internal proof fn a_child_owns(cell: Cell, point: Point) {
   claim cell.child(cell.octant_owning(point)).owns(point)
 }
 
+internal proof fn only_one_child_owns(cell: Cell, octant: Octant, point: Point) {
+  require cell.level < max_depth, cell.child(octant).owns(point)
+
+  claim cell.owns(point) and cell.octant_owning(point) == octant
+}
+
 internal proof fn children_fill_the_cube(cell: Cell, point: Point) {
   require cell.level < max_depth
 

@@ -6,7 +6,7 @@ import big
 import vectors { Axis, Vec3, vec3 }
 import ./cells { Cell, Corner, Extent, Level, Point, max_depth, root, span }
 import ./exact { Exact }
-import ./floats { is_at_least, is_at_most, tick, ticks }
+import ./floats { is_at_least, is_at_most, tick, ticks, two_to }
 
 // A box whose faces are parallel to the axes, and are part of it.
 pub data Bounds { low: Vec3<F64>, high: Vec3<F64> }
@@ -49,6 +49,12 @@ internal spec fn Bounds.longest_side(self) -> Int {
     max(ticks(@high.y) - ticks(@low.y), ticks(@high.z) - ticks(@low.z)),
   )
 }
+
+// A cube at some level has a volume of cubed() / volume_scale(level) ticks. That's the longest
+// side's cube, turned from cubic ticks to ticks, and divided by 8^level.
+internal spec fn Bounds.cubed(self) -> Int { @longest_side() * @longest_side() * @longest_side() }
+
+internal spec fn volume_scale(level: Int) -> Int { two_to(-2 * tick + 3 * level) }
 
 // Where a position is on the grid over this box.
 internal spec fn Bounds.point_of(self, position: Position) -> Point {
@@ -113,8 +119,7 @@ internal fn Grid.over(box: Bounds) -> Grid? {
 
 // Returns the volume of `count` cubes at this level.
 internal fn Grid.volume_of(self, count: Int, level: Level) -> Exact {
-  spec longest = @box.longest_side()
-  claim result.equals(longest * longest * longest * count, 3 * (tick - level))
+  claim result.equals(count * @box.cubed(), 3 * (tick - level))
 
   side = @step.scaled(max_depth - level)
   side.times(side).times(side).times(Exact.of_int(count))

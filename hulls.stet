@@ -6,7 +6,8 @@ import parallel
 import vectors { Vec3 }
 import ./cameras { Camera, Image }
 import ./cells { Cell, Level, Point, State, max_depth, root }
-import ./grids { Bounds, Grid, Planes, Position }
+import ./floats { is_at_least, is_at_most }
+import ./grids { Bounds, Grid, Planes, Position, volume_scale }
 import ./masks { Mask }
 import ./octree { Leaf, Node }
 import ./projections { Projection }
@@ -54,6 +55,7 @@ pub type Hull {
   pub readonly unexplained: List<Mask>,
 }
   claim @tree.fits(@depth)
+  claim @lower_count == @tree.tally(:certain, @depth) and @upper_count == @tree.remaining(@depth)
 
 // The state of the cube that owns a point of the box.
 internal spec fn Hull.state_of(self, position: Position) -> State {
@@ -79,6 +81,34 @@ spec fn is_true_at(position: Position, tree: Node, views: [View], box: Bounds) -
   }
 }
 
+// How many of a cube's smallest cubes are wholly in the carved volume.
+internal spec fn count_inside(views: [View], box: Bounds, cell: Cell, levels: Int) -> Int {
+  decreases levels
+
+  if levels <= 0 or cell.level == max_depth { return Int(all_stay(cell, views, box)) }
+  range_list(0, 8).sum(octant => count_inside(views, box, cell.child(octant), levels - 1))
+}
+
+// How many of a cube's smallest cubes it takes to cover the carved volume.
+internal spec fn count_to_cover(views: [View], box: Bounds, cell: Cell, levels: Int) -> Int {
+  decreases levels
+
+  if levels <= 0 or cell.level == max_depth { return Int(some_stay(cell, views, box)) }
+  range_list(0, 8).sum(octant => count_to_cover(views, box, cell.child(octant), levels - 1))
+}
+
+spec fn all_stay(cell: Cell, views: [View], box: Bounds) -> Bool {
+  every position: Position {
+    if cell.holds(box.point_of(position)) { stays(position, views, box) }
+  }
+}
+
+spec fn some_stay(cell: Cell, views: [View], box: Bounds) -> Bool {
+  any position: Position {
+    cell.owns(box.point_of(position)) and stays(position, views, box)
+  }
+}
+
 internal fn Hull.new(views: [View], box: Bounds, depth: Int) -> Hull fails CarveError {
   claim fails == (not (0 <= depth <= max_depth) or Grid.over(box) is none)
   claim if succeeds {
@@ -96,6 +126,10 @@ internal fn Hull.new(views: [View], box: Bounds, depth: Int) -> Hull fails Carve
   }
 
   claim if succeeds { result.is_true_to(views, box) }
+  claim if succeeds { result.lower_count <= count_inside(views, box, root, depth) }
+  claim if succeeds {
+    result.upper_count >= count_to_cover(views, box, root, depth)
+  }
 
   // A point of the box stays if each picture has it in its silhouette, or doesn't show it.
   claim if succeeds {
@@ -129,6 +163,8 @@ internal fn Hull.new(views: [View], box: Bounds, depth: Int) -> Hull fails Carve
     a_sound_tree_is_true(position, tree, views, sights, grid)
   }
 
+  proof certain_cubes_are_inside(tree, root, depth, views, box)
+  proof remaining_cubes_cover(tree, root, depth, views, box)
   Hull { grid, tree, depth, lower_count, upper_count, unexplained: gaps }
 }
 
@@ -145,10 +181,18 @@ fn sights_of(views: [View], grid: Grid) -> List<Sight> {
 
 // The carved volume is at least this. The object itself may be smaller, since no outline shows a
 // dent.
-pub fn Hull.lower_volume(self) -> F64 { @grid.volume_of(@lower_count, @depth).round_down() }
+pub fn Hull.lower_volume(self) -> F64 {
+  claim is_at_most(result, @lower_count * @grid.box.cubed(), volume_scale(@depth))
+
+  @grid.volume_of(@lower_count, @depth).round_down()
+}
 
 // The carved volume is at most this.
-pub fn Hull.upper_volume(self) -> F64 { @grid.volume_of(@upper_count, @depth).round_up() }
+pub fn Hull.upper_volume(self) -> F64 {
+  claim is_at_least(result, @upper_count * @grid.box.cubed(), volume_scale(@depth))
+
+  @grid.volume_of(@upper_count, @depth).round_up()
+}
 
 // A cube that remains, so its state is certain or undecided. Its side is the largest cube's over
 // 2^level. If a face has no exact float, it's rounded outward.

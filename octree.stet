@@ -2,7 +2,7 @@
 
 part proofs/octree
 
-import ./cells { Cell, Corner, Extent, Level, Point, State, max_depth, root }
+import ./cells { Cell, Corner, Extent, Level, Octant, Point, State, max_depth, root }
 import ./sights { Sight }
 
 // A cube with this many levels below it is enough work to share among the cores.
@@ -72,7 +72,7 @@ internal spec fn Node.tally(self, state: State, levels: Int) -> Int {
   }
 }
 
-spec fn cubes_in(levels: Int) -> Int { 1 << (3 * max(levels, 0)) }
+internal spec fn cubes_in(levels: Int) -> Int { 1 << (3 * max(levels, 0)) }
 
 internal spec fn Node.remaining(self, levels: Int) -> Int {
   @tally(:certain, levels) + @tally(:undecided, levels)

@@ -2,8 +2,10 @@
 // rational coordinates, and `hulls.stays` says whether it's in the carved volume.
 
 import vectors { Vec3 }
-import ./grids { Position, is_finite, position_of }
-import ./hulls { stays }
+import ./cells { root }
+import ./floats { is_at_least, is_at_most }
+import ./grids { Position, is_finite, position_of, volume_scale }
+import ./hulls { count_in, count_inside, count_to_cover, stays }
 import ./silhouettes { Bounds, View, carve }
 
 // Rules 1 and 2.
@@ -52,5 +54,38 @@ pub proof fn all_of_a_certain_cube_stays(views: [View], box: Bounds, depth: Int)
 
   if carve(views, box, depth) returns hull and hull.cubes() returns cubes {
     hulls.certain_cubes_stay(hull, cubes, views, box)
+  }
+}
+
+// Rule 5. The carved volume holds the smallest cubes that are wholly inside it, and is held by
+// those that it takes to cover it.
+pub proof fn the_bounds_bracket_the_carved_volume(views: [View], box: Bounds, depth: Int) {
+  spec inside = count_inside(views, box, root, depth)
+  spec cover = count_to_cover(views, box, root, depth)
+  claim if carve(views, box, depth) returns hull {
+    hull.lower_count <= inside and hull.upper_count >= cover
+  }
+
+  claim if carve(views, box, depth) returns hull and hull.lower_volume() returns lower {
+    is_at_most(lower, inside * box.cubed(), volume_scale(depth))
+  }
+
+  claim if carve(views, box, depth) returns hull and hull.upper_volume() returns upper {
+    is_at_least(upper, cover * box.cubed(), volume_scale(depth))
+  }
+}
+
+pub proof fn the_cubes_add_up_to_the_counts(views: [View], box: Bounds, depth: Int) {
+  claim if carve(views, box, depth) returns hull and hull.cubes() returns cubes {
+    count_in(cubes, :certain, depth) == hull.lower_count
+      and count_in(cubes, :undecided, depth) == hull.upper_count - hull.lower_count
+      and every cube in cubes {
+        cube.state is :certain and cube.level <= depth
+          or cube.state is :undecided and cube.level == depth
+      }
+  }
+
+  if carve(views, box, depth) returns hull and hull.cubes() returns cubes {
+    hulls.the_cubes_add_up(hull, cubes)
   }
 }

@@ -53,12 +53,6 @@ internal spec fn Cube.stays(self, views: [View], box: Bounds) -> Bool {
   }
 }
 
-spec fn all_stay(cell: Cell, views: [View], box: Bounds) -> Bool {
-  every position: Position {
-    if cell.holds(box.point_of(position)) { stays(position, views, box) }
-  }
-}
-
 internal proof fn certain_cubes_stay(hull: Hull, cubes: [Cube], views: [View], box: Bounds) {
   require hull.is_true_to(views, box), hull.are_the_cubes(cubes)
 
@@ -129,4 +123,86 @@ pub proof fn another_level_never_raises_the_upper_bound(views: [View], box: Boun
   if Grid.over(box) is some(grid) and depth < max_depth {
     octree.another_level_leaves_less(sights_of(views, grid), grid.extent, root, depth)
   }
+}
+
+proof fn certain_cubes_are_inside(node: Node, cell: Cell, levels: Int, views: [View], box: Bounds) {
+  require 0 <= levels <= max_depth - cell.level, node.fits(levels)
+  require every position: Position {
+    if node.has(cell, box.point_of(position), :certain) { stays(position, views, box) }
+  }
+
+  decreases levels
+
+  claim node.tally(:certain, levels) <= count_inside(views, box, cell, levels)
+
+  if levels > 0 {
+    octree.the_parts_add_up(node, :certain, levels)
+    prove every octant in 0..8 {
+      node.part(octant).tally(:certain, levels - 1)
+        <= count_inside(views, box, cell.child(octant), levels - 1)
+    } by {
+      prove every position: Position {
+        if node.part(octant).has(cell.child(octant), box.point_of(position), :certain) {
+          stays(position, views, box)
+        }
+      } by {
+        cells.children_fill_the_cube(cell, box.point_of(position))
+        prove node.has(cell, box.point_of(position), :certain)
+      }
+
+      certain_cubes_are_inside(node.part(octant), cell.child(octant), levels - 1, views, box)
+    }
+  }
+}
+
+proof fn remaining_cubes_cover(node: Node, cell: Cell, levels: Int, views: [View], box: Bounds) {
+  require 0 <= levels <= max_depth - cell.level, node.fits(levels)
+  require every position: Position {
+    if cell.owns(box.point_of(position)) and stays(position, views, box) {
+      node.state_of(cell, box.point_of(position)) is not :excluded
+    }
+  }
+
+  decreases levels
+
+  claim node.remaining(levels) >= count_to_cover(views, box, cell, levels)
+
+  if levels > 0 {
+    octree.the_parts_add_up(node, :certain, levels)
+    octree.the_parts_add_up(node, :undecided, levels)
+    prove every octant in 0..8 {
+      node.part(octant).remaining(levels - 1)
+        >= count_to_cover(views, box, cell.child(octant), levels - 1)
+    } by {
+      child = cell.child(octant)
+      prove every position: Position {
+        if child.owns(box.point_of(position)) and stays(position, views, box) {
+          node.part(octant).state_of(child, box.point_of(position)) is not :excluded
+        }
+      } by {
+        cells.only_one_child_owns(cell, octant, box.point_of(position))
+      }
+
+      remaining_cubes_cover(node.part(octant), child, levels - 1, views, box)
+    }
+  }
+}
+
+// The smallest cubes that the cubes in this state are made of.
+internal spec fn count_in(cubes: [Cube], state: State, depth: Int) -> Int {
+  cubes.sum(cube => if cube.state == state { octree.cubes_in(depth - cube.level) } else { 0 })
+}
+
+internal proof fn the_cubes_add_up(hull: Hull, cubes: [Cube]) {
+  require hull.are_the_cubes(cubes)
+
+  claim count_in(cubes, :certain, hull.depth) == hull.lower_count
+  claim count_in(cubes, :undecided, hull.depth) == hull.upper_count - hull.lower_count
+  claim every cube in cubes {
+    cube.state is :certain and cube.level <= hull.depth
+      or cube.state is :undecided and cube.level == hull.depth
+  }
+
+  octree.the_leaves_add_up(hull.tree, root, :certain, hull.depth)
+  octree.the_leaves_add_up(hull.tree, root, :undecided, hull.depth)
 }

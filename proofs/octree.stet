@@ -247,3 +247,58 @@ proof fn later_leaves_have_it(
 proof fn one_of_both_has(a: [Leaf], b: [Leaf], point: Point, state: State) {
   claim one_has(a + b, point, state) == (one_has(a, point, state) or one_has(b, point, state))
 }
+
+// The smallest cubes that the leaves in this state are made of.
+internal spec fn count_in(leaves: [Leaf], state: State, depth: Int) -> Int {
+  leaves.sum(leaf => if leaf.state == state { cubes_in(depth - leaf.cell.level) } else { 0 })
+}
+
+internal proof fn the_leaves_add_up(node: Node, cell: Cell, state: State, depth: Level) {
+  require node.fits(depth - cell.level), state is not :excluded
+  decreases (max_depth - cell.level, 9)
+
+  claim count_in(node.leaves(cell), state, depth) == node.tally(state, depth - cell.level)
+  claim every leaf in node.leaves(cell) { leaf.fits(depth) }
+
+  if node is :split(children) { later_leaves_add_up(children, cell, 0, state, depth) }
+}
+
+internal spec fn Leaf.fits(self, depth: Int) -> Bool {
+  @state is :certain and @cell.level <= depth or @state is :undecided and @cell.level == depth
+}
+
+proof fn later_leaves_add_up(
+  children: [Node; 8],
+  cell: Cell,
+  first: Int,
+  state: State,
+  depth: Level,
+) {
+  require cell.level < depth, 0 <= first <= 8, state is not :excluded
+  require every child in children { child.fits(depth - cell.level - 1) }
+  decreases (max_depth - cell.level, 8 - first)
+
+  claim count_in(leaves_from(children, cell, first), state, depth)
+    == children[first..].sum(child => child.tally(state, depth - cell.level - 1))
+  claim every leaf in leaves_from(children, cell, first) { leaf.fits(depth) }
+
+  if first < 8 {
+    the_leaves_add_up(children[first], cell.child(first), state, depth)
+    later_leaves_add_up(children, cell, first + 1, state, depth)
+  }
+}
+
+// A node that isn't split stands for each of its cube's children too.
+internal spec fn Node.part(self, octant: Octant) -> Node {
+  if self is :split(children) { children[octant] } else { self }
+}
+
+internal proof fn the_parts_add_up(node: Node, state: State, levels: Int) {
+  require 0 < levels <= max_depth, node.fits(levels)
+
+  claim node.tally(state, levels)
+    == range_list(0, 8).sum(octant => node.part(octant).tally(state, levels - 1))
+  claim every octant in 0..8 { node.part(octant).fits(levels - 1) }
+
+  prove cubes_in(levels) == 8 * cubes_in(levels - 1)
+}
