@@ -7,7 +7,7 @@ import ./cells { Cell, Corner, Point, max_depth, root, span }
 import ./exact { Exact, is_floor }
 import ./floats { tick, ticks, two_to }
 import ./grids { Bounds, Grid, Position }
-import ./masks { Rect }
+import ./masks { Mask, Rect }
 import ./projections { Projection }
 
 // Each of a row's four terms is scaled to this many bits, so that their sum fits in an Int.
@@ -60,6 +60,10 @@ internal spec fn Image.row(self) -> Int {
 
 internal spec fn Image.is_in_frame(self, width: Int, height: Int) -> Bool {
   0 <= @column() < width and 0 <= @row() < height
+}
+
+internal spec fn Image.is_on(self, mask: Mask) -> Bool {
+  @is_in_frame(mask.width, mask.height) and mask.has(@column(), @row())
 }
 
 internal spec fn Image.is_within(self, rect: Rect) -> Bool {

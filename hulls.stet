@@ -11,6 +11,7 @@ import ./grids { Bounds, Grid, Planes, Position, volume_scale }
 import ./masks { Mask }
 import ./octree { Leaf, Node }
 import ./projections { Projection }
+import ./shadows
 import ./sights { Sight }
 import ./unexplained
 
@@ -81,6 +82,15 @@ spec fn is_true_at(position: Position, tree: Node, views: [View], box: Bounds) -
   }
 }
 
+// Says whether no point of a remaining cube falls on any of these pixels.
+internal spec fn Hull.misses(self, pixels: Mask, projection: Projection) -> Bool {
+  every position: Position {
+    if @tree.keeps(root, @grid.box.point_of(position)) {
+      not cameras.image_of(position, projection).is_on(pixels)
+    }
+  }
+}
+
 // How many of a cube's smallest cubes are wholly in the carved volume.
 internal spec fn count_inside(views: [View], box: Bounds, cell: Cell, levels: Int) -> Int {
   decreases levels
@@ -129,6 +139,30 @@ internal fn Hull.new(views: [View], box: Bounds, depth: Int) -> Hull fails Carve
   claim if succeeds { result.lower_count <= count_inside(views, box, root, depth) }
   claim if succeeds {
     result.upper_count >= count_to_cover(views, box, root, depth)
+  }
+
+  claim if succeeds {
+    result.unexplained.size == views.size
+      and every i, view in views { unexplained.is_part_of(result.unexplained[i], view.mask) }
+  }
+
+  claim if succeeds {
+    every i, view in views {
+      if shadows.are_sound(
+        Camera.new(view.projection, result.grid),
+        view.mask.width,
+        view.mask.height,
+      ) {
+        result.misses(result.unexplained[i], view.projection)
+      }
+    }
+  } by {
+    the_true_image_misses(
+      result,
+      result.unexplained[i],
+      view.projection,
+      Camera.new(view.projection, result.grid),
+    )
   }
 
   // A point of the box stays if each picture has it in its silhouette, or doesn't show it.

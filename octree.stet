@@ -34,6 +34,10 @@ internal spec fn Node.has(self, cell: Cell, point: Point, state: State) -> Bool 
   }
 }
 
+internal spec fn Node.keeps(self, cell: Cell, point: Point) -> Bool {
+  @has(cell, point, :certain) or @has(cell, point, :undecided)
+}
+
 // Says whether the tree is at most this deep, and is only undecided at that depth.
 internal spec fn Node.fits(self, levels: Int) -> Bool {
   match self {
@@ -174,6 +178,14 @@ internal fn Node.state_at(self, cell: Cell, point: Corner) -> State {
       octant = cell.octant_of(point)
       children[octant].state_at(cell.child(octant), point)
     }
+  }
+}
+
+// Returns a child. A node that isn't split stands for each of its cube's children too.
+internal fn Node.part(self, octant: Octant) -> read Node {
+  match self {
+    :leaf(_) => self
+    :split(children) => children[octant]
   }
 }
 

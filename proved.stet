@@ -2,11 +2,14 @@
 // rational coordinates, and `hulls.stays` says whether it's in the carved volume.
 
 import vectors { Vec3 }
+import ./cameras { Camera, image_of }
 import ./cells { root }
 import ./floats { is_at_least, is_at_most }
-import ./grids { Position, is_finite, position_of, volume_scale }
+import ./grids { Grid, Position, is_finite, position_of, volume_scale }
 import ./hulls { count_in, count_inside, count_to_cover, stays }
+import ./shadows
 import ./silhouettes { Bounds, View, carve }
+import ./unexplained
 
 // Rules 1 and 2.
 pub proof fn a_point_that_stays_is_in_a_cube(views: [View], box: Bounds, depth: Int) {
@@ -87,5 +90,48 @@ pub proof fn the_cubes_add_up_to_the_counts(views: [View], box: Bounds, depth: I
 
   if carve(views, box, depth) returns hull and hull.cubes() returns cubes {
     hulls.the_cubes_add_up(hull, cubes)
+  }
+}
+
+// The first half of rule 6.
+pub proof fn unexplained_pixels_are_in_the_silhouette(views: [View], box: Bounds, depth: Int) {
+  claim if carve(views, box, depth) returns hull {
+    hull.unexplained.size == views.size
+      and every i, view in views { unexplained.is_part_of(hull.unexplained[i], view.mask) }
+  }
+}
+
+// The second half of rule 6, supposing that the shadow of a single cube is drawn correctly.
+pub proof fn nothing_falls_on_an_unexplained_pixel(
+  views: [View],
+  box: Bounds,
+  depth: Int,
+  i: Size,
+) {
+  require i < views.size
+
+  spec view = views[i]
+  spec has_sound_shadows = Grid.over(box) is some(grid)
+    and shadows.are_sound(Camera.new(view.projection, grid), view.mask.width, view.mask.height)
+
+  claim if carve(views, box, depth) returns hull
+      and has_sound_shadows
+      and hull.cubes() returns cubes {
+    every cube in cubes { cube.misses(hull.unexplained[i], view.projection, box) }
+  }
+
+  // So an object that's in the box and agrees with every view is never reported.
+  claim if carve(views, box, depth) returns hull and has_sound_shadows {
+    every position: Position {
+      if stays(position, views, box) {
+        not image_of(position, view.projection).is_on(hull.unexplained[i])
+      }
+    }
+  }
+
+  if carve(views, box, depth) returns hull and has_sound_shadows {
+    pixels = hull.unexplained[i]
+    hulls.what_stays_misses(hull, views, box, pixels, view.projection)
+    if hull.cubes() returns cubes { hulls.each_cube_misses(hull, cubes, pixels, view.projection) }
   }
 }

@@ -1,8 +1,8 @@
-import random
-import ./cells { root, span }
+import random { Rng }
+import ./cameras { Row }
+import ./cells { Corner, root, span }
 import ./exact { Exact }
 import ./grids { Grid }
-import ./masks
 import ./projections { Projection }
 import ./scenes { unit_box }
 
@@ -10,7 +10,7 @@ fn erased(u: [F64; 4], v: [F64; 4]) -> Text {
   grid = Grid.over(unit_box) else panic("it has volume")
   camera = Camera.new(Projection.from_rows([u, v, [0.0, 0.0, 0.0, 1.0]]), grid)
   var mask = Mask.filled_by(8, 6, (_, _) => true)
-  Shadow.new(camera, root, mask)
+  Shadow.new(camera, root, 8, 6)
     .erase_from(edit mask, Rect { left: 0, top: 0, right: 7, bottom: 5 })
   mask.text()
 }
@@ -70,7 +70,7 @@ fn slope_part(row: [F64; 4], point: [F64; 3]) -> F64 {
 test "a shadow has the pixel that a point truly falls on, however close the call" (seed: u64) {
   var rng = random.new(seed)
   grid = Grid.over(unit_box) else panic("it has volume")
-  (width, height) = [(8, 6), (masks.max_side, 2), (2, 1000)][rng.below(3)]
+  (width, height) = [(8, 6), (max_side, 2), (2, 1000)][rng.below(3)]
   full = Mask.filled_by(width, height, (_, _) => true)
   for _ in 0..20 {
     var cell = root
@@ -103,8 +103,56 @@ test "a shadow has the pixel that a point truly falls on, however close the call
     w = exactly(rows[2], point)
     (x, y) = (exactly(rows[0], point).floor_div(w), exactly(rows[1], point).floor_div(w))
     var mask = copy full
-    Shadow.new(camera, cell, mask)
+    Shadow.new(camera, cell, width, height)
       .erase_from(edit mask, Rect { left: 0, top: y, right: width - 1, bottom: y })
     expect full.has(x, y) and not mask.has(x, y)
   }
+}
+
+// Returns a row that gives `value` at a corner, with slopes of up to `bits` bits.
+fn row_through(edit rng: Rng, corner: Corner, value: Int, bits: Int) -> Row {
+  [x, y, z] =
+    List.filled_by(3, _ => rng.below(2 << bits) - (1 << bits)) else panic("there are three")
+  Row { x, y, z, offset: value - x * corner.x - y * corner.y - z * corner.z }
+}
+
+// This is `are_sound`, which the proof of rule 6 supposes, for a camera that's off by all that it
+// may be. The point is any whole one in the cube, and is often on a face, an edge or a corner.
+test "a shadow has every pixel that a rounded camera could stand for" (seed: u64) {
+  var rng = random.new(seed)
+  for _ in 0..50 {
+    var cell = root
+    for _ in 0..rng.below(21) { cell = cell.child(rng.below(8)) }
+    steps = List.filled_by(3, _ => [0, cell.side(), rng.below(cell.side() + 1)][rng.below(3)])
+    point = Corner { x: cell.x + steps[0], y: cell.y + steps[1], z: cell.z + steps[2] }
+
+    // The point is close enough to a pixel's corner for the error to take it to either side.
+    (width, height) =
+      (1 + rng.below(max_side >> rng.below(16)), 1 + rng.below(max_side >> rng.below(16)))
+    depth = max_error + 1 + rng.below((1 << rng.below(59)) / max(width, height) + 1)
+    camera = Camera {
+      u: row_through(edit rng, point, near_an_edge(edit rng, depth, width), rng.below(38)),
+      v: row_through(edit rng, point, near_an_edge(edit rng, depth, height), rng.below(38)),
+      w: row_through(edit rng, point, depth, rng.below(38)),
+    }
+
+    if camera.footprint(cell) is none { continue }
+
+    shadow = Shadow.new(camera, cell, width, height)
+    for signs in 0..8 {
+      w = depth + (signs % 2 * 2 - 1) * max_error
+      x = (camera.u.at(point) + (signs / 2 % 2 * 2 - 1) * max_error).floor_div(w)
+      y = (camera.v.at(point) + (signs / 4 * 2 - 1) * max_error).floor_div(w)
+      if 0 <= x < width and 0 <= y < height {
+        (first, last) = shadow.columns(y)
+        expect first <= x <= last
+      }
+    }
+  }
+}
+
+fn near_an_edge(edit rng: Rng, depth: Int, pixels: Int) -> Int {
+  edge = rng.below(pixels + 1)
+  error = max_error * (1 + edge)
+  edge * depth + rng.below(2 * error) - error
 }

@@ -1,7 +1,9 @@
 // Finds the parts of a silhouette that no remaining cube falls on.
 
-import ./cameras { Camera }
-import ./cells { Cell, Level, max_depth, root }
+part proofs/unexplained
+
+import ./cameras { Camera, Image }
+import ./cells { Cell, Level, Point, max_depth, root }
 import ./masks { Mask, Rect }
 import ./octree { Node, Piece }
 import ./shadows { Shadow }
@@ -15,35 +17,54 @@ const max_depth_ratio = 16
 // that sees nearly half of space, so the cutting stops here, and the pieces explain all they might.
 const max_pieces = 4096
 
+// Says whether a mask has the other's size, and only some of its pixels.
+internal spec fn is_part_of(part: Mask, whole: Mask) -> Bool {
+  part.width == whole.width and part.height == whole.height and every x: Int, y: Int {
+    if part.has(x, y) { whole.has(x, y) }
+  }
+}
+
+// Says whether the point may fall on one of the mask's pixels.
+internal spec fn may_fall_on(mask: Mask, camera: Camera, point: Point) -> Bool {
+  any image: Image { camera.may_take(point, image) and image.is_on(mask) }
+}
+
 // Starts from the silhouette, and erases each remaining cube's shadow. Larger cubes go first, since
 // most of the smaller ones can then be skipped.
 internal fn find(sight: Sight, tree: Node, depth: Level) -> Mask {
+  spec is_sound = shadows.are_sound(sight.camera, sight.mask.width, sight.mask.height)
+  claim is_part_of(result, sight.mask)
+  claim if is_sound {
+    every point: Point {
+      if tree.keeps(root, point) { not may_fall_on(result, sight.camera, point) }
+    }
+  }
+
   camera = sight.camera
   var left = copy sight.mask, pieces = List<Piece>()
   if tree is not :leaf(:excluded) { pieces.push(Piece { node: tree, cell: root }) }
 
-  for level in 0..=max_depth {
+  for level in 0..max_depth + 1 {
+    invariant is_part_of(left, sight.mask) and are_at(level, pieces)
+    invariant if is_sound {
+      every point: Point {
+        if tree.keeps(root, point) and may_fall_on(left, camera, point) { one_keeps(pieces, point) }
+      }
+    }
+
     may_cut = level < max_depth and (level <= depth or pieces.size <= max_pieces)
     var next = List<Piece>()
-    for piece in pieces {
-      Piece { node, cell } = piece
-      footprint = camera.footprint(cell)
-      reach = reach_in(left, camera, cell, footprint) else continue
-      if left.is_all(reach, false) { continue }
-
-      if node is :split(children) {
-        for octant, child in children {
-          if child is not :leaf(:excluded) {
-            next.push(Piece { node: child, cell: cell.child(octant) })
+    for at, piece in pieces {
+      invariant is_part_of(left, sight.mask) and are_at(level + 1, next)
+      invariant if is_sound {
+        every point: Point {
+          if tree.keeps(root, point) and may_fall_on(left, camera, point) {
+            one_keeps(pieces[at..], point) or one_keeps(next, point)
           }
         }
-      } else if may_cut and is_beside(camera, cell) {
-        for octant in 0..8 { next.push(Piece { node, cell: cell.child(octant) }) }
-      } else if footprint is none {
-        left.erase(reach)
-      } else {
-        Shadow.new(camera, cell, left).erase_from(edit left, reach)
       }
+
+      erase_or_split(piece, camera, may_cut, edit left, edit next)
     }
 
     pieces = next
@@ -52,8 +73,90 @@ internal fn find(sight: Sight, tree: Node, depth: Level) -> Mask {
   left
 }
 
+// Erases the piece's shadow from `left`, or else adds its parts to `next`.
+fn erase_or_split(
+  piece: Piece,
+  camera: Camera,
+  may_cut: Bool,
+  edit left: Mask,
+  edit next: List<Piece>,
+) {
+  from piece
+
+  claim is_part_of(left, old left)
+  claim if are_at(piece.cell.level + 1, old next) { are_at(piece.cell.level + 1, next) }
+  claim every point: Point {
+    if one_keeps(old next, point) { one_keeps(next, point) }
+  }
+
+  claim if shadows.are_sound(camera, left.width, left.height) {
+    every point: Point {
+      if piece.node.keeps(piece.cell, point) and may_fall_on(left, camera, point) {
+        one_keeps(next, point)
+      }
+    }
+  }
+
+  Piece { node, cell } = piece
+  prove every point: Point {
+    if node.keeps(cell, point) { cell.holds(point) }
+  } by {
+    octree.a_leaf_is_in_its_cube(node, cell, point, :certain)
+    octree.a_leaf_is_in_its_cube(node, cell, point, :undecided)
+  }
+
+  footprint = camera.footprint(cell)
+  reach = reach_in(left, camera, cell, footprint) else return
+  if left.is_all(reach, false) { return }
+
+  if node is :split(_) or may_cut and is_beside(camera, cell) {
+    split(piece, edit next)
+  } else if footprint is none {
+    left.erase(reach)
+  } else {
+    Shadow.new(camera, cell, left.width, left.height).erase_from(edit left, reach)
+  }
+}
+
+// Adds the parts of a piece that aren't excluded.
+fn split(piece: Piece, edit next: List<Piece>) {
+  from piece
+
+  claim if are_at(piece.cell.level + 1, old next) { are_at(piece.cell.level + 1, next) }
+  claim every point: Point {
+    if one_keeps(old next, point) or piece.node.keeps(piece.cell, point) { one_keeps(next, point) }
+  } by {
+    octree.a_part_keeps_it(piece.node, piece.cell, point)
+  }
+
+  for octant in 0..8 {
+    invariant piece.cell.level < max_depth or octant == 0
+    invariant if are_at(piece.cell.level + 1, old next) { are_at(piece.cell.level + 1, next) }
+    invariant every point: Point {
+      if one_keeps(old next, point)
+          or any done in 0..octant { piece.node.part(done).keeps(piece.cell.child(done), point) } {
+        one_keeps(next, point)
+      }
+    }
+
+    cell = piece.cell.child(octant)
+    node = piece.node.part(octant)
+    if node is not :leaf(:excluded) { next.push(Piece { node, cell }) }
+  }
+}
+
 // Returns a block of the frame that has every pixel on which the cube might fall, if there are any.
 fn reach_in(frame: Mask, camera: Camera, cell: Cell, footprint: Rect?) -> Rect? {
+  proved require footprint == camera.footprint(cell)
+
+  claim every point: Point, image: Image {
+    if cell.holds(point)
+        and camera.may_take(point, image)
+        and image.is_in_frame(frame.width, frame.height) {
+      result is some(rect) and rect.has(image.column(), image.row())
+    }
+  }
+
   if footprint is some(rect) { return frame.clip(rect) }
   if camera.misses(cell, frame.width, frame.height) { return none }
   Rect { left: 0, top: 0, right: frame.width - 1, bottom: frame.height - 1 }

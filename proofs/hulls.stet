@@ -206,3 +206,80 @@ internal proof fn the_cubes_add_up(hull: Hull, cubes: [Cube]) {
   octree.the_leaves_add_up(hull.tree, root, :certain, hull.depth)
   octree.the_leaves_add_up(hull.tree, root, :undecided, hull.depth)
 }
+
+proof fn the_true_image_misses(hull: Hull, pixels: Mask, projection: Projection, camera: Camera) {
+  require camera.stands_for(projection, hull.grid.box)
+
+  claim if every point: Point {
+    if hull.tree.keeps(root, point) { not unexplained.may_fall_on(pixels, camera, point) }
+  } {
+    hull.misses(pixels, projection)
+  } by {
+    prove every position: Position {
+      if hull.tree.keeps(root, hull.grid.box.point_of(position)) {
+        not cameras.image_of(position, projection).is_on(pixels)
+      }
+    } by {
+      point = hull.grid.box.point_of(position)
+      octree.a_leaf_is_in_its_cube(hull.tree, root, point, :certain)
+      octree.a_leaf_is_in_its_cube(hull.tree, root, point, :undecided)
+      prove camera.may_take(point, cameras.image_of(position, projection))
+      prove not unexplained.may_fall_on(pixels, camera, point)
+    }
+  }
+}
+
+// Says whether this is a cube of the grid that falls on none of the pixels, with its faces rounded
+// outward.
+internal spec fn Cube.misses(self, pixels: Mask, projection: Projection, box: Bounds) -> Bool {
+  any cell: Cell {
+    cell.level == @level and @bounds.encloses(cell, box) and all_miss(cell, pixels, projection, box)
+  }
+}
+
+spec fn all_miss(cell: Cell, pixels: Mask, projection: Projection, box: Bounds) -> Bool {
+  every position: Position {
+    if cell.holds(box.point_of(position)) {
+      not cameras.image_of(position, projection).is_on(pixels)
+    }
+  }
+}
+
+internal proof fn each_cube_misses(
+  hull: Hull,
+  cubes: [Cube],
+  pixels: Mask,
+  projection: Projection,
+) {
+  require hull.are_the_cubes(cubes), hull.misses(pixels, projection)
+
+  spec box = hull.grid.box
+  claim every i, cube in cubes { cube.misses(pixels, projection, box) } by {
+    leaf = hull.leaves()[i]
+    prove every position: Position {
+      if leaf.cell.holds(box.point_of(position)) {
+        not cameras.image_of(position, projection).is_on(pixels)
+      }
+    } by {
+      octree.the_leaves_have_it(hull.tree, root, box.point_of(position), leaf.state)
+    }
+
+    prove all_miss(leaf.cell, pixels, projection, box)
+  }
+}
+
+internal proof fn what_stays_misses(
+  hull: Hull,
+  views: [View],
+  box: Bounds,
+  pixels: Mask,
+  projection: Projection,
+) {
+  require hull.is_true_to(views, box), hull.misses(pixels, projection)
+
+  claim every position: Position {
+    if stays(position, views, box) { not cameras.image_of(position, projection).is_on(pixels) }
+  } by {
+    octree.the_owner_has_it(hull.tree, root, hull.depth, box.point_of(position))
+  }
+}

@@ -288,9 +288,14 @@ proof fn later_leaves_add_up(
   }
 }
 
-// A node that isn't split stands for each of its cube's children too.
-internal spec fn Node.part(self, octant: Octant) -> Node {
-  if self is :split(children) { children[octant] } else { self }
+internal proof fn a_part_keeps_it(node: Node, cell: Cell, point: Point) {
+  require cell.level < max_depth
+
+  claim if node.keeps(cell, point) {
+    any octant in 0..8 { node.part(octant).keeps(cell.child(octant), point) }
+  }
+
+  cells.children_fill_the_cube(cell, point)
 }
 
 internal proof fn the_parts_add_up(node: Node, state: State, levels: Int) {
