@@ -19,6 +19,7 @@ test "any byte but 0 is the object" {
 test "a mask of the wrong shape is refused" {
   expect Mask.parse("") fails :bad_size(0, 0)
   expect Mask.parse("##\n#") fails :bad_row(1)
+  expect Mask.parse("#\n##") fails :bad_row(1)
   expect Mask.parse("#x") fails :bad_row(0)
   expect Mask.from_bytes(2, 2, [1, 1, 1]) fails :wrong_pixel_count(4, 3)
   expect Mask.from_bytes(-1, -1, [1]) fails :bad_size(-1, -1)
@@ -52,4 +53,13 @@ test "erasing clears just its block, across words" {
   var mask = Mask.filled_by(200, 4, (_, _) => true)
   mask.erase(Rect { left, top: 1, right, bottom: 2 })
   expect mask == Mask.filled_by(200, 4, (x, y) => not (left <= x <= right and 1 <= y <= 2))
+}
+
+test "a mask of any width counts its pixels, and reads back from its drawing" (seed: u64) {
+  var rng = random.new(seed)
+  (width, height) = (1 + rng.below(200), 1 + rng.below(3))
+  pixels = List.filled_by(width * height, _ => u8(rng.below(2)))
+  mask = Mask.from_bytes(width, height, pixels)
+  expect mask.count() == pixels.count(pixel => pixel == 1)
+  expect Mask.parse(mask.text()) == mask
 }

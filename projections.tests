@@ -50,3 +50,31 @@ test "a camera needs a direction and a scale" {
   expect Projection.perspective(from_front, scale, 8, 8) fails :bad_scale
   expect Projection.orthographic(from_front, scale, 8, 8) fails :bad_scale
 }
+
+// Looks down and along +x, so -y is to the right. Its `up` isn't square to its line of sight.
+const from_above = Pose {
+  eye: vec3(-2.0, 2.0, 7.0),
+  target: vec3(1.0, 2.0, 3.0),
+  up: vec3(0.0, 0.0, 9.0),
+}
+
+test "a tilted camera keeps lengths and angles, about the middle of an odd frame" {
+  // The target is 5 away, so both cameras have 10 pixels to the unit there.
+  camera = if each(true, false) {
+    Projection.perspective(from_above, 50.0, 101, 61)
+  } else {
+    Projection.orthographic(from_above, 10.0, 101, 61)
+  }
+
+  (right, up) = each((0.0, 0.0), (2.0, 0.0), (-1.0, 3.0))
+  point = from_above.target + vec3(0.0, -1.0, 0.0) * right + vec3(0.8, 0.0, 0.6) * up
+  (x, y) = try camera.project(point)
+  expect x.is_near(50.5 + 10.0 * right, 1e-12) and y.is_near(30.5 - 10.0 * up, 1e-12)
+}
+
+test "a camera may look along any axis, with the origin behind it" {
+  var w = [0.0, 0.0, 0.0, -1.0]
+  w[each(0..3)] = each(1.0, -1.0)
+  rows = [[1.0, 2.0, 3.0, 4.0], [5.0, 6.0, 7.0, 8.0], w]
+  expect Projection.from_rows(rows).rows == rows
+}

@@ -52,6 +52,19 @@ test "a shadow erases the pixels that it only touches, on all four sides" {
     """
 }
 
+test "a shadow leaves the pixels that it only just misses" {
+  gap = 1e-8
+  expect erased([2.0 - 2.0 * gap, 0.0, 0.0, 3.0 + gap], [0.0, 2.0 - 2.0 * gap, 0.0, 2.0 + gap])
+    == """
+      ########
+      ########
+      ###..###
+      ###..###
+      ########
+      ########
+      """
+}
+
 fn exactly(row: [F64; 4], point: [F64; 3]) -> Exact {
   var sum = Exact.of(row[3])
   for axis in 0..3 {

@@ -188,6 +188,7 @@ test "one pixel of the widest masks is carved at the deepest level" {
   )
   expect (hull.lower_count, hull.upper_count) == (15 * 15 * 15, 17 * 17 * 17)
   expect hull.unexplained.all(gaps => gaps.count() == 0)
+  expect hull.cubes().count(cube => cube.state is :undecided) == 17 * 17 * 17 - 15 * 15 * 15
 }
 
 // The model again, for numbers whose products would overflow or be rounded away.
@@ -268,4 +269,23 @@ test "a face that has no exact float is rounded outward" {
   expect cubes.size == 8
   expect cubes[0].bounds == Bounds { low, high: low + 0.25 }
   expect cubes[7].bounds == Bounds { low: low + 0.125, high: low + 0.375 }
+}
+
+test "eight children that are each certain come back as one cube" {
+  // The box's shadow is a diagonal band. The block around it has background, but theirs don't.
+  rows = [[3.5, 0.0, 0.0, 0.25], [3.5, 0.0, 0.0, 0.25], [0.0, 0.0, 0.0, 1.0]]
+  view = View { mask: Mask.parse("###.\n####\n####\n.###"), projection: Projection.from_rows(rows) }
+  expect carve([view], unit_box, 0).lower_count == 0
+  expect carve([view], unit_box, 3).cubes()
+    == [Cube { bounds: unit_box, level: 0, state: :certain }]
+}
+
+test "a certain cube's rounded face may be past an outline, where state_at is still right" {
+  far = 1e15  // Floats are an eighth apart here, and the outline is a third of the way along.
+  box = Bounds { low: vec3(far, far, far), high: vec3(far, far, far) + 1.0 }
+  rows = [[3.0, 0.0, 0.0, 0.0 - 3.0 * far], [0.0, 0.0, 0.0, 0.5], [0.0, 0.0, 0.0, 1.0]]
+  hull = carve([View { mask: Mask.parse("#..."), projection: Projection.from_rows(rows) }], box, 4)
+  point = box.low + 0.375
+  expect hull.cubes().any(cube => cube.state is :certain and holds(cube.bounds, point))
+  expect hull.state_at(point) == :undecided
 }

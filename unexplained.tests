@@ -54,6 +54,39 @@ test "a camera that sees nearly half of space doesn't take forever" {
   expect unexplained_from(vec3(0.5, 0.5, 0.5), 1e-9) == "....."
 }
 
+test "a cube beside the camera only explains its own side, among thousands of others" {
+  // The stripes leave every cube undecided.
+  stripes = flat_view(0, 1, Mask.filled_by(128, 1, (x, _) => x % 2 == 0))
+  eye = vec3(-0.001, 0.01, 0.5)
+  pose = Pose { eye, target: eye + vec3(0.0, 1.0, 0.0), up: vec3(0.0, 0.0, 1.0) }
+  view = View { mask: Mask.parse("#####"), projection: Projection.perspective(pose, 0.5, 5, 1) }
+  expect carve([view, stripes], unit_box, 5).unexplained[0].text() == "##..."
+}
+
+test "in the widest frame, what's explained is right to a twentieth of a pixel" {
+  // The box reaches from just inside column 2 to just inside the last column but one, or the last.
+  (end, expected) = each((65_533.95, 3), (65_534.05, 2))
+  rows = [[end - 2.05, 0.0, 0.0, 2.05], [0.0, 0.5, 0.0, 0.25], [0.0, 0.0, 0.0, 1.0]]
+  view = View {
+    mask: Mask.filled_by(65_535, 1, (_, _) => true),
+    projection: Projection.from_rows(rows),
+  }
+
+  gaps = carve([view], unit_box, 2).unexplained[0]
+  expect gaps.count() == expected and gaps.has(1, 0) and not gaps.has(2, 0)
+}
+
+test "cubes of the deepest level explain pixels too" {
+  // The box is one of those cubes across, and the second view keeps only one of its ends.
+  thin = 1.0 / F64(1 << 20)
+  rows = [[0.0, 2.0 / thin, 0.0, 1.5], [0.0, 0.0, 0.0, 0.5], [0.0, 0.0, 0.0, 1.0]]
+  view = View { mask: Mask.parse("#####"), projection: Projection.from_rows(rows) }
+  end = flat_view(0, 1, Mask.filled_by(65_535, 1, (x, _) => x == 0))
+  hull = carve([view, end], Bounds { ..unit_box, high: vec3(1.0, thin, thin) }, 20)
+  expect hull.cubes().all(cube => cube.level == 20)
+  expect hull.unexplained[0].text() == "#...#"
+}
+
 // The plain model cuts each of a cube's faces down to what's in the pixel's pyramid of rays. The
 // pixel is first grown by `slack` on each side.
 fn falls_on(view: View, box: Bounds, x: Int, y: Int, slack: F64) -> Bool {
