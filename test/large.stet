@@ -1,0 +1,61 @@
+// Carves a ball from large pictures, on all cores, and checks the answer against the ball itself.
+// One picture has a bird in it, which is all that should be unexplained.
+
+import math { tau }
+import random
+import silhouettes { Bounds, Mask, Pose, Projection, View }
+import vectors { vec3 }
+
+const side = 2048
+const depth = 9
+const view_count = 12
+const box = Bounds { low: vec3(-1.3, -1.1, -1.2), high: vec3(1.1, 1.2, 1.05) }
+
+fn main() -> u8 {
+  // From 4 away, a ball of radius 1 is a disc. The mask has every pixel that the disc touches.
+  focal_length = 1.5 * F64(side)
+  radius = focal_length / F64(15.0).sqrt() + 0.71
+  middle = F64(side - 1) / 2.0
+  disc = Mask.filled_by(side, side, (x, y) => (F64(x) - middle).hypot(F64(y) - middle) < radius)
+  bird = Mask.filled_by(side, side, (x, y) => 250 <= x < 390 and 260 <= y < 330)
+
+  var views = List.filled_by(view_count, i => {
+    (turn, tilt) = (tau * F64(i) / F64(view_count), 0.6 * F64(i % 3 - 1))
+    eye = vec3(turn.cos() * tilt.cos(), turn.sin() * tilt.cos(), tilt.sin()) * 4.0
+    pose = Pose { eye, target: vec3(0.0, 0.0, 0.0), up: vec3(0.0, 0.0, 1.0) }
+    View { mask: disc, projection: Projection.perspective(pose, focal_length, side, side) }
+  })
+
+  views[0].mask = Mask.filled_by(side, side, (x, y) => disc.has(x, y) or bird.has(x, y))
+  hull = silhouettes.carve(views, box, depth)
+
+  var rng = random.new(1), lost = 0, kept = 0
+  for _ in 0..20_000 {
+    direction = (vec3(rng.float(), rng.float(), rng.float()) - 0.5).normalize() else continue
+    lost += Int(hull.state_at(direction) is :excluded)
+    kept += Int(hull.state_at(direction * 1.15) is not :excluded)
+  }
+
+  var count = 0
+  hull.each_cube(cube => count += Int(8).pow(depth - cube.level))
+
+  ball = 2.0 * tau / 3.0
+  checks = [
+    ("the ball's surface stays", lost == 0),
+    ("what's well outside the ball is carved", kept == 0),
+    ("the upper bound is just over the ball's volume", ball < hull.upper_volume() < 1.05 * ball),
+    (
+      "the lower bound is close to the upper",
+      0.96 < hull.lower_volume() / hull.upper_volume() < 1.0,
+    ),
+    ("the cubes add up to the upper count", count == hull.upper_count),
+    ("just the bird is unexplained", hull.unexplained[0] == bird),
+    ("the other pictures are explained", hull.unexplained[1..].all(gaps => gaps.count() == 0)),
+  ]
+
+  for (rule, holds) in checks {
+    if not holds { Log.line("this is false: {rule}") }
+  }
+
+  u8(checks.any(check => not check.1))
+}
