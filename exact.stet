@@ -4,7 +4,7 @@
 part proofs/exact
 
 import big { Integer }
-import ./floats { is_at_least, is_at_most, tick, ticks, two_to }
+import ./floats { is_at_most, is_rounded_down, is_rounded_up, tick, ticks, two_to }
 
 // The number mantissa * 2^exponent.
 internal type Exact { mantissa: Integer, exponent: Int }
@@ -154,16 +154,27 @@ internal fn Exact.ceil_div(self, divisor: Exact) -> Int {
 // Returns the greatest float that's no more than this number.
 internal fn Exact.round_down(self) -> F64 {
   claim every unit: Int {
-    if @is_whole_in(unit) and unit <= tick { is_at_most(result, @count(unit), two_to(tick - unit)) }
+    if @is_whole_in(unit) and unit <= tick {
+      is_rounded_down(result, @count(unit), two_to(tick - unit))
+    }
   }
 
-  if @mantissa.is_zero() { return 0.0 }
+  if @mantissa.is_zero() {
+    proof floats.zero_rounds_to_itself()
+    return 0.0
+  }
 
   // This is the value of a float's last bit, which stops shrinking among the subnormals.
   last_bit = max(@bit_length() - 53, tick)
   whole = @floor(-last_bit)
+  proof the_floor_has_53_bits(
+    @mantissa.value(),
+    @mantissa.magnitude.bit_length(),
+    @exponent - last_bit,
+    whole,
+  )
   rounded = floats.join_down(whole, last_bit)
-  proof a_float_under_the_floor_is_under(self, whole, last_bit, rounded)
+  proof the_floor_is_the_nearest_float(self, whole, last_bit, rounded)
   rounded
 }
 
@@ -171,12 +182,19 @@ internal fn Exact.round_down(self) -> F64 {
 internal fn Exact.round_up(self) -> F64 {
   claim every unit: Int {
     if @is_whole_in(unit) and unit <= tick {
-      is_at_least(result, @count(unit), two_to(tick - unit))
+      is_rounded_up(result, @count(unit), two_to(tick - unit))
     }
   }
 
   opposite = @negated().round_down()
-  proof floats.negating_negates_ticks(opposite)
+  prove every unit: Int {
+    if @is_whole_in(unit) and unit <= tick {
+      is_rounded_up(0.0 - opposite, @count(unit), two_to(tick - unit))
+    }
+  } by {
+    floats.rounding_up_mirrors_rounding_down(opposite, @count(unit), two_to(tick - unit))
+  }
+
   0.0 - opposite
 }
 

@@ -38,6 +38,20 @@ internal spec fn is_at_least(x: F64, count: Int, scale: Int) -> Bool {
   x == F64.infinity() or x.is_finite() and ticks(x) * scale >= count
 }
 
+// Says whether x is the greatest float that's no more than count / scale ticks.
+internal spec fn is_rounded_down(x: F64, count: Int, scale: Int) -> Bool {
+  is_at_most(x, count, scale) and every other: F64 {
+    if is_at_most(other, count, scale) { other <= x }
+  }
+}
+
+// Says whether x is the least float that's no less than count / scale ticks.
+internal spec fn is_rounded_up(x: F64, count: Int, scale: Int) -> Bool {
+  is_at_least(x, count, scale) and every other: F64 {
+    if is_at_least(other, count, scale) { other >= x }
+  }
+}
+
 // Returns the mantissa and the exponent for which x is mantissa * 2^exponent.
 internal fn split(x: F64) -> (Int, Int) {
   require x.is_finite()
@@ -59,7 +73,14 @@ internal fn join_down(mantissa: Int, exponent: Int) -> F64 {
   require exponent >= tick, -2 * leading_bit <= mantissa <= 2 * leading_bit
   require exponent == tick or mantissa.abs() >= leading_bit
 
-  claim is_at_most(result, mantissa * two_to(exponent - tick), 1)
+  spec count = mantissa * two_to(exponent - tick)
+  claim is_at_most(result, count, 1)
+  claim every other: F64 {
+    if is_at_most(other, count, 1) { other <= result }
+  } by {
+    ticks_keep_the_order(result, other)
+    ticks_keep_the_order(other, -F64.max_value())
+  }
 
   // The mantissa's leading bit carries into the exponent's field.
   bits = i128(exponent - tick) * leading_bit + mantissa.abs()

@@ -6,7 +6,7 @@ import big
 import vectors { Axis, Vec3, vec3 }
 import ./cells { Cell, Corner, Extent, Level, Point, max_depth, root, span }
 import ./exact { Exact }
-import ./floats { is_at_least, is_at_most, tick, ticks, two_to }
+import ./floats { is_at_least, is_at_most, is_rounded_down, is_rounded_up, tick, ticks, two_to }
 
 // A box whose faces are parallel to the axes, and are part of it.
 pub data Bounds { low: Vec3<F64>, high: Vec3<F64> }
@@ -159,14 +159,27 @@ internal spec fn Planes.are_of(self, box: Bounds) -> Bool {
   every key, around in @known { 0 <= key.0 < 3 and is_around(around, box, key.0, key.1) }
 }
 
-// Says whether the plane at this grid coordinate is between the two floats.
+// Where the plane at a grid coordinate is, in ticks / span.
+spec fn Bounds.plane(self, axis: Axis, coordinate: Int) -> Int {
+  ticks(@low.component(axis)) * span + @longest_side() * coordinate
+}
+
 spec fn is_around(around: (F64, F64), box: Bounds, axis: Axis, coordinate: Int) -> Bool {
-  is_between(
-    around.0,
-    around.1,
-    ticks(box.low.component(axis)) * span + box.longest_side() * coordinate,
-    span,
-  )
+  is_rounded_down(around.0, box.plane(axis, coordinate), span)
+    and is_rounded_up(around.1, box.plane(axis, coordinate), span)
+}
+
+// Says whether these are the faces of a cube on the grid over `box`, each rounded outward to the
+// nearest float.
+internal spec fn Bounds.are_of(self, cell: Cell, box: Bounds) -> Bool {
+  are_faces(@low.x, @high.x, box, 0, cell.x, cell.side())
+    and are_faces(@low.y, @high.y, box, 1, cell.y, cell.side())
+    and are_faces(@low.z, @high.z, box, 2, cell.z, cell.side())
+}
+
+spec fn are_faces(below: F64, above: F64, box: Bounds, axis: Axis, low: Int, side: Int) -> Bool {
+  is_rounded_down(below, box.plane(axis, low), span)
+    and is_rounded_up(above, box.plane(axis, low + side), span)
 }
 
 // Says whether these bounds have every point of a cube on the grid over `box`.
@@ -180,14 +193,14 @@ internal spec fn Bounds.encloses(self, cell: Cell, box: Bounds) -> Bool {
 internal fn Grid.bounds_of(self, cell: Cell, edit planes: Planes) -> Bounds {
   proved require planes.are_of(@box)
 
-  claim planes.are_of(@box) and result.encloses(cell, @box)
+  claim planes.are_of(@box) and result.are_of(cell, @box) and result.encloses(cell, @box)
 
   low = [cell.x, cell.y, cell.z]
   var below = [0.0; 3], above = [0.0; 3]
   for axis in 0..3 {
     invariant planes.are_of(@box)
     invariant every done in 0..axis {
-      is_outside_of(below[done], above[done], @box, done, low[done], cell.side())
+      are_faces(below[done], above[done], @box, done, low[done], cell.side())
     }
 
     below[axis] = @plane(axis, low[axis], edit planes).0

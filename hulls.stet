@@ -258,6 +258,7 @@ spec fn Hull.are_first_cubes(self, cubes: [Cube]) -> Bool {
     leaf = @leaves()[i]
     cube.state == leaf.state
       and cube.level == leaf.cell.level
+      and cube.bounds.are_of(leaf.cell, @grid.box)
       and cube.bounds.encloses(leaf.cell, @grid.box)
   }
 }

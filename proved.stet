@@ -3,7 +3,7 @@
 
 import vectors { Vec3 }
 import ./cameras { Camera, image_of }
-import ./cells { root }
+import ./cells { Level, root }
 import ./floats { is_at_least, is_at_most }
 import ./grids { Grid, Position, is_finite, position_of, volume_scale }
 import ./hulls { count_in, count_inside, count_to_cover, stays }
@@ -45,6 +45,33 @@ pub proof fn a_points_state_is_right(views: [View], box: Bounds, depth: Int, poi
   if carve(views, box, depth) returns hull and box.holds(position_of(point)) {
     hulls.a_certain_point_stays(position_of(point), hull, views, box)
   }
+}
+
+// Rule 3. The new views can go anywhere in the list, and the old ones can be in another order.
+pub proof fn more_views_never_raise_the_upper_bound(
+  few: [View],
+  many: [View],
+  box: Bounds,
+  depth: Int,
+) {
+  require every view in few {
+    any other in many { identical(view, other) }
+  }
+
+  claim if carve(few, box, depth) returns before and carve(many, box, depth) returns after {
+    after.upper_count <= before.upper_count
+  }
+
+  hulls.more_views_leave_less(few, many, box, depth)
+}
+
+// Rule 3. Eight of the finer carving's smallest cubes make one of the coarser's.
+pub proof fn another_level_never_raises_the_upper_bound(views: [View], box: Bounds, depth: Level) {
+  claim if carve(views, box, depth) returns before and carve(views, box, depth + 1) returns after {
+    after.upper_count <= 8 * before.upper_count
+  }
+
+  hulls.another_level_leaves_less(views, box, depth)
 }
 
 // Rule 4.

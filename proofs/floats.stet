@@ -32,3 +32,41 @@ internal proof fn ticks_keep_the_order(a: F64, b: F64) {
   more_bits_are_more(0, of_a)
   more_bits_are_more(0, of_b)
 }
+
+// A float with a full mantissa and the next one have no other between them.
+internal proof fn no_float_is_between(x: F64, whole: Int, shift: Int) {
+  require shift >= 0, -2 * leading_bit <= whole < 2 * leading_bit
+  require shift == 0 or whole >= leading_bit or whole < -leading_bit
+
+  claim not (whole * two_to(shift) < ticks(x) < (whole + 1) * two_to(shift))
+
+  size = if whole < 0 { -whole - 1 } else { whole }
+  bits = Int(x.bits()) % (1 << 63)
+  packing_keeps_the_value(size, shift)
+  packing_keeps_the_value(size + 1, shift)
+  more_bits_are_more(0, bits)
+  more_bits_are_more(bits, shift * leading_bit + size)
+  more_bits_are_more(shift * leading_bit + size + 1, bits)
+}
+
+internal proof fn rounding_up_mirrors_rounding_down(x: F64, count: Int, scale: Int) {
+  require is_rounded_down(x, -count, scale)
+
+  claim is_at_least(0.0 - x, count, scale) by { negating_negates_ticks(x) }
+  claim every other: F64 {
+    if is_at_least(other, count, scale) { other >= 0.0 - x }
+  } by {
+    negating_negates_ticks(other)
+    prove is_at_most(0.0 - other, -count, scale)
+    prove 0.0 - other <= x
+  }
+}
+
+internal proof fn zero_rounds_to_itself() {
+  claim ticks(0.0) == 0
+  claim every other: F64 {
+    if other.is_finite() and ticks(other) <= 0 { other <= 0.0 }
+  } by {
+    ticks_keep_the_order(0.0, other)
+  }
+}

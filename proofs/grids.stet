@@ -56,20 +56,6 @@ proof fn compares_as_ticks(low: F64, x: F64, high: F64) {
   floats.ticks_keep_the_order(high, x)
 }
 
-// Says whether two floats are outside of a cube's two faces on this axis.
-spec fn is_outside_of(
-  below: F64,
-  above: F64,
-  box: Bounds,
-  axis: Axis,
-  low: Int,
-  side: Int,
-) -> Bool {
-  origin = ticks(box.low.component(axis)) * span
-  is_at_most(below, origin + box.longest_side() * low, span)
-    and is_at_least(above, origin + box.longest_side() * (low + side), span)
-}
-
 proof fn between_the_faces(
   below: F64,
   above: F64,
@@ -80,7 +66,7 @@ proof fn between_the_faces(
   count: Int,
   scale: Int,
 ) {
-  require box.longest_side() > 0, scale > 0, is_outside_of(below, above, box, axis, low, side)
+  require box.longest_side() > 0, scale > 0, are_faces(below, above, box, axis, low, side)
   require low * (box.longest_side() * scale)
     <= (count - ticks(box.low.component(axis)) * scale) * span
     <= (low + side) * (box.longest_side() * scale)
@@ -89,10 +75,7 @@ proof fn between_the_faces(
 }
 
 proof fn outer_faces_enclose_the_cube(bounds: Bounds, cell: Cell, box: Bounds) {
-  require box.longest_side() > 0
-  require is_outside_of(bounds.low.x, bounds.high.x, box, 0, cell.x, cell.side())
-  require is_outside_of(bounds.low.y, bounds.high.y, box, 1, cell.y, cell.side())
-  require is_outside_of(bounds.low.z, bounds.high.z, box, 2, cell.z, cell.side())
+  require box.longest_side() > 0, bounds.are_of(cell, box)
 
   claim every position: Position {
     if cell.holds(box.point_of(position)) { bounds.holds(position) }

@@ -49,7 +49,7 @@ internal proof fn some_cube_holds(position: Position, hull: Hull, cubes: [Cube])
 // Says whether this is a cube of the grid whose points all stay, with its faces rounded outward.
 internal spec fn Cube.stays(self, views: [View], box: Bounds) -> Bool {
   any cell: Cell {
-    cell.level == @level and @bounds.encloses(cell, box) and all_stay(cell, views, box)
+    cell.level == @level and @bounds.are_of(cell, box) and all_stay(cell, views, box)
   }
 }
 
@@ -83,13 +83,7 @@ internal proof fn a_certain_point_stays(
   octree.the_owner_has_it(hull.tree, root, hull.depth, box.point_of(position))
 }
 
-// The new views can go anywhere in the list, and the old ones can be in another order.
-pub proof fn more_views_never_raise_the_upper_bound(
-  few: [View],
-  many: [View],
-  box: Bounds,
-  depth: Int,
-) {
+internal proof fn more_views_leave_less(few: [View], many: [View], box: Bounds, depth: Int) {
   require every view in few {
     any other in many { identical(view, other) }
   }
@@ -113,8 +107,7 @@ pub proof fn more_views_never_raise_the_upper_bound(
   }
 }
 
-// Eight of the finer carving's smallest cubes make one of the coarser's.
-pub proof fn another_level_never_raises_the_upper_bound(views: [View], box: Bounds, depth: Level) {
+internal proof fn another_level_leaves_less(views: [View], box: Bounds, depth: Level) {
   claim if Hull.new(views, box, depth) returns before
       and Hull.new(views, box, depth + 1) returns after {
     after.upper_count <= 8 * before.upper_count
@@ -233,7 +226,7 @@ proof fn the_true_image_misses(hull: Hull, pixels: Mask, projection: Projection,
 // outward.
 internal spec fn Cube.misses(self, pixels: Mask, projection: Projection, box: Bounds) -> Bool {
   any cell: Cell {
-    cell.level == @level and @bounds.encloses(cell, box) and all_miss(cell, pixels, projection, box)
+    cell.level == @level and @bounds.are_of(cell, box) and all_miss(cell, pixels, projection, box)
   }
 }
 
