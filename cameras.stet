@@ -144,7 +144,6 @@ fn on_grid(row: [F64; 4], grid: Grid) -> [Exact; 4] {
   constant = Exact.of(row[3])
   proof exact.in_a_finer_unit(constant, tick, 2 * tick)
   offset = at_origin.plus(constant)
-  prove offset.equals(product(row, grids.position_of(grid.box.low)), 2 * tick)
   proof grids.in_steps(offset, 2 * tick)
   [x.times(grid.step), y.times(grid.step), z.times(grid.step), offset]
 }

@@ -135,10 +135,6 @@ internal fn Grid.locate(self, point: Vec3<F64>) -> Corner? {
   proof compares_as_ticks(@box.low.y, point.y, @box.high.y)
   proof compares_as_ticks(@box.low.z, point.z, @box.high.z)
   for axis in 0..3 {
-    invariant every done in 0..axis {
-      @box.low.component(done) <= point.component(done) <= @box.high.component(done)
-    }
-
     if not (@box.low.component(axis) <= point.component(axis) <= @box.high.component(axis)) {
       return none
     }
@@ -198,7 +194,6 @@ internal fn Grid.bounds_of(self, cell: Cell, edit planes: Planes) -> Bounds {
   low = [cell.x, cell.y, cell.z]
   var below = [0.0; 3], above = [0.0; 3]
   for axis in 0..3 {
-    invariant planes.are_of(@box)
     invariant every done in 0..axis {
       are_faces(below[done], above[done], @box, done, low[done], cell.side())
     }

@@ -63,11 +63,6 @@ internal spec fn Hull.state_of(self, position: Position) -> State {
   @tree.state_of(root, @grid.box.point_of(position))
 }
 
-// Says whether a cube in this state holds the point, if its faces aren't rounded.
-internal spec fn Hull.has(self, position: Position, state: State) -> Bool {
-  @tree.has(root, @grid.box.point_of(position), state)
-}
-
 // Says whether every point that stays is kept, and every point that's certain stays.
 internal spec fn Hull.is_true_to(self, views: [View], box: Bounds) -> Bool {
   identical(@grid.box, box) and every position: Position { is_true_at(position, @tree, views, box) }
@@ -268,7 +263,6 @@ pub fn Hull.each_cube(self, visit: fn(Cube)) {
   var planes = Planes {}
   spec var done = 0
   for leaf in @tree.walk() {
-    invariant planes.are_of(@grid.box)
     invariant 0 <= done <= @leaves().size and _rest.remaining() == @leaves()[done..]
 
     bounds = @grid.bounds_of(leaf.cell, edit planes)

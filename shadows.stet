@@ -70,7 +70,6 @@ internal fn Shadow.erase_from(self, edit mask: Mask, within: Rect) {
   }
 
   for y in within.top..within.bottom + 1 {
-    invariant mask.width == old mask.width and mask.height == old mask.height
     invariant every x: Int, row: Int {
       mask.has(x, row)
         == ((old mask).has(x, row) and not (row < y and within.has(x, row) and @has(x, row)))

@@ -46,6 +46,8 @@ internal fn find(sight: Sight, tree: Node, depth: Level) -> Mask {
 
   for level in 0..max_depth + 1 {
     invariant is_part_of(left, sight.mask) and are_at(level, pieces)
+
+    // A point whose pixel hasn't been erased yet is still in some piece.
     invariant if is_sound {
       every point: Point {
         if tree.keeps(root, point) and may_fall_on(left, camera, point) { one_keeps(pieces, point) }
@@ -55,7 +57,6 @@ internal fn find(sight: Sight, tree: Node, depth: Level) -> Mask {
     may_cut = level < max_depth and (level <= depth or pieces.size <= max_pieces)
     var next = List<Piece>()
     for at, piece in pieces {
-      invariant is_part_of(left, sight.mask) and are_at(level + 1, next)
       invariant if is_sound {
         every point: Point {
           if tree.keeps(root, point) and may_fall_on(left, camera, point) {
@@ -101,6 +102,7 @@ fn erase_or_split(
   prove every point: Point {
     if node.keeps(cell, point) { cell.holds(point) }
   } by {
+    // What's kept is in a leaf of either state.
     octree.a_leaf_is_in_its_cube(node, cell, point, :certain)
     octree.a_leaf_is_in_its_cube(node, cell, point, :undecided)
   }
@@ -131,7 +133,6 @@ fn split(piece: Piece, edit next: List<Piece>) {
 
   for octant in 0..8 {
     invariant piece.cell.level < max_depth or octant == 0
-    invariant if are_at(piece.cell.level + 1, old next) { are_at(piece.cell.level + 1, next) }
     invariant every point: Point {
       if one_keeps(old next, point)
           or any done in 0..octant { piece.node.part(done).keeps(piece.cell.child(done), point) } {

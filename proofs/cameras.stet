@@ -57,6 +57,7 @@ proof fn terms_add_up(whole: Row, x: Int, y: Int, z: Int, offset: Int, unit: Int
     (x * point.x + y * point.y + z * point.z + offset * point.scale) * two_to(unit),
   )
 
+  // The error is that of four terms.
   a_term_is_near(whole.x, x, unit, point.x)
   a_term_is_near(whole.y, y, unit, point.y)
   a_term_is_near(whole.z, z, unit, point.z)

@@ -8,12 +8,6 @@ internal proof fn in_a_finer_unit(x: Exact, unit: Int, finer: Int) {
   big.exponents_add(2, x.exponent - unit, unit - finer)
 }
 
-proof fn scaling_keeps_the_order(a: Int, b: Int, factor: Int) {
-  require factor > 0
-
-  claim (a * factor <= b * factor) == (a <= b)
-}
-
 proof fn a_floor_suits_a_finer_unit(whole: Int, m: Int, e: Int, unit: Int) {
   require unit <= e, is_floor(whole, m, e)
 
@@ -23,11 +17,8 @@ proof fn a_floor_suits_a_finer_unit(whole: Int, m: Int, e: Int, unit: Int) {
     big.exponents_add(2, e - unit, unit)
   } else if e >= 0 {
     big.exponents_add(2, e, -unit)
-    prove whole == m * two_to(e)
   } else {
     big.exponents_add(2, -e, e - unit)
-    scaling_keeps_the_order(whole * two_to(-e), m, two_to(e - unit))
-    scaling_keeps_the_order((whole + 1) * two_to(-e), m, two_to(e - unit))
   }
 }
 
@@ -41,21 +32,12 @@ proof fn the_floor_has_53_bits(m: Int, length: Int, shift: Int, whole: Int) {
     whole >= 1 << 52 or whole < -(1 << 52) or is_floor(-whole, -m, shift)
   }
 
-  big.power_of_two_is_shift(52)
-  big.power_of_two_is_shift(53)
   if shift >= 0 {
     big.exponents_add(2, length, shift)
-    big.exponents_add(2, length - 1, shift)
     big.power_of_two_is_monotonic(length + shift, 53)
-    prove whole == m * two_to(shift)
-    prove m.abs() * two_to(shift) < two_to(length) * two_to(shift)
-    prove m.abs() * two_to(shift) >= two_to(length - 1) * two_to(shift)
   } else {
     big.exponents_add(2, 53, -shift)
-    big.exponents_add(2, 52, -shift)
     big.power_of_two_is_monotonic(length, 53 - shift)
-    prove m.abs() < (1 << 53) * two_to(-shift)
-    prove if length + shift == 53 { m.abs() >= (1 << 52) * two_to(-shift) }
   }
 }
 
@@ -87,12 +69,9 @@ proof fn the_floor_is_the_nearest_float(x: Exact, whole: Int, last_bit: Int, rou
       prove x.count(unit) == whole * step * scale
     }
 
-    scaling_keeps_the_order(ticks(rounded), whole * step, scale)
     prove every other: F64 {
       if is_at_most(other, x.count(unit), scale) { is_at_most(other, whole * step, 1) }
     } by {
-      scaling_keeps_the_order(ticks(other), whole * step, scale)
-      scaling_keeps_the_order((whole + 1) * step, ticks(other), scale)
       if last_bit == tick or whole >= 1 << 52 or whole < -(1 << 52) {
         floats.no_float_is_between(other, whole, last_bit - tick)
       }

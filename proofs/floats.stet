@@ -4,19 +4,13 @@ proof fn packing_keeps_the_value(size: Int, shift: Int) {
   require shift >= 0, 0 <= size <= 2 * leading_bit, shift == 0 or size >= leading_bit
 
   claim magnitude(shift * leading_bit + size) == size * two_to(shift)
-
-  prove two_to(shift + 1) == 2 * two_to(shift)
 }
 
 proof fn more_bits_are_more(a: Int, b: Int) {
   claim if 0 <= a < b { 0 <= magnitude(a) < magnitude(b) }
 
   (low, high) = (a / leading_bit, b / leading_bit)
-  if 0 <= a < b and low < high {
-    big.power_of_two_is_monotonic(low, high - 1)
-    prove magnitude(a) < leading_bit * two_to(low)
-    prove magnitude(b) >= leading_bit * two_to(high - 1)
-  }
+  if 0 <= a < b and low < high { big.power_of_two_is_monotonic(low, high - 1) }
 }
 
 internal proof fn negating_negates_ticks(x: F64) {
@@ -29,8 +23,6 @@ internal proof fn ticks_keep_the_order(a: F64, b: F64) {
   (of_a, of_b) = (Int(a.bits()) % (1 << 63), Int(b.bits()) % (1 << 63))
   more_bits_are_more(of_a, of_b)
   more_bits_are_more(of_b, of_a)
-  more_bits_are_more(0, of_a)
-  more_bits_are_more(0, of_b)
 }
 
 // A float with a full mantissa and the next one have no other between them.
@@ -44,7 +36,6 @@ internal proof fn no_float_is_between(x: F64, whole: Int, shift: Int) {
   bits = Int(x.bits()) % (1 << 63)
   packing_keeps_the_value(size, shift)
   packing_keeps_the_value(size + 1, shift)
-  more_bits_are_more(0, bits)
   more_bits_are_more(bits, shift * leading_bit + size)
   more_bits_are_more(shift * leading_bit + size + 1, bits)
 }
@@ -52,13 +43,11 @@ internal proof fn no_float_is_between(x: F64, whole: Int, shift: Int) {
 internal proof fn rounding_up_mirrors_rounding_down(x: F64, count: Int, scale: Int) {
   require is_rounded_down(x, -count, scale)
 
-  claim is_at_least(0.0 - x, count, scale) by { negating_negates_ticks(x) }
+  claim is_at_least(0.0 - x, count, scale)
   claim every other: F64 {
     if is_at_least(other, count, scale) { other >= 0.0 - x }
   } by {
-    negating_negates_ticks(other)
     prove is_at_most(0.0 - other, -count, scale)
-    prove 0.0 - other <= x
   }
 }
 
@@ -66,7 +55,5 @@ internal proof fn zero_rounds_to_itself() {
   claim ticks(0.0) == 0
   claim every other: F64 {
     if other.is_finite() and ticks(other) <= 0 { other <= 0.0 }
-  } by {
-    ticks_keep_the_order(0.0, other)
   }
 }

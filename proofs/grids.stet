@@ -7,7 +7,6 @@ internal proof fn in_steps(x: Exact, unit: Int) {
   claim x.equals(x.count(unit) * span, unit - max_depth)
 
   exact.in_a_finer_unit(x, unit, unit - max_depth)
-  big.power_of_two_is_shift(max_depth)
 }
 
 // Says whether the box's end on this axis is between these two grid coordinates.

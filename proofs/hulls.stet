@@ -24,8 +24,6 @@ proof fn a_sound_tree_is_true(
       } else {
         not sights[i].excludes(point)
       }
-    } by {
-      prove sights[i].camera.may_take(point, cameras.image_of(position, view.projection))
     }
   }
 }
@@ -65,8 +63,6 @@ internal proof fn certain_cubes_stay(hull: Hull, cubes: [Cube], views: [View], b
     } by {
       octree.the_leaves_have_it(hull.tree, root, box.point_of(position), :certain)
     }
-
-    prove all_stay(cell, views, box)
   }
 }
 
@@ -140,7 +136,6 @@ proof fn certain_cubes_are_inside(node: Node, cell: Cell, levels: Int, views: [V
         }
       } by {
         cells.children_fill_the_cube(cell, box.point_of(position))
-        prove node.has(cell, box.point_of(position), :certain)
       }
 
       certain_cubes_are_inside(node.part(octant), cell.child(octant), levels - 1, views, box)
@@ -214,10 +209,10 @@ proof fn the_true_image_misses(hull: Hull, pixels: Mask, projection: Projection,
       }
     } by {
       point = hull.grid.box.point_of(position)
+
+      // What's kept is in a leaf of either state.
       octree.a_leaf_is_in_its_cube(hull.tree, root, point, :certain)
       octree.a_leaf_is_in_its_cube(hull.tree, root, point, :undecided)
-      prove camera.may_take(point, cameras.image_of(position, projection))
-      prove not unexplained.may_fall_on(pixels, camera, point)
     }
   }
 }
@@ -256,8 +251,6 @@ internal proof fn each_cube_misses(
     } by {
       octree.the_leaves_have_it(hull.tree, root, box.point_of(position), leaf.state)
     }
-
-    prove all_miss(leaf.cell, pixels, projection, box)
   }
 }
 

@@ -35,7 +35,6 @@ internal proof fn a_leaf_is_in_its_cube(node: Node, cell: Cell, point: Point, st
   claim if node.has(cell, point, state) { cell.holds(point) }
 
   if node is :split(children) and cell.level < max_depth {
-    cells.children_fill_the_cube(cell, point)
     prove every octant in 0..8 {
       if children[octant].has(cell.child(octant), point, state) { cell.holds(point) }
     } by {
@@ -59,8 +58,6 @@ proof fn children_make_it_sure(children: [Node; 8], cell: Cell, sights: [Sight],
     } by {
       a_leaf_is_in_its_cube(node, cell, point, :certain)
       cells.children_fill_the_cube(cell, point)
-      prove any octant in 0..8 { children[octant].has(cell.child(octant), point, :certain) }
-      prove is_right(:certain, point, undecided_on(cell, sights), extent)
     }
   }
 }
@@ -198,7 +195,6 @@ internal proof fn the_owner_has_it(node: Node, cell: Cell, levels: Int, point: P
 
   if node is :split(children) {
     octant = cell.octant_owning(point)
-    cells.children_fill_the_cube(cell, point)
     the_owner_has_it(children[octant], cell.child(octant), levels - 1, point)
   }
 }
@@ -233,19 +229,10 @@ proof fn later_leaves_have_it(
       and any octant in first..8 { children[octant].has(cell.child(octant), point, state) })
 
   if first < 8 {
+    // The leaves are the first child's, and then the others'.
     the_leaves_have_it(children[first], cell.child(first), point, state)
     later_leaves_have_it(children, cell, first + 1, point, state)
-    one_of_both_has(
-      children[first].leaves(cell.child(first)),
-      leaves_from(children, cell, first + 1),
-      point,
-      state,
-    )
   }
-}
-
-proof fn one_of_both_has(a: [Leaf], b: [Leaf], point: Point, state: State) {
-  claim one_has(a + b, point, state) == (one_has(a, point, state) or one_has(b, point, state))
 }
 
 // The smallest cubes that the leaves in this state are made of.
