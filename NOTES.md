@@ -1,6 +1,10 @@
 # Notes
 
 ## Open questions about the spec
+- **Which gives way, rule 1 or rule 4, when a cube's face has no exact float?** Here a cube's `bounds`
+  are rounded outward, so that they lose no point. Rules 4 and 6 hold for the true cube, but its
+  `bounds` can reach up to one float further, onto background or into a neighbor. That's only
+  noticeable in a box that's tiny beside its distance from the origin. `state_at` is always exact.
 - **Is space that no picture sees "certain"?** Here it is. The carved volume is the part of the box
   that no picture excludes, so it includes unseen space, and both bounds close in on that. With no
   views, the whole box is certain. The other reading, where only space seen inside a silhouette
@@ -22,7 +26,9 @@
 - A cube is judged by the block of pixels around its shadow, so an undecided one may in fact be just
   clear of an outline. Unexplained pixels go by the shadow itself.
 - Undecided cubes explain pixels as certain ones do, and a cube explains a pixel that it only touches.
-  A cube around a camera explains all of that camera's picture.
+  It may also explain one that it misses by the camera's rounding, which is a few hundredths of a
+  pixel when the box fills the widest frame. A cube around a camera explains all of that camera's
+  picture.
 - For a camera that sees nearly half of space, remaining cubes on its plane may be taken to explain
   pixels that they don't fall on.
 - An undecided cube may stick out of a box that isn't a cube, and counts in full. So the upper bound

@@ -62,23 +62,44 @@ million cubes (bench/main.stet). Each extra level takes up to about four times a
 
 ## What's proved
 
-`carve` first puts the box and each matrix on a grid of whole numbers, which rounds them by a bounded
-amount. The proofs start from that grid, and hold for any rounding within the bound.
+proved.stet states the rules about `carve` and what it returns. They hold for every box, matrix, mask
+and depth, and for every point with rational coordinates. Each float is taken at its exact value, so
+no rounding is left out. A point *stays* if it's in the box and no picture shows it, inside its frame
+and in front of its camera, on a background pixel.
 
-- A point of the box is only carved away if some picture shows it, inside its frame and in front of
-  its camera, on a background pixel. So a point inside every silhouette stays, and no picture excludes
-  space outside its frame.
-- A point is only certain if it's in the box and falls on no picture's background.
+- A point that stays is within the bounds of one of the `cubes()`, and `state_at` doesn't call it
+  excluded. So a point inside every silhouette is kept, and no picture excludes space outside its
+  frame. `cubes()` is just what `each_cube` visits.
+- `state_at` only calls a point certain if it stays, and all of a certain cube stays, faces included.
+- A cube's `bounds` are its true faces, each rounded outward to the nearest float. The rules above
+  and below about all of a cube's points are about the true cube, and not the sliver that this adds.
+- `lower_count` and `lower_volume()` are no more than the smallest cubes that are wholly in the carved
+  volume. `upper_count` and `upper_volume()` are no less than those that it takes to cover it. So the
+  carved volume is between the bounds.
+- The cubes add up to the two counts, and undecided ones are all of the smallest size.
 - Adding views, in any order, never raises `upper_count`. Adding a level never makes it more than
   eight times as large, so the space that it counts never grows.
+- An unexplained pixel is in its view's silhouette.
+- No remaining cube falls on an unexplained pixel, and nor does any point that stays, **provided
+  that the shadow of a single cube is drawn correctly.** That drawing is in floats, and is only tested.
+- `carve` fails only for a depth that's out of range, or a box that isn't finite or has no volume.
+- A mask from `from_bytes` or `parse` has the pixels that it was given. For `filled_by`, that's
+  proved for the closures that this project passes, and not for yours.
+
+The proofs are about calls that return. Some indexes, sums and ranges inside the package are checked
+at run time and not proved safe, and nothing limits memory. The proofs rely on the claims of Stet's
+own libraries, and on parallel work giving a plain loop's result.
 
 ## What's only tested
 
-- The way onto the grid and back: that the rounding is within its bound, and that points, cubes and
-  volumes are converted correctly. This is compared with exact arithmetic and with a plain model.
-- That the cubes add up to the two counts, and that the true volume lies between the bounds.
-- That background does get carved, and that the bounds close in as the depth grows.
-- The unexplained pixels, against a model that clips each cube to each pixel's rays.
-- Building masks and projections, and that a mask gives back the pixels that it was given.
+- That one cube's shadow has every pixel that the cube falls on (`shadows.are_sound`). It's compared
+  with exact arithmetic, at points that are within a rounding error of a pixel's corner.
+- That a pixel on which nothing falls does get reported, against a model that clips each cube to each
+  pixel's rays. Reporting none at all would satisfy the proofs.
+- That background does get carved, and that the bounds close in as the depth grows. Calling every
+  cube undecided would satisfy the rules above.
+- That the true cubes don't overlap, and that eight certain siblings come back as one.
+- The matrices that `Projection.perspective` and `Projection.orthographic` make, since the proofs
+  start from a projection's `rows`. So are `Projection.project`, and a mask's `count` and text.
 
-Some indexes and sums inside the package are checked at run time, and not proved safe.
+test/large.stet checks one carving of real size, from twelve pictures of 2048 by 2048 pixels.

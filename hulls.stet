@@ -227,8 +227,8 @@ pub fn Hull.upper_volume(self) -> F64 {
 // 2^level. If a face has no exact float, it's rounded outward.
 pub data Cube { bounds: Bounds, level: Level, state: State }
 
-// Returns the remaining cubes, whose insides don't overlap. Undecided ones are all of the smallest
-// size.
+// Returns the remaining cubes, whose insides only overlap where a face was rounded. Undecided ones
+// are all of the smallest size.
 pub fn Hull.cubes(self) -> List<Cube> {
   claim @are_the_cubes(result)
 

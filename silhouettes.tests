@@ -116,6 +116,7 @@ test "a point is only carved if it's on background, and only certain if it's not
   for _ in 0..100 {
     point = point_in(edit rng, scene.box)
     state = hull.state_at(point)
+    expect cubes.count(cube => holds(cube.bounds, point)) <= 1
     expect state == (cubes.first_where(cube => holds(cube.bounds, point))?.state else :excluded)
     expect state
       != if scene.views.any(view => is_on_background(view, point)) { :certain } else { :excluded }
