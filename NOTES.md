@@ -4,7 +4,7 @@
 - **Which gives way, rule 1 or rule 4, when a cube's face has no exact float?** Here a cube's `bounds`
   are rounded outward, so that they lose no point. Rules 4 and 6 hold for the true cube, but its
   `bounds` can reach up to one float further, onto background or into a neighbor. That's only
-  noticeable in a box that's tiny beside its distance from the origin. `state_at` is always exact.
+  noticeable in a box that's tiny beside its distance from the origin. `state_at` goes by the true cubes.
 - **Is space that no picture sees "certain"?** Here it is. The carved volume is the part of the box
   that no picture excludes, so it includes unseen space, and both bounds close in on that. With no
   views, the whole box is certain. The other reading, where only space seen inside a silhouette
