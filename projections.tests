@@ -78,3 +78,16 @@ test "a camera may look along any axis, with the origin behind it" {
   rows = [[1.0, 2.0, 3.0, 4.0], [5.0, 6.0, 7.0, 8.0], w]
   expect Projection.from_rows(rows).rows == rows
 }
+
+test "an up that's along a slanting line of sight is refused too" {
+  // The second camera looks straight down at the Earth, and its `up` is the vertical there.
+  (eye, ground) = (vec3(1.0, 3.0, 5.0), vec3(4_027_893.7, 307_045.6, 4_919_475.0))
+  vertical = ground.normalize_or_zero()
+  pose = each(
+    Pose { eye, target: vec3(0.0, 0.0, 0.0), up: eye },
+    Pose { eye: ground + vertical * 100.0, target: ground, up: vertical },
+  )
+
+  expect Projection.perspective(pose, 1000.0, 1000, 1000) fails :no_direction
+  expect Projection.orthographic(pose, 1000.0, 1000, 1000) fails :no_direction
+}
