@@ -1,3 +1,5 @@
+import random { Rng }
+
 // Looks along +y with z up, so +x is to the right.
 const from_front = Pose {
   eye: vec3(1.0, -4.0, 0.0),
@@ -90,4 +92,68 @@ test "an up that's along a slanting line of sight is refused too" {
 
   expect Projection.perspective(pose, 1000.0, 1000, 1000) fails :no_direction
   expect Projection.orthographic(pose, 1000.0, 1000, 1000) fails :no_direction
+}
+
+// Returns a unit vector. Some of its components are often 0 or tiny.
+fn random_direction(edit rng: Rng) -> Vec3<F64> {
+  parts = List.filled_by(3, _ => (rng.float() - 0.5) * [1.0, 1.0, 1e-9, 0.0][rng.below(4)])
+  vec3(parts[0], parts[1], parts[2]).normalize() else vec3(0.0, 0.0, 1.0)
+}
+
+fn power_of_ten(edit rng: Rng, least: Int, most: Int) -> F64 {
+  F64(10.0).powi(least + rng.below(most - least + 1))
+}
+
+test "an up that only rounding keeps off the line of sight is refused" (seed: u64) {
+  var rng = random.new(seed)
+  for _ in 0..50 {
+    forward = random_direction(edit rng)
+    target = random_direction(edit rng) * power_of_ten(edit rng, -3, 8)
+    eye = target - forward * power_of_ten(edit rng, -3, 8)
+    along = [forward, eye - target, (target - eye).normalize_or_zero()][rng.below(3)]
+    pose = Pose { eye, target, up: along * (rng.float() * 20.0 - 10.0) }
+    expect Projection.perspective(pose, 1000.0, 640, 480) fails :no_direction
+    expect Projection.orthographic(pose, 1000.0, 640, 480) fails :no_direction
+  }
+}
+
+// Checks a 640 by 480 picture that has 100 pixels to the unit at the target. `upright` is the unit
+// vector that should point straight up in it, to within `roll` radians.
+fn expect_true_picture(camera: Projection, target: Vec3<F64>, upright: Vec3<F64>, roll: F64) {
+  (x, y) = camera.project(target) else panic("the target is in front")
+  expect x.is_near(320.0, 1e-8) and y.is_near(240.0, 1e-8)
+
+  (top_x, top_y) = camera.project(target + upright) else panic("it's as far away as the target")
+  expect (top_x - x).hypot(top_y - y).is_near(100.0, 1e-8)
+  expect top_y < y and top_x.is_near(x, 100.0 * roll + 1e-8)
+}
+
+test "any other up gives a true picture, however near the line of sight it is" (seed: u64) {
+  var rng = random.new(seed)
+  for _ in 0..50 {
+    forward = random_direction(edit rng)
+    upright = forward.cross(vec3(rng.float(), rng.float(), rng.float()) - 0.5).normalize_or_zero()
+    (target, distance) = (random_direction(edit rng) * 3.0, 1.0 + 9.0 * rng.float())
+    lean = power_of_ten(edit rng, -12, 1)
+    pose = Pose {
+      eye: target - forward * distance,
+      target,
+      up: upright * lean + forward * [1.0, -1.0][rng.below(2)],
+    }
+
+    // The pose's own rounding turns the picture a little, and more as its up leans less.
+    roll = 1e-14 / lean
+    perspective = Projection.perspective(pose, 100.0 * distance, 640, 480)
+    expect_true_picture(perspective, target, upright, roll)
+    expect_true_picture(Projection.orthographic(pose, 100.0, 640, 480), target, upright, roll)
+  }
+}
+
+test "a camera that's swung to the very top of its arc keeps its bearing" {
+  // The cosine isn't quite 0, so the eye still says which side the camera came from.
+  tilt = F64(90.0).to_radians()
+  eye = vec3(0.6 * tilt.cos(), 0.8 * tilt.cos(), tilt.sin()) * 4.0
+  pose = Pose { eye, target: vec3(0.0, 0.0, 0.0), up: vec3(0.0, 0.0, 1.0) }
+  camera = Projection.perspective(pose, 400.0, 640, 480)
+  expect_true_picture(camera, pose.target, vec3(-0.6, -0.8, 0.0), 0.0)
 }
