@@ -39,3 +39,5 @@
 - A box with no volume is refused, and so is a matrix that isn't finite or has nothing in front of it.
   A pinhole matrix with the wrong sign can't be told from a camera that faces away: it carves nothing
   in the box, and its whole silhouette is unexplained.
+- A pose is refused if its `up` is along its line of sight, or so nearly that rounding would decide
+  which way the picture is turned. That includes an eye within a few dozen floats of its target.

@@ -75,8 +75,28 @@ fn apply(row: [F64; 4], point: Vec3<F64>) -> F64 {
 // Returns the picture's right and down, and the way that the camera looks.
 fn Pose.axes(self) -> (Vec3<F64>, Vec3<F64>, Vec3<F64>) fails ProjectionError {
   forward = (@target - @eye).normalize() else fail :no_direction
-  right = forward.cross(@up).normalize() else fail :no_direction
-  (right, forward.cross(right), forward)
+  up = @up.normalize() else fail :no_direction
+  sideways = forward.cross(up)
+  if not (sideways.max_abs_component() > @rounding_across(up)) { fail :no_direction }
+
+  // If `up` is near the line of sight, `sideways` may not be square to it, but these two are.
+  down = forward.cross(sideways).normalize() else fail :no_direction
+  (down.cross(forward), down, forward)
+}
+
+// Returns the most that rounding could make of `forward.cross(up)`, if `up` was meant to be along
+// the line of sight. That line is less sure when its ends are far from the origin.
+fn Pose.rounding_across(self, up: Vec3<F64>) -> F64 {
+  ends = (@eye.abs() + @target.abs()) / (@target - @eye).max_abs_component()
+  size = up.abs()
+  terms = vec3(
+    ends.y * size.z + ends.z * size.y,
+    ends.z * size.x + ends.x * size.z,
+    ends.x * size.y + ends.y * size.x,
+  )
+
+  // About ten roundings lead to each term, counting the caller's, and each is half an epsilon.
+  8.0 * F64.epsilon() * terms.max_abs_component()
 }
 
 // Returns the row that has this slope, and this value at the eye.
