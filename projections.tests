@@ -157,3 +157,9 @@ test "a camera that's swung to the very top of its arc keeps its bearing" {
   camera = Projection.perspective(pose, 400.0, 640, 480)
   expect_true_picture(camera, pose.target, vec3(-0.6, -0.8, 0.0), 0.0)
 }
+
+test "with parallel rays, the target is in the middle however far away the eye is" {
+  eye = vec3(1.0, 3.0, 5.0) * each(1e9, 1e13, 1e16)
+  pose = Pose { eye, target: vec3(0.0, 0.0, 0.0), up: vec3(0.0, 0.0, 1.0) }
+  expect Projection.orthographic(pose, 1000.0, 1000, 1000).project(pose.target) == (500.0, 500.0)
+}
