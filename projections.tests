@@ -163,3 +163,24 @@ test "with parallel rays, the target is in the middle however far away the eye i
   pose = Pose { eye, target: vec3(0.0, 0.0, 0.0), up: vec3(0.0, 0.0, 1.0) }
   expect Projection.orthographic(pose, 1000.0, 1000, 1000).project(pose.target) == (500.0, 500.0)
 }
+
+test "only the directions of the line of sight and of up matter, and not their lengths" (
+  seed: u64,
+) {
+  var rng = random.new(seed)
+  for _ in 0..50 {
+    forward = random_direction(edit rng)
+    upright = forward.cross(vec3(rng.float(), rng.float(), rng.float()) - 0.5).normalize_or_zero()
+    up = upright * power_of_ten(edit rng, -300, 300)
+    distance = power_of_ten(edit rng, -300, 300)
+
+    // A short line of sight only keeps its direction if it's as near to the origin.
+    point = random_direction(edit rng) * min(distance, 3.0)
+    parallel = Pose { eye: point - forward * distance, target: point, up }
+    expect_true_picture(Projection.orthographic(parallel, 100.0, 640, 480), point, upright, 0.0)
+
+    pinhole = Pose { eye: point, target: point + forward * distance, up }
+    camera = Projection.perspective(pinhole, 100.0, 640, 480)
+    expect_true_picture(camera, point + forward, upright, 0.0)
+  }
+}
