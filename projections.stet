@@ -39,9 +39,9 @@ pub fn Projection.perspective(pose: Pose, focal_length: F64, width: Int, height:
   if not (focal_length > 0.0) { fail :bad_scale }
   (right, down, forward) = pose.axes()
   Projection.from_rows([
-    pose.row(right * focal_length + forward * (F64(width) / 2.0), 0.0),
-    pose.row(down * focal_length + forward * (F64(height) / 2.0), 0.0),
-    pose.row(forward, 0.0),
+    row_through(pose.eye, 0.0, right * focal_length + forward * (F64(width) / 2.0)),
+    row_through(pose.eye, 0.0, down * focal_length + forward * (F64(height) / 2.0)),
+    row_through(pose.eye, 0.0, forward),
   ])
 }
 
@@ -56,8 +56,8 @@ pub fn Projection.orthographic(
   if not (pixels_per_unit > 0.0) { fail :bad_scale }
   (right, down, _) = pose.axes()
   Projection.from_rows([
-    pose.row(right * pixels_per_unit, F64(width) / 2.0),
-    pose.row(down * pixels_per_unit, F64(height) / 2.0),
+    row_through(pose.target, F64(width) / 2.0, right * pixels_per_unit),
+    row_through(pose.target, F64(height) / 2.0, down * pixels_per_unit),
     [0.0, 0.0, 0.0, 1.0],
   ])
 }
@@ -74,13 +74,13 @@ fn apply(row: [F64; 4], point: Vec3<F64>) -> F64 {
 
 // Returns the picture's right and down, and the way that the camera looks.
 fn Pose.axes(self) -> (Vec3<F64>, Vec3<F64>, Vec3<F64>) fails ProjectionError {
-  forward = (@target - @eye).normalize() else fail :no_direction
-  up = @up.normalize() else fail :no_direction
+  forward = direction_of(@target - @eye) else fail :no_direction
+  up = direction_of(@up) else fail :no_direction
   sideways = forward.cross(up)
   if not (sideways.max_abs_component() > @rounding_across(up)) { fail :no_direction }
 
   // If `up` is near the line of sight, `sideways` may not be square to it, but these two are.
-  down = forward.cross(sideways).normalize() else fail :no_direction
+  down = direction_of(forward.cross(sideways)) else fail :no_direction
   (down.cross(forward), down, forward)
 }
 
@@ -99,7 +99,13 @@ fn Pose.rounding_across(self, up: Vec3<F64>) -> F64 {
   8.0 * F64.epsilon() * terms.max_abs_component()
 }
 
-// Returns the row that has this slope, and this value at the eye.
-fn Pose.row(self, slope: Vec3<F64>, at_eye: F64) -> [F64; 4] {
-  [slope.x, slope.y, slope.z, at_eye - slope.dot(@eye)]
+// Like `normalize`, but also for a vector whose length's square is out of a float's range.
+fn direction_of(vector: Vec3<F64>) -> Vec3<F64>? {
+  longest = vector.max_abs_component()
+  vector.map(component => component / longest).normalize()
+}
+
+// Returns the row that has this value at the point, and this slope.
+fn row_through(point: Vec3<F64>, value: F64, slope: Vec3<F64>) -> [F64; 4] {
+  [slope.x, slope.y, slope.z, value - slope.dot(point)]
 }
