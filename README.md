@@ -83,8 +83,10 @@ and in front of its camera, on a background pixel.
 - No remaining cube falls on an unexplained pixel, and nor does any point that stays, **provided
   that the shadow of a single cube is drawn correctly.** That drawing is in floats, and is only tested.
 - `carve` fails only for a depth that's out of range, or a box that isn't finite or has no volume.
-- A mask from `from_bytes` or `parse` has the pixels that it was given. For `filled_by`, that's
-  proved for the closures that this project passes, and not for yours.
+- `Mask.from_bytes` and `Mask.parse` accept any well-formed picture of an allowed size, and keep its
+  pixels. For `filled_by`, that's proved for the closures that this project passes, and not for yours.
+- `Projection.from_rows` accepts any finite matrix that has something in front of it, and keeps its
+  numbers.
 
 The proofs are about calls that return. Some indexes, sums and ranges inside the package are checked
 at run time and not proved safe, and nothing limits memory. The proofs rely on the claims of Stet's

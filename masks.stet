@@ -40,6 +40,12 @@ spec fn is_valid_size(width: Int, height: Int) -> Bool {
   1 <= width <= max_side and 1 <= height <= max_side
 }
 
+spec fn is_drawing(lines: [Str]) -> Bool {
+  lines.size > 0 and is_valid_size(lines[0].size, lines.size) and every line in lines {
+    line.size == lines[0].size and every c in line.bytes { c == '#' or c == '.' }
+  }
+}
+
 // The pixel in column x and row y, if each row takes `stride` words.
 spec fn pixel_in(words: [u64], stride: Int, x: Size, y: Int) -> Bool {
   words.get(y * stride + x / 64) is some(word) and ((word >> (x % 64)) & 1) == 1
@@ -101,6 +107,7 @@ pub fn Mask.from_bytes(width: Int, height: Int, pixels: [u8]) -> Mask fails Mask
 
 // Reads a line for each row, with # for the object and . for background.
 pub fn Mask.parse(drawing: Str) -> Mask fails MaskError {
+  claim succeeds == is_drawing(drawing.lines())
   claim if succeeds {
     result.height == drawing.lines().size and every y, line in drawing.lines() {
       line.size == result.width and every x in 0..line.size { result.has(x, y) == (line[x] == '#') }

@@ -22,6 +22,11 @@ pub ProjectionError is Shown {
 
 // Takes a matrix from a calibration, such as K [R | t]. Its sign matters, since w > 0 is in front.
 pub fn Projection.from_rows(rows: [[F64; 4]; 3]) -> Projection fails ProjectionError {
+  claim if succeeds { identical(result.rows, rows) }
+  claim succeeds
+    == (rows.all(row => row.all(entry => entry.is_finite()))
+      and (rows[2][..3].any(slope => slope != 0.0) or rows[2][3] > 0.0))
+
   if rows.any(row => row.any(entry => not entry.is_finite())) { fail :not_finite }
 
   // Such a picture would be ignored without a word. Usually the matrix has the wrong sign.
