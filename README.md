@@ -77,8 +77,9 @@ and in front of its camera, on a background pixel.
   volume. `upper_count` and `upper_volume()` are no less than those that it takes to cover it. So the
   carved volume is between the bounds.
 - The cubes add up to the two counts, and undecided ones are all of the smallest size.
-- Adding views, in any order, never raises `upper_count`. Adding a level never makes it more than
-  eight times as large, so the space that it counts never grows.
+- Each volume is its count times the smallest cube's volume, rounded outward to the nearest float.
+- Adding a level, or views in any order, never raises `upper_volume()`. Adding views never raises
+  `upper_count`, and a level, whose cubes are an eighth the size, at most multiplies it by eight.
 - An unexplained pixel is in its view's silhouette.
 - No remaining cube falls on an unexplained pixel, and nor does any point that stays, **provided
   that the shadow of a single cube is drawn correctly.** That drawing is in floats, and is only tested.

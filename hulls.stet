@@ -2,11 +2,12 @@
 
 part proofs/hulls
 
+import big
 import parallel
 import vectors { Vec3 }
 import ./cameras { Camera, Image }
 import ./cells { Cell, Level, Point, State, max_depth, root }
-import ./floats { is_at_least, is_at_most }
+import ./floats { is_rounded_down, is_rounded_up }
 import ./grids { Bounds, Grid, Planes, Position, volume_scale }
 import ./masks { Mask }
 import ./octree { Leaf, Node }
@@ -211,14 +212,14 @@ fn sights_of(views: [View], grid: Grid) -> List<Sight> {
 // The carved volume is at least this. The object itself may be smaller, since no outline shows a
 // dent.
 pub fn Hull.lower_volume(self) -> F64 {
-  claim is_at_most(result, @lower_count * @grid.box.cubed(), volume_scale(@depth))
+  claim is_rounded_down(result, @lower_count * @grid.box.cubed(), volume_scale(@depth))
 
   @grid.volume_of(@lower_count, @depth).round_down()
 }
 
 // The carved volume is at most this.
 pub fn Hull.upper_volume(self) -> F64 {
-  claim is_at_least(result, @upper_count * @grid.box.cubed(), volume_scale(@depth))
+  claim is_rounded_up(result, @upper_count * @grid.box.cubed(), volume_scale(@depth))
 
   @grid.volume_of(@upper_count, @depth).round_up()
 }

@@ -62,7 +62,14 @@ pub proof fn more_views_never_raise_the_upper_bound(
     after.upper_count <= before.upper_count
   }
 
+  claim if carve(few, box, depth) returns before and carve(many, box, depth) returns after {
+    after.has_no_more_volume_than(before)
+  }
+
   hulls.more_views_leave_less(few, many, box, depth)
+  if carve(few, box, depth) returns before and carve(many, box, depth) returns after {
+    hulls.the_volume_follows_the_count(before, after, 0)
+  }
 }
 
 // Rule 3. Eight of the finer carving's smallest cubes make one of the coarser's.
@@ -71,7 +78,14 @@ pub proof fn another_level_never_raises_the_upper_bound(views: [View], box: Boun
     after.upper_count <= 8 * before.upper_count
   }
 
+  claim if carve(views, box, depth) returns before and carve(views, box, depth + 1) returns after {
+    after.has_no_more_volume_than(before)
+  }
+
   hulls.another_level_leaves_less(views, box, depth)
+  if carve(views, box, depth) returns before and carve(views, box, depth + 1) returns after {
+    hulls.the_volume_follows_the_count(before, after, 1)
+  }
 }
 
 // Rule 4.

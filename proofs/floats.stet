@@ -57,3 +57,20 @@ internal proof fn zero_rounds_to_itself() {
     if other.is_finite() and ticks(other) <= 0 { other <= 0.0 }
   }
 }
+
+// Rounding up keeps the order of two numbers, the first of which is counted in finer parts.
+internal proof fn rounding_up_keeps_the_order(
+  a: F64,
+  of_a: Int,
+  b: F64,
+  of_b: Int,
+  scale: Int,
+  finer: Int,
+) {
+  require scale > 0, finer > 0, of_a <= of_b * finer
+  require is_rounded_up(a, of_a, scale * finer), is_rounded_up(b, of_b, scale)
+
+  claim a <= b
+
+  prove is_at_least(b, of_a, scale * finer)
+}

@@ -269,3 +269,30 @@ internal proof fn what_stays_misses(
     octree.the_owner_has_it(hull.tree, root, hull.depth, box.point_of(position))
   }
 }
+
+internal spec fn Hull.has_no_more_volume_than(self, other: Hull) -> Bool {
+  if @upper_volume() returns less and other.upper_volume() returns more { less <= more }
+}
+
+// The carving `after` has this many more levels than `before`.
+internal proof fn the_volume_follows_the_count(before: Hull, after: Hull, levels: Int) {
+  require 0 <= levels <= 1, after.depth == before.depth + levels
+  require identical(after.grid.box, before.grid.box)
+  require after.upper_count <= before.upper_count * octree.cubes_in(levels)
+
+  claim after.has_no_more_volume_than(before)
+
+  (cubed, scale) = (before.grid.box.cubed(), volume_scale(before.depth))
+  big.exponents_add(2, -2 * floats.tick + 3 * before.depth, 3 * levels)
+  big.power_of_two_is_shift(3 * levels)
+  if after.upper_volume() returns less and before.upper_volume() returns more {
+    floats.rounding_up_keeps_the_order(
+      less,
+      after.upper_count * cubed,
+      more,
+      before.upper_count * cubed,
+      scale,
+      octree.cubes_in(levels),
+    )
+  }
+}
