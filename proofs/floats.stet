@@ -71,6 +71,4 @@ internal proof fn rounding_up_keeps_the_order(
   require is_rounded_up(a, of_a, scale * finer), is_rounded_up(b, of_b, scale)
 
   claim a <= b
-
-  prove is_at_least(b, of_a, scale * finer)
 }

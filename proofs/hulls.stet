@@ -284,7 +284,6 @@ internal proof fn the_volume_follows_the_count(before: Hull, after: Hull, levels
 
   (cubed, scale) = (before.grid.box.cubed(), volume_scale(before.depth))
   big.exponents_add(2, -2 * floats.tick + 3 * before.depth, 3 * levels)
-  big.power_of_two_is_shift(3 * levels)
   if after.upper_volume() returns less and before.upper_volume() returns more {
     floats.rounding_up_keeps_the_order(
       less,
