@@ -36,7 +36,7 @@ demo/main.stet carves a ring from twelve pinhole cameras. Build it with
 |-|-|
 | `Mask.from_bytes(width, height, pixels)` | Reads a byte for each pixel, row by row. 0 is background. There's also `Mask.filled_by`, and `Mask.parse` for lines of `#` and `.`. A side is at most 65,535 pixels. |
 | `Projection.from_rows(rows)` | Takes a 3 by 4 matrix from (x, y, z, 1) to (u, v, w). A point falls at (u / w, v / w), and is in front of the camera if w > 0. |
-| `Projection.perspective`, `Projection.orthographic` | Make that matrix from a camera's pose. |
+| `Projection.perspective`, `Projection.orthographic` | Make that matrix from a camera's pose. Pass them the mask's width and height, and an `up` that isn't along the line of sight. |
 | `carve(views, box, depth)` | Carves the box. The smallest cubes' side is the box's longest side over 2^depth, and the depth is from 0 to 20. |
 
 The top left pixel covers the square from (0, 0) to (1, 1). If your calibration puts that pixel's
@@ -58,7 +58,8 @@ smaller than the lower bound, since no outline shows a dent.
 | `unexplained` | For each view, a mask of its silhouette's pixels on which no remaining cube falls. These mean that the views disagree, or that the box is too small. |
 
 On four cores, 36 views of 2048 by 2048 pixels take 1.5 s and 330 MB at depth 10, and leave 5.8
-million cubes (bench/main.stet). Each extra level takes up to about four times as much of each.
+million cubes (bench/main.stet). Each extra level takes about four times as much of each, or up to
+eight times while a mask has specks or holes that are finer than the cubes.
 
 ## What's proved
 
@@ -102,7 +103,8 @@ own libraries, and on parallel work giving a plain loop's result.
 - That background does get carved, and that the bounds close in as the depth grows. Calling every
   cube undecided would satisfy the rules above.
 - That the true cubes don't overlap, and that eight certain siblings come back as one.
-- The matrices that `Projection.perspective` and `Projection.orthographic` make, since the proofs
-  start from a projection's `rows`. So are `Projection.project`, and a mask's `count` and text.
+- The matrices that `Projection.perspective` and `Projection.orthographic` make, and which poses they
+  refuse, since the proofs start from a matrix. So are `Projection.project`, and a mask's `count` and
+  text.
 
 test/large.stet checks one carving of real size, from twelve pictures of 2048 by 2048 pixels.

@@ -25,7 +25,7 @@ pub type CarveError = hulls.CarveError
 pub const max_depth = cells.max_depth
 
 // Removes from the box whatever some view shows to be background. The smallest cubes' side is the
-// box's longest side over 2^depth. Each extra level takes about four times the time and memory.
+// box's longest side over 2^depth. Each extra level takes four to eight times the time and memory.
 pub fn carve(views: [View], box: Bounds, depth: Int) -> Hull fails CarveError {
   claim succeeds == (box.has_volume() and 0 <= depth <= max_depth)
 
