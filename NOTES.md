@@ -1,39 +1,38 @@
 # Notes
 
 ## Open questions about the spec
-- **Which gives way, rule 1 or rule 4, when a cube's face has no exact float?** Here a cube's `bounds`
-  are rounded outward, so that they lose no point. Rules 4 and 6 hold for the true cube, but its
-  `bounds` can reach up to one float further, onto background or into a neighbor. That's only
-  noticeable in a box that's tiny beside its distance from the origin. `state_at` goes by the true cubes.
-- **Is space that no picture sees "certain"?** Here it is. The carved volume is the part of the box
-  that no picture excludes, so it includes unseen space, and both bounds close in on that. With no
-  views, every cube that's wholly in the box is certain. The other reading, where only space seen
-  inside a silhouette counts toward the lower bound, gives bounds that never meet.
-- **What if the box isn't a cube?** The cubes stay true cubes. The largest shares the box's low
-  corner and its longest side, and space beyond the box is excluded. A cube that crosses a face is
-  undecided and counts in full, so a 100 by 100 by 1 box has an upper volume of 62,500 at depth 4.
-  Sides that differ only by rounding count too: with no views, the box from (0.1, 0.2, 0.3) to
-  (1.1, 1.2, 1.3) is 20 million cubes at depth 11. Cells shaped like the box would avoid both.
-- **Should `carve` limit its memory?** Here it doesn't. Depths up to 20 are accepted, but few scenes
-  fit in memory beyond about 13. The alternative is a limit on cubes, with an error of its own.
-- **Should it be an error when rounding or a wide lens hides unexplained pixels?** Here they're left
-  out without a word, in the two cases under "Other rules". No pixel is ever wrongly reported.
-- **Should a cube on the frame's top or left edge be carved?** Here it isn't, since rounding might
-  put it outside the frame. So a one-row picture whose matrix gives v = 0 everywhere carves nothing,
-  at any depth, while v = 0.5 works. Carving it would take exact arithmetic on such cubes.
-- **Should a pinhole matrix with the wrong sign be refused?** Here it's taken for a camera that faces
-  away: it carves nothing in the box, and its whole silhouette is unexplained. `carve` could refuse a
-  view that has the whole box behind it, but that would refuse some true views too.
+None.
 
 ## Rules that must always hold
-1. A point of the box that falls inside every silhouette is never carved away.
-2. Space outside a picture's frame, or behind its camera, is never excluded by that picture.
-3. Adding a view or a level of detail never raises the upper bound, counted in whole smallest cubes.
-4. No point of a certain cube is outside the box, or falls on any picture's background.
+A view *objects at* a pixel if every pixel within its margin, in columns and in rows, is inside the
+frame and is background. It *objects to* a point that's in front of its camera and falls on such a
+pixel. The *carved volume* is the points of the box to which no more views object than are forgiven.
+
+1. A point of the box is never carved unless more views object to it than are forgiven. So one that
+   falls inside every silhouette is never carved away.
+2. A picture never objects to space that's outside its frame, or behind its camera.
+3. With the same margins and number forgiven, adding a view or a level never raises the upper bound,
+   counted in whole smallest cubes. Forgiving more, or widening a margin, never lowers it.
+4. No point of a certain cube is outside the box, or has more objections than are forgiven.
 5. The carved volume lies between the two bounds.
-6. A pixel is only called unexplained if it's in the silhouette and no remaining cube falls on it.
+6. A pixel is only called unexplained if no remaining cube falls on it, and it's in the silhouette as
+   the caller drew it, without its margin.
+7. A pixel is only called overruled if its view objects at it, and never if nothing is forgiven.
+8. A program that was written before margins and forgiving works unedited, with the same answers and
+   speed. So `View` gets no new field, and `CarveError` no new case: patterns list them all.
 
 ## Other rules
+- Space that no picture sees is part of the carved volume, and can be certain. With no views, every
+  cube that's wholly in the box is certain.
+- A cube's `bounds` are rounded outward, so that they lose no point. Rules 4 and 6 are about the true
+  cube, and its `bounds` can reach one float further, onto background or into a neighbor. `state_at`
+  goes by the true cubes.
+- Cubes are true cubes, whatever the box's shape. The largest shares the box's low corner and its
+  longest side, and space beyond the box is excluded. A cube that crosses a face is undecided.
+- Nothing limits a carving's memory, and any depth up to 20 is accepted.
+- A pinhole matrix with the wrong sign isn't refused. It's taken for a camera that faces away.
+- A cube on the frame's top or left edge isn't carved, since rounding might put it outside the frame.
+  So a one-row picture whose matrix gives v = 0 everywhere carves nothing, while v = 0.5 works.
 - A cube that only touches an outline, or the edge of a frame from the background side, is undecided.
   So a box that exactly fills a blank frame keeps a skin of undecided cubes.
 - A cube is judged by the block of pixels around its shadow, so an undecided one may in fact be just
@@ -45,10 +44,19 @@
 - That rounding grows for cubes very near a camera, and hides unexplained pixels. In a frame 4,096
   wide, it's about 4 pixels at 1/200,000 of the box's side, and ten times that at a tenth as far.
 - For a camera that sees nearly half of space, remaining cubes on its plane may be taken to explain
-  its whole picture. That happens at a field of view of about 175 degrees.
+  its whole picture. That happens at a field of view of about 175 degrees. Neither this nor the
+  rounding is an error: the hidden pixels are just left out.
+- A pixel is overruled if its view objects at it and a certain cube falls on it. One that such a cube
+  only touches, or misses by the camera's rounding, may go either way. A certain cube that holds or
+  touches a camera may overrule all of that camera's objections. A wide lens makes no difference.
+- Objections are counted point by point, and a view that's given twice counts twice. The views' order
+  doesn't change the solid. Forgiving as many as there are views, or more, carves nothing.
+- A margin may be wider than its picture, and a wide one takes no longer to apply than a narrow one.
+- A negative margin or number to forgive is refused, and the error says which. So is a list of margins
+  that's neither empty nor as long as the list of views.
 - Undecided cubes are all of the smallest size. Eight certain siblings are returned as one cube.
 - The box's faces are part of it. A point on a face between two cubes has the lower one's state.
-- Volumes and cubes' faces are rounded outward. An upper volume that's too large for a float is infinite.
+- Volumes are rounded outward. An upper volume that's too large for a float is infinite.
 - A box with no volume is refused, and so is a matrix that isn't finite or has nothing in front of it.
 - A pose is refused if its `up` is along its line of sight, or so nearly that rounding would decide
   which way the picture is turned. That includes an eye within a few dozen floats of its target.
