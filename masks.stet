@@ -207,6 +207,70 @@ internal fn Mask.erase(edit self, rect: Rect) {
   }
 }
 
+// Says whether every pixel within `margin` columns and rows of this one is inside the frame and is
+// background.
+internal spec fn Mask.is_clear_around(self, x: Int, y: Int, margin: Int) -> Bool {
+  margin <= x < @width - margin
+    and margin <= y < @height - margin
+    and every row in y - margin..=y + margin {
+      every column in x - margin..=x + margin { not @has(column, row) }
+    }
+}
+
+// Says whether this is the other mask, with just the pixels that are clear all around left out.
+internal spec fn Mask.is_grown_from(self, other: Mask, margin: Int) -> Bool {
+  @width == other.width and @height == other.height and every y in 0..@height {
+    every x in 0..@width { @has(x, y) == not other.is_clear_around(x, y, margin) }
+  }
+}
+
+// Grows the silhouette by a square, and adds a strip along the frame's edges. It looks at each
+// pixel once, however wide the margin is.
+internal fn Mask.grown(self, margin: Int) -> Mask {
+  require margin >= 0
+
+  claim result.is_grown_from(self, margin)
+
+  if margin == 0 { return self }
+  var grown = Mask.full(@width, @height)
+  if margin >= min(@width, @height) { return grown }
+
+  // `across` counts the background pixels in a row that end at (x, y). `down[x]` counts the rows,
+  // ending at y, in which those are as many as the square's side.
+  side = 2 * margin + 1
+  var down = List.filled(@width, 0)
+  for y in 0..@height {
+    var across = 0
+    row = @row(y)
+    for x in 0..@width {
+      across = if bit_at(row, x) { 0 } else { across + 1 }
+      down[x] = if across >= side { down[x] + 1 } else { 0 }
+      if down[x] >= side {
+        grown.erase(Rect {
+          left: x - margin,
+          top: y - margin,
+          right: x - margin,
+          bottom: y - margin,
+        })
+      }
+    }
+  }
+
+  grown
+}
+
+// Makes a mask that has every pixel.
+internal fn Mask.full(width: Side, height: Side) -> Mask {
+  claim result.width == width and result.height == height
+  claim every y in 0..height {
+    every x in 0..width { result.has(x, y) }
+  }
+
+  stride = words_in_row(width)
+  words = List.filled_by(height * stride, at => bits_in_word(at % stride, 0, width - 1))
+  Mask { width, height, words }
+}
+
 fn check_size(width: Int, height: Int) {
   if not (1 <= width <= max_side and 1 <= height <= max_side) {
     fail MaskError.bad_size(width, height)

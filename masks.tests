@@ -63,3 +63,48 @@ test "a mask of any width counts its pixels, and reads back from its drawing" (s
   expect mask.count() == pixels.count(pixel => pixel == 1)
   expect Mask.parse(mask.text()) == mask
 }
+
+test "a margin grows the silhouette by a square, and fills a strip along the edges" {
+  mask = Mask.parse("""
+    .........
+    .........
+    .........
+    ...#.....
+    .........
+    .........
+    .........
+    """)
+
+  expect mask.grown(0) == mask
+  expect mask.grown(1).text() == """
+    #########
+    #.......#
+    #.###...#
+    #.###...#
+    #.###...#
+    #.......#
+    #########
+    """
+}
+
+test "a margin may be wider than the picture" {
+  blank = Mask.filled_by(7, 9, (_, _) => false)
+  expect blank.grown(3).count() == 7 * 9 - 3
+  expect blank.grown(each(4, 7, 1_000_000, Int.max_value())).count() == 7 * 9
+}
+
+test "a grown mask lacks just the pixels that have only background around them" (seed: u64) {
+  var rng = random.new(seed)
+  (width, height, margin) = (1 + rng.below(140), 1 + rng.below(12), rng.below(5))
+  rarity = 2 + rng.below(200)
+  mask = Mask.filled_by(width, height, (_, _) => rng.below(rarity) == 0)
+  expect mask.grown(margin) == Mask.filled_by(width, height, (x, y) => {
+    for row in y - margin..=y + margin {
+      for column in x - margin..=x + margin {
+        if not (0 <= column < width and 0 <= row < height) or mask.has(column, row) { return true }
+      }
+    }
+
+    false
+  })
+}
