@@ -5,6 +5,7 @@ part proofs/hulls
 import big
 import parallel
 import vectors { Vec3 }
+import ./allowances { Allowance }
 import ./cameras { Camera, Image }
 import ./cells { Cell, Level, Point, State, max_depth, root }
 import ./floats { is_rounded_down, is_rounded_up }
@@ -19,15 +20,22 @@ import ./unexplained
 // An outline of the object, and the projection that it was seen through.
 pub data View { mask: Mask, projection: Projection }
 
-// Says whether the picture shows a point, in front of its camera and in its frame, on background.
-internal spec fn View.excludes(self, position: Position) -> Bool {
+// Says whether the picture shows a point, in front of its camera, on a pixel that has only
+// background within the margin.
+internal spec fn View.objects_to(self, position: Position, margin: Int) -> Bool {
   image = cameras.image_of(position, @projection)
-  image.is_in_frame(@mask.width, @mask.height) and not @mask.has(image.column(), image.row())
+  @mask.is_clear_around(image.column(), image.row(), margin)
 }
 
 // Says whether a point is in the carved volume. There's no grid or rounding in this.
-internal spec fn stays(position: Position, views: [View], box: Bounds) -> Bool {
-  box.holds(position) and every view in views { not view.excludes(position) }
+internal spec fn stays(
+  position: Position,
+  views: [View],
+  allowance: Allowance,
+  box: Bounds,
+) -> Bool {
+  box.holds(position)
+    and every i, view in views { not view.objects_to(position, allowance.margin(i)) }
 }
 
 pub type CarveError = bad_box | bad_depth(Int)
@@ -65,13 +73,20 @@ internal spec fn Hull.state_of(self, position: Position) -> State {
 }
 
 // Says whether every point that stays is kept, and every point that's certain stays.
-internal spec fn Hull.is_true_to(self, views: [View], box: Bounds) -> Bool {
-  identical(@grid.box, box) and every position: Position { is_true_at(position, @tree, views, box) }
+internal spec fn Hull.is_true_to(self, views: [View], allowance: Allowance, box: Bounds) -> Bool {
+  identical(@grid.box, box)
+    and every position: Position { is_true_at(position, @tree, views, allowance, box) }
 }
 
-spec fn is_true_at(position: Position, tree: Node, views: [View], box: Bounds) -> Bool {
+spec fn is_true_at(
+  position: Position,
+  tree: Node,
+  views: [View],
+  allowance: Allowance,
+  box: Bounds,
+) -> Bool {
   point = box.point_of(position)
-  if stays(position, views, box) {
+  if stays(position, views, allowance, box) {
     tree.state_of(root, point) is not :excluded
   } else {
     not tree.has(root, point, :certain)
@@ -88,53 +103,77 @@ internal spec fn Hull.misses(self, pixels: Mask, projection: Projection) -> Bool
 }
 
 // How many of a cube's smallest cubes are wholly in the carved volume.
-internal spec fn count_inside(views: [View], box: Bounds, cell: Cell, levels: Int) -> Int {
+internal spec fn count_inside(
+  views: [View],
+  allowance: Allowance,
+  box: Bounds,
+  cell: Cell,
+  levels: Int,
+) -> Int {
   decreases levels
 
-  if levels <= 0 or cell.level == max_depth { return Int(all_stay(cell, views, box)) }
-  range_list(0, 8).sum(octant => count_inside(views, box, cell.child(octant), levels - 1))
+  if levels <= 0 or cell.level == max_depth { return Int(all_stay(cell, views, allowance, box)) }
+  range_list(0, 8)
+    .sum(octant => count_inside(views, allowance, box, cell.child(octant), levels - 1))
 }
 
 // How many of a cube's smallest cubes it takes to cover the carved volume.
-internal spec fn count_to_cover(views: [View], box: Bounds, cell: Cell, levels: Int) -> Int {
+internal spec fn count_to_cover(
+  views: [View],
+  allowance: Allowance,
+  box: Bounds,
+  cell: Cell,
+  levels: Int,
+) -> Int {
   decreases levels
 
-  if levels <= 0 or cell.level == max_depth { return Int(some_stay(cell, views, box)) }
-  range_list(0, 8).sum(octant => count_to_cover(views, box, cell.child(octant), levels - 1))
+  if levels <= 0 or cell.level == max_depth { return Int(some_stay(cell, views, allowance, box)) }
+  range_list(0, 8)
+    .sum(octant => count_to_cover(views, allowance, box, cell.child(octant), levels - 1))
 }
 
-spec fn all_stay(cell: Cell, views: [View], box: Bounds) -> Bool {
+spec fn all_stay(cell: Cell, views: [View], allowance: Allowance, box: Bounds) -> Bool {
   every position: Position {
-    if cell.holds(box.point_of(position)) { stays(position, views, box) }
+    if cell.holds(box.point_of(position)) { stays(position, views, allowance, box) }
   }
 }
 
-spec fn some_stay(cell: Cell, views: [View], box: Bounds) -> Bool {
+spec fn some_stay(cell: Cell, views: [View], allowance: Allowance, box: Bounds) -> Bool {
   any position: Position {
-    cell.owns(box.point_of(position)) and stays(position, views, box)
+    cell.owns(box.point_of(position)) and stays(position, views, allowance, box)
   }
 }
 
-internal fn Hull.new(views: [View], box: Bounds, depth: Int) -> Hull fails CarveError {
+internal fn Hull.new(views: [View], box: Bounds, depth: Int, allowance: Allowance) -> Hull
+    fails CarveError {
+  proved require allowance.suits(views.size)
+
   claim fails == (not (0 <= depth <= max_depth) or Grid.over(box) is none)
   claim if succeeds {
     result.depth == depth and Grid.over(box) is some(grid) and identical(grid, result.grid)
   }
 
   claim if succeeds {
-    result.tree.is_sound(root, sights_of(views, result.grid), result.grid.extent)
+    result.tree.is_sound(root, sights_of(views, allowance, result.grid), result.grid.extent)
   }
 
   claim if succeeds {
-    sights_of(views, result.grid) returns _
-      and result.upper_count
-        == octree.survivors(sights_of(views, result.grid), result.grid.extent, root, depth)
+    sights_of(views, allowance, result.grid) returns _
+      and result.upper_count == octree.survivors(
+        sights_of(views, allowance, result.grid),
+        result.grid.extent,
+        root,
+        depth,
+      )
   }
 
-  claim if succeeds { result.is_true_to(views, box) }
-  claim if succeeds { result.lower_count <= count_inside(views, box, root, depth) }
+  claim if succeeds { result.is_true_to(views, allowance, box) }
   claim if succeeds {
-    result.upper_count >= count_to_cover(views, box, root, depth)
+    result.lower_count <= count_inside(views, allowance, box, root, depth)
+  }
+
+  claim if succeeds {
+    result.upper_count >= count_to_cover(views, allowance, box, root, depth)
   }
 
   claim if succeeds {
@@ -167,7 +206,7 @@ internal fn Hull.new(views: [View], box: Bounds, depth: Int) -> Hull fails Carve
       if root.holds(point)
           and result.grid.extent.outer.bounds(point)
           and result.tree.state_of(root, point) is :excluded {
-        any sight in sights_of(views, result.grid) {
+        any sight in sights_of(views, allowance, result.grid) {
           every image: Image {
             if sight.camera.may_take(point, image) {
               image.is_in_frame(sight.mask.width, sight.mask.height)
@@ -181,32 +220,41 @@ internal fn Hull.new(views: [View], box: Bounds, depth: Int) -> Hull fails Carve
 
   if not (0 <= depth <= max_depth) { fail :bad_depth(depth) }
   grid = Grid.over(box) else fail :bad_box
-  sights = sights_of(views, grid)
+  sights = sights_of(views, allowance, grid)
 
   var all = List<read Sight>()
   for sight in sights { all.push(sight) }
   tree = octree.build(all, grid.extent, root, depth)
   lower_count = tree.count(:certain, depth)
   upper_count = lower_count + tree.count(:undecided, depth)
-  gaps = parallel.map(sights, sight => unexplained.find(sight, tree, depth))
-  prove every position: Position { is_true_at(position, tree, views, box) } by {
-    a_sound_tree_is_true(position, tree, views, sights, grid)
+  gaps = parallel.filled_by(
+    views.size,
+    i => unexplained.find(sights[i].camera, views[i].mask, tree, depth),
+  )
+  prove every position: Position { is_true_at(position, tree, views, allowance, box) } by {
+    a_sound_tree_is_true(position, tree, views, allowance, sights, grid)
   }
 
-  proof certain_cubes_are_inside(tree, root, depth, views, box)
-  proof remaining_cubes_cover(tree, root, depth, views, box)
+  proof certain_cubes_are_inside(tree, root, depth, views, allowance, box)
+  proof remaining_cubes_cover(tree, root, depth, views, allowance, box)
   Hull { grid, tree, depth, lower_count, upper_count, unexplained: gaps }
 }
 
-fn sights_of(views: [View], grid: Grid) -> List<Sight> {
+fn sights_of(views: [View], allowance: Allowance, grid: Grid) -> List<Sight> {
+  proved require allowance.suits(views.size)
+
   claim result.size == views.size
   claim every i, view in views {
-    result[i].mask == view.mask and result[i].camera == Camera.new(view.projection, grid)
+    result[i].mask.is_grown_from(view.mask, allowance.margin(i))
+      and result[i].camera == Camera.new(view.projection, grid)
   }
 
   claim every i, view in views { result[i].camera.stands_for(view.projection, grid.box) }
 
-  views.map(view => Sight { camera: Camera.new(view.projection, grid), mask: view.mask })
+  parallel.filled_by(views.size, i => Sight {
+    camera: Camera.new(views[i].projection, grid),
+    mask: views[i].mask.grown(allowance.margin(i)),
+  })
 }
 
 // The carved volume is at least this. The object itself may be smaller, since no outline shows a

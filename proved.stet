@@ -8,22 +8,43 @@ import ./floats { is_at_least, is_at_most }
 import ./grids { Grid, Position, is_finite, position_of, volume_scale }
 import ./hulls { count_in, count_inside, count_to_cover, stays }
 import ./shadows
-import ./silhouettes { Bounds, View, carve }
+import ./silhouettes { Allowance, Bounds, View, carve, carve_flawed }
 import ./unexplained
 
+// So the rules below hold for `carve` too. There, a point stays unless a picture shows it, in front
+// of its camera and in its frame, on background.
+pub proof fn carve_allows_for_nothing(views: [View], box: Bounds, depth: Int) {
+  claim if carve(views, box, depth) returns hull {
+    carve_flawed(views, box, depth, Allowance {}) returns same and identical(hull, same)
+  }
+
+  claim every position: Position {
+    stays(position, views, Allowance {}, box)
+      == (box.holds(position) and every view in views {
+        image = image_of(position, view.projection)
+        image.is_on(view.mask) or not image.is_in_frame(view.mask.width, view.mask.height)
+      })
+  }
+}
+
 // Rules 1 and 2.
-pub proof fn a_point_that_stays_is_in_a_cube(views: [View], box: Bounds, depth: Int) {
-  claim if carve(views, box, depth) returns hull and hull.cubes() returns cubes {
+pub proof fn a_point_that_stays_is_in_a_cube(
+  views: [View],
+  box: Bounds,
+  depth: Int,
+  allowance: Allowance,
+) {
+  claim if carve_flawed(views, box, depth, allowance) returns hull and hull.cubes() returns cubes {
     every position: Position {
-      if stays(position, views, box) {
+      if stays(position, views, allowance, box) {
         any cube in cubes { cube.bounds.holds(position) }
       }
     }
   }
 
-  if carve(views, box, depth) returns hull and hull.cubes() returns cubes {
+  if carve_flawed(views, box, depth, allowance) returns hull and hull.cubes() returns cubes {
     prove every position: Position {
-      if stays(position, views, box) {
+      if stays(position, views, allowance, box) {
         any cube in cubes { cube.bounds.holds(position) }
       }
     } by {
@@ -33,17 +54,24 @@ pub proof fn a_point_that_stays_is_in_a_cube(views: [View], box: Bounds, depth: 
 }
 
 // Rules 1, 2 and 4.
-pub proof fn a_points_state_is_right(views: [View], box: Bounds, depth: Int, point: Vec3<F64>) {
-  claim if carve(views, box, depth) returns hull and hull.state_at(point) returns state {
-    if is_finite(point) and stays(position_of(point), views, box) {
+pub proof fn a_points_state_is_right(
+  views: [View],
+  box: Bounds,
+  depth: Int,
+  allowance: Allowance,
+  point: Vec3<F64>,
+) {
+  claim if carve_flawed(views, box, depth, allowance) returns hull
+      and hull.state_at(point) returns state {
+    if is_finite(point) and stays(position_of(point), views, allowance, box) {
       state is not :excluded
     } else {
       state is not :certain
     }
   }
 
-  if carve(views, box, depth) returns hull and box.holds(position_of(point)) {
-    hulls.a_certain_point_stays(position_of(point), hull, views, box)
+  if carve_flawed(views, box, depth, allowance) returns hull and box.holds(position_of(point)) {
+    hulls.a_certain_point_stays(position_of(point), hull, views, allowance, box)
   }
 }
 
@@ -73,54 +101,79 @@ pub proof fn more_views_never_raise_the_upper_bound(
 }
 
 // Rule 3. Eight of the finer carving's smallest cubes make one of the coarser's.
-pub proof fn another_level_never_raises_the_upper_bound(views: [View], box: Bounds, depth: Level) {
-  claim if carve(views, box, depth) returns before and carve(views, box, depth + 1) returns after {
+pub proof fn another_level_never_raises_the_upper_bound(
+  views: [View],
+  box: Bounds,
+  depth: Level,
+  allowance: Allowance,
+) {
+  claim if carve_flawed(views, box, depth, allowance) returns before
+      and carve_flawed(views, box, depth + 1, allowance) returns after {
     after.upper_count <= 8 * before.upper_count
   }
 
-  claim if carve(views, box, depth) returns before and carve(views, box, depth + 1) returns after {
+  claim if carve_flawed(views, box, depth, allowance) returns before
+      and carve_flawed(views, box, depth + 1, allowance) returns after {
     after.has_no_more_volume_than(before)
   }
 
-  hulls.another_level_leaves_less(views, box, depth)
-  if carve(views, box, depth) returns before and carve(views, box, depth + 1) returns after {
+  if carve_flawed(views, box, depth, allowance) returns before
+      and carve_flawed(views, box, depth + 1, allowance) returns after {
+    hulls.another_level_leaves_less(views, box, depth, allowance)
     hulls.the_volume_follows_the_count(before, after, 1)
   }
 }
 
 // Rule 4.
-pub proof fn all_of_a_certain_cube_stays(views: [View], box: Bounds, depth: Int) {
-  claim if carve(views, box, depth) returns hull and hull.cubes() returns cubes {
+pub proof fn all_of_a_certain_cube_stays(
+  views: [View],
+  box: Bounds,
+  depth: Int,
+  allowance: Allowance,
+) {
+  claim if carve_flawed(views, box, depth, allowance) returns hull and hull.cubes() returns cubes {
     every cube in cubes {
-      if cube.state is :certain { cube.stays(views, box) }
+      if cube.state is :certain { cube.stays(views, allowance, box) }
     }
   }
 
-  if carve(views, box, depth) returns hull and hull.cubes() returns cubes {
-    hulls.certain_cubes_stay(hull, cubes, views, box)
+  if carve_flawed(views, box, depth, allowance) returns hull and hull.cubes() returns cubes {
+    hulls.certain_cubes_stay(hull, cubes, views, allowance, box)
   }
 }
 
 // Rule 5. The carved volume holds the smallest cubes that are wholly inside it, and is held by
 // those that it takes to cover it.
-pub proof fn the_bounds_bracket_the_carved_volume(views: [View], box: Bounds, depth: Int) {
-  spec inside = count_inside(views, box, root, depth)
-  spec cover = count_to_cover(views, box, root, depth)
-  claim if carve(views, box, depth) returns hull {
+pub proof fn the_bounds_bracket_the_carved_volume(
+  views: [View],
+  box: Bounds,
+  depth: Int,
+  allowance: Allowance,
+) {
+  spec inside = count_inside(views, allowance, box, root, depth)
+  spec cover = count_to_cover(views, allowance, box, root, depth)
+  claim if carve_flawed(views, box, depth, allowance) returns hull {
     hull.lower_count <= inside and hull.upper_count >= cover
   }
 
-  claim if carve(views, box, depth) returns hull and hull.lower_volume() returns lower {
+  claim if carve_flawed(views, box, depth, allowance) returns hull
+      and hull.lower_volume() returns lower {
     is_at_most(lower, inside * box.cubed(), volume_scale(depth))
   }
 
-  claim if carve(views, box, depth) returns hull and hull.upper_volume() returns upper {
+  claim if carve_flawed(views, box, depth, allowance) returns hull
+      and hull.upper_volume() returns upper {
     is_at_least(upper, cover * box.cubed(), volume_scale(depth))
   }
 }
 
-pub proof fn the_cubes_add_up_to_the_counts(views: [View], box: Bounds, depth: Int) {
-  claim if carve(views, box, depth) returns hull and hull.cubes() returns cubes {
+pub proof fn the_cubes_add_up_to_the_counts(
+  views: [View],
+  box: Bounds,
+  depth: Int,
+  allowance: Allowance,
+) {
+  claim if carve_flawed(views, box, depth, allowance) returns hull and hull.cubes() returns cubes {
     count_in(cubes, :certain, depth) == hull.lower_count
       and count_in(cubes, :undecided, depth) == hull.upper_count - hull.lower_count
       and every cube in cubes {
@@ -129,14 +182,19 @@ pub proof fn the_cubes_add_up_to_the_counts(views: [View], box: Bounds, depth: I
       }
   }
 
-  if carve(views, box, depth) returns hull and hull.cubes() returns cubes {
+  if carve_flawed(views, box, depth, allowance) returns hull and hull.cubes() returns cubes {
     hulls.the_cubes_add_up(hull, cubes)
   }
 }
 
 // The first half of rule 6.
-pub proof fn unexplained_pixels_are_in_the_silhouette(views: [View], box: Bounds, depth: Int) {
-  claim if carve(views, box, depth) returns hull {
+pub proof fn unexplained_pixels_are_in_the_silhouette(
+  views: [View],
+  box: Bounds,
+  depth: Int,
+  allowance: Allowance,
+) {
+  claim if carve_flawed(views, box, depth, allowance) returns hull {
     hull.unexplained.size == views.size
       and every i, view in views { unexplained.is_part_of(hull.unexplained[i], view.mask) }
   }
@@ -147,6 +205,7 @@ pub proof fn nothing_falls_on_an_unexplained_pixel(
   views: [View],
   box: Bounds,
   depth: Int,
+  allowance: Allowance,
   i: Size,
 ) {
   require i < views.size
@@ -155,24 +214,24 @@ pub proof fn nothing_falls_on_an_unexplained_pixel(
   spec has_sound_shadows = Grid.over(box) is some(grid)
     and shadows.are_sound(Camera.new(view.projection, grid), view.mask.width, view.mask.height)
 
-  claim if carve(views, box, depth) returns hull
+  claim if carve_flawed(views, box, depth, allowance) returns hull
       and has_sound_shadows
       and hull.cubes() returns cubes {
     every cube in cubes { cube.misses(hull.unexplained[i], view.projection, box) }
   }
 
   // So an object that's in the box and agrees with every view is never reported.
-  claim if carve(views, box, depth) returns hull and has_sound_shadows {
+  claim if carve_flawed(views, box, depth, allowance) returns hull and has_sound_shadows {
     every position: Position {
-      if stays(position, views, box) {
+      if stays(position, views, allowance, box) {
         not image_of(position, view.projection).is_on(hull.unexplained[i])
       }
     }
   }
 
-  if carve(views, box, depth) returns hull and has_sound_shadows {
+  if carve_flawed(views, box, depth, allowance) returns hull and has_sound_shadows {
     pixels = hull.unexplained[i]
-    hulls.what_stays_misses(hull, views, box, pixels, view.projection)
+    hulls.what_stays_misses(hull, views, allowance, box, pixels, view.projection)
     if hull.cubes() returns cubes { hulls.each_cube_misses(hull, cubes, pixels, view.projection) }
   }
 }

@@ -2,7 +2,7 @@
 
 import random { Rng }
 import vectors { Vec3, vec3 }
-import ./silhouettes { Bounds, Mask, Pose, Projection, View }
+import ./silhouettes { Bounds, Hull, Mask, Pose, Projection, View }
 
 pub const unit_box = Bounds { low: vec3(0.0, 0.0, 0.0), high: vec3(1.0, 1.0, 1.0) }
 
@@ -13,6 +13,31 @@ pub fn flat_view(across: Int, down: Int, mask: Mask) -> View {
   rows[0][across] = F64(mask.width) - 0.5
   rows[1][down] = F64(mask.height) - 0.5
   View { mask, projection: Projection.from_rows(rows) }
+}
+
+pub const block_box = Bounds { low: vec3(0.0, 0.0, 0.0), high: vec3(8.0, 8.0, 8.0) }
+
+// A view with parallel rays and a pixel to the unit, in which the origin is at (shift, shift).
+pub fn block_view(across: Int, down: Int, mask: Mask, shift: F64 = 4.0) -> View {
+  var rows = [[0.0, 0.0, 0.0, shift], [0.0, 0.0, 0.0, shift], [0.0, 0.0, 0.0, 1.0]]
+  rows[0][across] = 1.0
+  rows[1][down] = 1.0
+  View { mask, projection: Projection.from_rows(rows) }
+}
+
+// The top, the side and the front of a block that reaches from 2 to 6 on each axis.
+pub fn block_views() -> List<View> {
+  [block_view(0, 1, square()), block_view(1, 2, square()), block_view(0, 2, square())]
+}
+
+// That block's outline, perhaps with a hole.
+pub fn square(lacking: (Int, Int)? = none) -> Mask {
+  Mask.filled_by(16, 16, (x, y) => 6 <= x <= 9 and 6 <= y <= 9 and lacking != (x, y))
+}
+
+// Says whether the volume is between the bounds, and each is within a tenth of it.
+pub fn has_volume(hull: Hull, volume: F64) -> Bool {
+  0.9 * volume <= hull.lower_volume() <= volume <= hull.upper_volume() <= 1.1 * volume
 }
 
 pub data Scene { views: List<View>, box: Bounds }

@@ -4,7 +4,8 @@ import ./cameras { Camera, Image }
 import ./cells { Cell, Point, State }
 import ./masks { Mask }
 
-// A picture, with its camera on the grid.
+// A picture, with its camera on the grid. Its mask has been grown by its margin, so the background
+// is just the pixels at which it objects.
 internal data Sight { camera: Camera, mask: Mask }
 
 // A point that's outside the frame, or behind the camera, isn't on the picture's background.

@@ -2,6 +2,7 @@
 
 pub module
 
+import ./allowances
 import ./cells
 import ./grids
 import ./hulls
@@ -22,6 +23,9 @@ pub type Cube = hulls.Cube
 pub type State = cells.State
 pub type CarveError = hulls.CarveError
 
+pub type Allowance = allowances.Allowance
+pub type AllowanceError = allowances.AllowanceError
+
 pub const max_depth = cells.max_depth
 
 // Removes from the box whatever some view shows to be background. The smallest cubes' side is the
@@ -29,5 +33,14 @@ pub const max_depth = cells.max_depth
 pub fn carve(views: [View], box: Bounds, depth: Int) -> Hull fails CarveError {
   claim succeeds == (box.has_volume() and 0 <= depth <= max_depth)
 
-  Hull.new(views, box, depth)
+  Hull.new(views, box, depth, Allowance {})
+}
+
+// Carves as `carve` does, but allows for pictures that have holes or are a little off.
+pub fn carve_flawed(views: [View], box: Bounds, depth: Int, allowance: Allowance) -> Hull
+    fails CarveError | AllowanceError {
+  claim succeeds == (box.has_volume() and 0 <= depth <= max_depth and allowance.suits(views.size))
+
+  allowance.check(views.size)
+  Hull.new(views, box, depth, allowance)
 }

@@ -7,7 +7,6 @@ import ./cells { Cell, Level, Point, max_depth, root }
 import ./masks { Mask, Rect }
 import ./octree { Node, Piece }
 import ./shadows { Shadow }
-import ./sights { Sight }
 
 // A leaf has no useful shadow if its far side is more than this many times as far away as its near
 // side, as when it's beside the camera. It's cut into pieces, even below the smallest cubes.
@@ -31,21 +30,20 @@ internal spec fn may_fall_on(mask: Mask, camera: Camera, point: Point) -> Bool {
 
 // Starts from the silhouette, and erases each remaining cube's shadow. Larger cubes go first, since
 // most of the smaller ones can then be skipped.
-internal fn find(sight: Sight, tree: Node, depth: Level) -> Mask {
-  spec is_sound = shadows.are_sound(sight.camera, sight.mask.width, sight.mask.height)
-  claim is_part_of(result, sight.mask)
+internal fn find(camera: Camera, silhouette: Mask, tree: Node, depth: Level) -> Mask {
+  spec is_sound = shadows.are_sound(camera, silhouette.width, silhouette.height)
+  claim is_part_of(result, silhouette)
   claim if is_sound {
     every point: Point {
-      if tree.keeps(root, point) { not may_fall_on(result, sight.camera, point) }
+      if tree.keeps(root, point) { not may_fall_on(result, camera, point) }
     }
   }
 
-  camera = sight.camera
-  var left = copy sight.mask, pieces = List<Piece>()
+  var left = copy silhouette, pieces = List<Piece>()
   if tree is not :leaf(:excluded) { pieces.push(Piece { node: tree, cell: root }) }
 
   for level in 0..max_depth + 1 {
-    invariant is_part_of(left, sight.mask) and are_at(level, pieces)
+    invariant is_part_of(left, silhouette) and are_at(level, pieces)
 
     // A point whose pixel hasn't been erased yet is still in some piece.
     invariant if is_sound {

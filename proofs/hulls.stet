@@ -4,22 +4,24 @@ proof fn a_sound_tree_is_true(
   position: Position,
   tree: Node,
   views: [View],
+  allowance: Allowance,
   sights: [Sight],
   grid: Grid,
 ) {
   require tree.is_sound(root, sights, grid.extent), tree.is_sure(root, sights, grid.extent)
   require sights.size == views.size
   require every i, view in views {
-    sights[i].mask == view.mask and sights[i].camera.stands_for(view.projection, grid.box)
+    sights[i].mask.is_grown_from(view.mask, allowance.margin(i))
+      and sights[i].camera.stands_for(view.projection, grid.box)
   }
 
-  claim is_true_at(position, tree, views, grid.box)
+  claim is_true_at(position, tree, views, allowance, grid.box)
 
   point = grid.box.point_of(position)
   octree.a_leaf_is_in_its_cube(tree, root, point, :certain)
   if root.holds(point) {
     prove every i, view in views {
-      if view.excludes(position) {
+      if view.objects_to(position, allowance.margin(i)) {
         not sights[i].keeps(point)
       } else {
         not sights[i].excludes(point)
@@ -45,21 +47,27 @@ internal proof fn some_cube_holds(position: Position, hull: Hull, cubes: [Cube])
 }
 
 // Says whether this is a cube of the grid whose points all stay, with its faces rounded outward.
-internal spec fn Cube.stays(self, views: [View], box: Bounds) -> Bool {
+internal spec fn Cube.stays(self, views: [View], allowance: Allowance, box: Bounds) -> Bool {
   any cell: Cell {
-    cell.level == @level and @bounds.are_of(cell, box) and all_stay(cell, views, box)
+    cell.level == @level and @bounds.are_of(cell, box) and all_stay(cell, views, allowance, box)
   }
 }
 
-internal proof fn certain_cubes_stay(hull: Hull, cubes: [Cube], views: [View], box: Bounds) {
-  require hull.is_true_to(views, box), hull.are_the_cubes(cubes)
+internal proof fn certain_cubes_stay(
+  hull: Hull,
+  cubes: [Cube],
+  views: [View],
+  allowance: Allowance,
+  box: Bounds,
+) {
+  require hull.is_true_to(views, allowance, box), hull.are_the_cubes(cubes)
 
   claim every i, cube in cubes {
-    if cube.state is :certain { cube.stays(views, box) }
+    if cube.state is :certain { cube.stays(views, allowance, box) }
   } by {
     cell = hull.leaves()[i].cell
     prove every position: Position {
-      if cell.holds(box.point_of(position)) { stays(position, views, box) }
+      if cell.holds(box.point_of(position)) { stays(position, views, allowance, box) }
     } by {
       octree.the_leaves_have_it(hull.tree, root, box.point_of(position), :certain)
     }
@@ -70,11 +78,12 @@ internal proof fn a_certain_point_stays(
   position: Position,
   hull: Hull,
   views: [View],
+  allowance: Allowance,
   box: Bounds,
 ) {
-  require hull.is_true_to(views, box), box.holds(position)
+  require hull.is_true_to(views, allowance, box), box.holds(position)
 
-  claim if hull.state_of(position) is :certain { stays(position, views, box) }
+  claim if hull.state_of(position) is :certain { stays(position, views, allowance, box) }
 
   octree.the_owner_has_it(hull.tree, root, hull.depth, box.point_of(position))
 }
@@ -84,14 +93,17 @@ internal proof fn more_views_leave_less(few: [View], many: [View], box: Bounds, 
     any other in many { identical(view, other) }
   }
 
-  claim if Hull.new(few, box, depth) returns before and Hull.new(many, box, depth) returns after {
+  claim if Hull.new(few, box, depth, Allowance {}) returns before
+      and Hull.new(many, box, depth, Allowance {}) returns after {
     after.upper_count <= before.upper_count
   }
 
-  if Hull.new(few, box, depth) returns before and Hull.new(many, box, depth) returns after {
+  if Hull.new(few, box, depth, Allowance {}) returns before
+      and Hull.new(many, box, depth, Allowance {}) returns after {
     grid = before.grid
     prove identical(after.grid, grid)
-    if sights_of(few, grid) returns of_few and sights_of(many, grid) returns of_many {
+    if sights_of(few, Allowance {}, grid) returns of_few
+        and sights_of(many, Allowance {}, grid) returns of_many {
       prove every i, view in few { of_many.has(of_few[i]) } by {
         if many.find_where(other => identical(view, other)) is some(j) {
           prove of_many[j] == of_few[i]
@@ -103,75 +115,103 @@ internal proof fn more_views_leave_less(few: [View], many: [View], box: Bounds, 
   }
 }
 
-internal proof fn another_level_leaves_less(views: [View], box: Bounds, depth: Level) {
-  claim if Hull.new(views, box, depth) returns before
-      and Hull.new(views, box, depth + 1) returns after {
+internal proof fn another_level_leaves_less(
+  views: [View],
+  box: Bounds,
+  depth: Level,
+  allowance: Allowance,
+) {
+  require allowance.suits(views.size)
+
+  claim if Hull.new(views, box, depth, allowance) returns before
+      and Hull.new(views, box, depth + 1, allowance) returns after {
     after.upper_count <= 8 * before.upper_count
   }
 
   if Grid.over(box) is some(grid) and depth < max_depth {
-    octree.another_level_leaves_less(sights_of(views, grid), grid.extent, root, depth)
+    octree.another_level_leaves_less(sights_of(views, allowance, grid), grid.extent, root, depth)
   }
 }
 
-proof fn certain_cubes_are_inside(node: Node, cell: Cell, levels: Int, views: [View], box: Bounds) {
+proof fn certain_cubes_are_inside(
+  node: Node,
+  cell: Cell,
+  levels: Int,
+  views: [View],
+  allowance: Allowance,
+  box: Bounds,
+) {
   require 0 <= levels <= max_depth - cell.level, node.fits(levels)
   require every position: Position {
-    if node.has(cell, box.point_of(position), :certain) { stays(position, views, box) }
+    if node.has(cell, box.point_of(position), :certain) { stays(position, views, allowance, box) }
   }
 
   decreases levels
 
-  claim node.tally(:certain, levels) <= count_inside(views, box, cell, levels)
+  claim node.tally(:certain, levels) <= count_inside(views, allowance, box, cell, levels)
 
   if levels > 0 {
     octree.the_parts_add_up(node, :certain, levels)
     prove every octant in 0..8 {
       node.part(octant).tally(:certain, levels - 1)
-        <= count_inside(views, box, cell.child(octant), levels - 1)
+        <= count_inside(views, allowance, box, cell.child(octant), levels - 1)
     } by {
       prove every position: Position {
         if node.part(octant).has(cell.child(octant), box.point_of(position), :certain) {
-          stays(position, views, box)
+          stays(position, views, allowance, box)
         }
       } by {
         cells.children_fill_the_cube(cell, box.point_of(position))
       }
 
-      certain_cubes_are_inside(node.part(octant), cell.child(octant), levels - 1, views, box)
+      certain_cubes_are_inside(
+        node.part(octant),
+        cell.child(octant),
+        levels - 1,
+        views,
+        allowance,
+        box,
+      )
     }
   }
 }
 
-proof fn remaining_cubes_cover(node: Node, cell: Cell, levels: Int, views: [View], box: Bounds) {
+proof fn remaining_cubes_cover(
+  node: Node,
+  cell: Cell,
+  levels: Int,
+  views: [View],
+  allowance: Allowance,
+  box: Bounds,
+) {
   require 0 <= levels <= max_depth - cell.level, node.fits(levels)
   require every position: Position {
-    if cell.owns(box.point_of(position)) and stays(position, views, box) {
+    if cell.owns(box.point_of(position)) and stays(position, views, allowance, box) {
       node.state_of(cell, box.point_of(position)) is not :excluded
     }
   }
 
   decreases levels
 
-  claim node.remaining(levels) >= count_to_cover(views, box, cell, levels)
+  claim node.remaining(levels) >= count_to_cover(views, allowance, box, cell, levels)
 
   if levels > 0 {
     octree.the_parts_add_up(node, :certain, levels)
     octree.the_parts_add_up(node, :undecided, levels)
     prove every octant in 0..8 {
       node.part(octant).remaining(levels - 1)
-        >= count_to_cover(views, box, cell.child(octant), levels - 1)
+        >= count_to_cover(views, allowance, box, cell.child(octant), levels - 1)
     } by {
       child = cell.child(octant)
       prove every position: Position {
-        if child.owns(box.point_of(position)) and stays(position, views, box) {
+        if child.owns(box.point_of(position)) and stays(position, views, allowance, box) {
           node.part(octant).state_of(child, box.point_of(position)) is not :excluded
         }
       } by {
         cells.only_one_child_owns(cell, octant, box.point_of(position))
       }
 
-      remaining_cubes_cover(node.part(octant), child, levels - 1, views, box)
+      remaining_cubes_cover(node.part(octant), child, levels - 1, views, allowance, box)
     }
   }
 }
@@ -257,14 +297,17 @@ internal proof fn each_cube_misses(
 internal proof fn what_stays_misses(
   hull: Hull,
   views: [View],
+  allowance: Allowance,
   box: Bounds,
   pixels: Mask,
   projection: Projection,
 ) {
-  require hull.is_true_to(views, box), hull.misses(pixels, projection)
+  require hull.is_true_to(views, allowance, box), hull.misses(pixels, projection)
 
   claim every position: Position {
-    if stays(position, views, box) { not cameras.image_of(position, projection).is_on(pixels) }
+    if stays(position, views, allowance, box) {
+      not cameras.image_of(position, projection).is_on(pixels)
+    }
   } by {
     octree.the_owner_has_it(hull.tree, root, hull.depth, box.point_of(position))
   }

@@ -1,0 +1,38 @@
+// How much a carving allows for flaws in its pictures.
+
+pub data Allowance {
+  // For each view, how many pixels its outline may be off by. Leave it empty for margins of 0.
+  margins: List<Int> = [],
+}
+
+pub type AllowanceError = wrong_margin_count(Int, Int) | negative_margin(Int, Int)
+
+pub AllowanceError is Shown {
+  fn text(self) -> Text {
+    match self {
+      :wrong_margin_count(views, given) =>
+        "the {views} views need a margin each, or none at all, but got {given}"
+      :negative_margin(view, margin) =>
+        "a margin must be 0 or more, but that of view {view} is {margin}"
+    }
+  }
+}
+
+internal spec fn Allowance.suits(self, view_count: Int) -> Bool {
+  (@margins.size == 0 or @margins.size == view_count) and every margin in @margins { margin >= 0 }
+}
+
+internal fn Allowance.check(self, view_count: Int) fails AllowanceError {
+  claim succeeds == @suits(view_count)
+
+  if not @margins.is_empty() and @margins.size != view_count {
+    fail :wrong_margin_count(view_count, @margins.size)
+  }
+
+  if @margins.find_where(margin => margin < 0) is some(view) {
+    fail :negative_margin(view, @margins[view])
+  }
+}
+
+// Returns the margin of the view at this position, which is 0 if no margins were given.
+internal fn Allowance.margin(self, view: Int) -> Int { @margins.get(view) else 0 }
