@@ -129,7 +129,8 @@ pub type State = excluded | certain | undecided
 
 // How far the box reaches from the origin. The true end is between `inner` and `outer`.
 internal data Extent { inner: Corner, outer: Corner }
-  where outer.x > 0 and outer.y > 0 and outer.z > 0
+  where outer.x > 0 and outer.y > 0 and outer.z > 0,
+    inner.x <= outer.x and inner.y <= outer.y and inner.z <= outer.z
 
 // A cube that only shares a face with the box is excluded, since its neighbor holds that face.
 internal fn Extent.judge(self, cell: Cell) -> State {

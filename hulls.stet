@@ -35,7 +35,9 @@ internal spec fn stays(
   box: Bounds,
 ) -> Bool {
   box.holds(position)
-    and every i, view in views { not view.objects_to(position, allowance.margin(i)) }
+    and range_list(0, views.size)
+        .count(i => views.get(i) is some(view) and view.objects_to(position, allowance.margin(i)))
+      <= allowance.forgiven
 }
 
 pub type CarveError = bad_box | bad_depth(Int)
@@ -49,8 +51,8 @@ pub CarveError is Shown {
   }
 }
 
-// What's left of the box. The carved volume is the part of the box that no picture excludes, and it
-// lies between the certain cubes and all the remaining ones.
+// What's left of the box. The carved volume is the part of the box to which no more views object
+// than are forgiven, and it lies between the certain cubes and all the remaining ones.
 pub type Hull {
   grid: Grid,
   tree: Node,
@@ -154,13 +156,19 @@ internal fn Hull.new(views: [View], box: Bounds, depth: Int, allowance: Allowanc
   }
 
   claim if succeeds {
-    result.tree.is_sound(root, sights_of(views, allowance, result.grid), result.grid.extent)
+    result.tree.is_sound(
+      root,
+      sights_of(views, allowance, result.grid),
+      allowance.forgiven,
+      result.grid.extent,
+    )
   }
 
   claim if succeeds {
     sights_of(views, allowance, result.grid) returns _
       and result.upper_count == octree.survivors(
         sights_of(views, allowance, result.grid),
+        allowance.forgiven,
         result.grid.extent,
         root,
         depth,
@@ -224,7 +232,7 @@ internal fn Hull.new(views: [View], box: Bounds, depth: Int, allowance: Allowanc
 
   var all = List<read Sight>()
   for sight in sights { all.push(sight) }
-  tree = octree.build(all, grid.extent, root, depth)
+  tree = octree.build(all, allowance.forgiven, grid.extent, root, depth)
   lower_count = tree.count(:certain, depth)
   upper_count = lower_count + tree.count(:undecided, depth)
   gaps = parallel.filled_by(

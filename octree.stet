@@ -47,24 +47,46 @@ internal spec fn Node.fits(self, levels: Int) -> Bool {
 }
 
 // Says whether the box and the pictures bear out this state for a point.
-internal spec fn is_right(state: State, point: Point, sights: [Sight], extent: Extent) -> Bool {
+internal spec fn is_right(
+  state: State,
+  point: Point,
+  sights: [Sight],
+  forgiven: Int,
+  extent: Extent,
+) -> Bool {
   match state {
-    :excluded => not extent.outer.bounds(point) or any sight in sights { sight.excludes(point) }
-    :certain => extent.inner.bounds(point) and every sight in sights { sight.keeps(point) }
+    :excluded =>
+      not extent.outer.bounds(point) or sights.count(sight => sight.excludes(point)) > forgiven
+    :certain =>
+      extent.inner.bounds(point) and sights.count(sight => not sight.keeps(point)) <= forgiven
     :undecided => true
   }
 }
 
-internal spec fn Node.is_sound(self, cell: Cell, sights: [Sight], extent: Extent) -> Bool {
+internal spec fn Node.is_sound(
+  self,
+  cell: Cell,
+  sights: [Sight],
+  forgiven: Int,
+  extent: Extent,
+) -> Bool {
   every point: Point {
-    if cell.owns(point) { is_right(@state_of(cell, point), point, sights, extent) }
+    if cell.owns(point) {
+      is_right(@state_of(cell, point), point, sights, forgiven, extent)
+    }
   }
 }
 
 // A certain cube is right on all six faces, and not just on those that it owns.
-internal spec fn Node.is_sure(self, cell: Cell, sights: [Sight], extent: Extent) -> Bool {
+internal spec fn Node.is_sure(
+  self,
+  cell: Cell,
+  sights: [Sight],
+  forgiven: Int,
+  extent: Extent,
+) -> Bool {
   every point: Point {
-    if @has(cell, point, :certain) { is_right(:certain, point, sights, extent) }
+    if @has(cell, point, :certain) { is_right(:certain, point, sights, forgiven, extent) }
   }
 }
 
@@ -83,67 +105,85 @@ internal spec fn Node.remaining(self, levels: Int) -> Int {
 }
 
 // The smallest cubes of `cell` that a carving leaves, worked out with no tree.
-internal spec fn survivors(sights: [Sight], extent: Extent, cell: Cell, levels: Int) -> Int {
+internal spec fn survivors(
+  sights: [Sight],
+  forgiven: Int,
+  extent: Extent,
+  cell: Cell,
+  levels: Int,
+) -> Int {
   decreases levels
 
-  if is_ruled_out(cell, sights, extent) { return 0 }
-  undecided = undecided_on(cell, sights)
-  is_certain = extent.judge(cell) is :certain and undecided.size == 0
-  if is_certain or levels <= 0 or cell.level == max_depth { return cubes_in(levels) }
-  range_list(0, 8).sum(octant => survivors(undecided, extent, cell.child(octant), levels - 1))
+  if extent.judge(cell) is :excluded { return 0 }
+  (undecided, spare) = (undecided_on(cell, sights), forgiven - objections_to(cell, sights))
+  if levels <= 0 or cell.level == max_depth { return Int(spare >= 0) }
+  range_list(0, 8)
+    .sum(octant => survivors(undecided, spare, extent, cell.child(octant), levels - 1))
 }
 
-// Subdivides `cell` wherever the box or a picture is undecided, down to the level `depth`.
-internal fn build(sights: [read Sight], extent: Extent, cell: Cell, depth: Level) -> Node {
-  require cell.level <= depth
+// Subdivides `cell` wherever the box or a picture is undecided, down to the level `depth`. A point
+// stays if no more than `forgiven` of these pictures object to it.
+internal fn build(
+  sights: [read Sight],
+  forgiven: Int,
+  extent: Extent,
+  cell: Cell,
+  depth: Level,
+) -> Node {
+  require cell.level <= depth, forgiven >= 0
 
   decreases depth - cell.level
-  claim result.is_sound(cell, sights, extent)
-  claim result.is_sure(cell, sights, extent)
+  claim result.is_sound(cell, sights, forgiven, extent)
+  claim result.is_sure(cell, sights, forgiven, extent)
   claim result.fits(depth - cell.level)
-  claim result.remaining(depth - cell.level) == survivors(sights, extent, cell, depth - cell.level)
+  claim result.remaining(depth - cell.level)
+    == survivors(sights, forgiven, extent, cell, depth - cell.level)
 
   in_box = extent.judge(cell)
   if in_box is :excluded { return :leaf(:excluded) }
 
-  // A picture that keeps all of a cube has nothing to say about its children.
-  var undecided = List<read Sight>()
+  // A picture that keeps all of a cube has nothing to say about its children, and one that objects
+  // to all of it just leaves them one less to forgive.
+  var undecided = List<read Sight>(), spare = forgiven
   for at, sight in sights {
     invariant undecided == undecided_on(cell, sights[..at])
-    invariant every done in sights[..at] { done.judge(cell) is not :excluded }
+    invariant spare == forgiven - objections_to(cell, sights[..at]) and spare >= 0
 
     match sight.judge(cell) {
-      :excluded => return :leaf(:excluded)
+      :excluded => {
+        if spare == 0 { return :leaf(:excluded) }
+        spare -= 1
+      }
       :undecided => undecided.push(sight)
       :certain => {}
     }
   }
 
-  if in_box is :certain and undecided.is_empty() { return :leaf(:certain) }
+  if in_box is :certain and undecided.size <= spare { return :leaf(:certain) }
   if cell.level == depth { return :leaf(:undecided) }
 
   var children = [Node.leaf(:excluded); 8]
   if depth - cell.level >= parallel_levels {
     children.parallel_each((octant, edit child) => {
       invariant every done in 0..octant {
-        is_built(children[done], undecided, extent, cell.child(done), depth)
+        is_built(children[done], undecided, spare, extent, cell.child(done), depth)
       }
 
-      child = build(undecided, extent, cell.child(octant), depth)
+      child = build(undecided, spare, extent, cell.child(octant), depth)
     })
   } else {
     for octant, edit child in children {
       invariant every done in 0..octant {
-        is_built(children[done], undecided, extent, cell.child(done), depth)
+        is_built(children[done], undecided, spare, extent, cell.child(done), depth)
       }
 
-      child = build(undecided, extent, cell.child(octant), depth)
+      child = build(undecided, spare, extent, cell.child(octant), depth)
     }
   }
 
-  proof children_make_it_sound(children, cell, sights, extent)
-  proof children_make_it_sure(children, cell, sights, extent)
-  proof children_add_up(children, cell, sights, extent, depth)
+  proof children_make_it_sound(children, cell, sights, forgiven, extent)
+  proof children_make_it_sure(children, cell, sights, forgiven, extent)
+  proof children_add_up(children, cell, sights, forgiven, extent, depth)
   joined(children)
 }
 

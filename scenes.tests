@@ -2,7 +2,7 @@
 
 import random { Rng }
 import vectors { Vec3, vec3 }
-import ./silhouettes { Bounds, Hull, Mask, Pose, Projection, View }
+import ./silhouettes { Allowance, Bounds, Hull, Mask, Pose, Projection, View }
 
 pub const unit_box = Bounds { low: vec3(0.0, 0.0, 0.0), high: vec3(1.0, 1.0, 1.0) }
 
@@ -79,6 +79,25 @@ pub fn random_view(edit rng: Rng, box: Bounds) -> View {
   })
 
   View { mask, projection }
+}
+
+pub fn random_allowance(edit rng: Rng, view_count: Int) -> Allowance {
+  Allowance {
+    margins: List.filled_by(view_count, _ => [0, 0, 1, 2, rng.below(12)][rng.below(5)]),
+    forgiven: rng.below(view_count / 2 + 2),
+  }
+}
+
+// The plain model, from the ticket's words.
+pub fn objects_at(mask: Mask, margin: Int, x: Int, y: Int) -> Bool {
+  for row in y - margin..=y + margin {
+    for column in x - margin..=x + margin {
+      is_in_frame = 0 <= column < mask.width and 0 <= row < mask.height
+      if not is_in_frame or mask.has(column, row) { return false }
+    }
+  }
+
+  true
 }
 
 pub fn point_in(edit rng: Rng, box: Bounds) -> Vec3<F64> {

@@ -8,7 +8,8 @@ proof fn a_sound_tree_is_true(
   sights: [Sight],
   grid: Grid,
 ) {
-  require tree.is_sound(root, sights, grid.extent), tree.is_sure(root, sights, grid.extent)
+  require tree.is_sound(root, sights, allowance.forgiven, grid.extent),
+    tree.is_sure(root, sights, allowance.forgiven, grid.extent)
   require sights.size == views.size
   require every i, view in views {
     sights[i].mask.is_grown_from(view.mask, allowance.margin(i))
@@ -129,7 +130,13 @@ internal proof fn another_level_leaves_less(
   }
 
   if Grid.over(box) is some(grid) and depth < max_depth {
-    octree.another_level_leaves_less(sights_of(views, allowance, grid), grid.extent, root, depth)
+    octree.another_level_leaves_less(
+      sights_of(views, allowance, grid),
+      allowance.forgiven,
+      grid.extent,
+      root,
+      depth,
+    )
   }
 }
 

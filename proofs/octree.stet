@@ -4,6 +4,10 @@ spec fn undecided_on(cell: Cell, sights: [Sight]) -> [Sight] {
   sights.filter(sight => sight.judge(cell) is :undecided)
 }
 
+spec fn objections_to(cell: Cell, sights: [Sight]) -> Int {
+  sights.count(sight => sight.judge(cell) is :excluded)
+}
+
 spec fn is_join_of(node: Node, children: [Node; 8]) -> Bool {
   match node {
     :leaf(state) => every child in children { child is :leaf(same) and same == state }
@@ -11,18 +15,30 @@ spec fn is_join_of(node: Node, children: [Node; 8]) -> Bool {
   }
 }
 
-proof fn children_make_it_sound(children: [Node; 8], cell: Cell, sights: [Sight], extent: Extent) {
+proof fn children_make_it_sound(
+  children: [Node; 8],
+  cell: Cell,
+  sights: [Sight],
+  forgiven: Int,
+  extent: Extent,
+) {
   require cell.level < max_depth
-  require every sight in sights { sight.judge(cell) is not :excluded }
   require every octant in 0..8 {
-    children[octant].is_sound(cell.child(octant), undecided_on(cell, sights), extent)
+    children[octant].is_sound(
+      cell.child(octant),
+      undecided_on(cell, sights),
+      forgiven - objections_to(cell, sights),
+      extent,
+    )
   }
 
   claim every node: Node {
-    if is_join_of(node, children) { node.is_sound(cell, sights, extent) }
+    if is_join_of(node, children) { node.is_sound(cell, sights, forgiven, extent) }
   } by {
     prove every point: Point {
-      if cell.owns(point) { is_right(node.state_of(cell, point), point, sights, extent) }
+      if cell.owns(point) {
+        is_right(node.state_of(cell, point), point, sights, forgiven, extent)
+      }
     } by {
       cells.a_child_owns(cell, point)
     }
@@ -43,18 +59,28 @@ internal proof fn a_leaf_is_in_its_cube(node: Node, cell: Cell, point: Point, st
   }
 }
 
-proof fn children_make_it_sure(children: [Node; 8], cell: Cell, sights: [Sight], extent: Extent) {
+proof fn children_make_it_sure(
+  children: [Node; 8],
+  cell: Cell,
+  sights: [Sight],
+  forgiven: Int,
+  extent: Extent,
+) {
   require cell.level < max_depth
-  require every sight in sights { sight.judge(cell) is not :excluded }
   require every octant in 0..8 {
-    children[octant].is_sure(cell.child(octant), undecided_on(cell, sights), extent)
+    children[octant].is_sure(
+      cell.child(octant),
+      undecided_on(cell, sights),
+      forgiven - objections_to(cell, sights),
+      extent,
+    )
   }
 
   claim every node: Node {
-    if is_join_of(node, children) { node.is_sure(cell, sights, extent) }
+    if is_join_of(node, children) { node.is_sure(cell, sights, forgiven, extent) }
   } by {
     prove every point: Point {
-      if node.has(cell, point, :certain) { is_right(:certain, point, sights, extent) }
+      if node.has(cell, point, :certain) { is_right(:certain, point, sights, forgiven, extent) }
     } by {
       a_leaf_is_in_its_cube(node, cell, point, :certain)
       cells.children_fill_the_cube(cell, point)
@@ -62,17 +88,20 @@ proof fn children_make_it_sure(children: [Node; 8], cell: Cell, sights: [Sight],
   }
 }
 
-spec fn is_ruled_out(cell: Cell, sights: [Sight], extent: Extent) -> Bool {
-  extent.judge(cell) is :excluded or any sight in sights { sight.judge(cell) is :excluded }
-}
-
 // What `build` claims of its result.
-spec fn is_built(node: Node, sights: [Sight], extent: Extent, cell: Cell, depth: Level) -> Bool {
+spec fn is_built(
+  node: Node,
+  sights: [Sight],
+  forgiven: Int,
+  extent: Extent,
+  cell: Cell,
+  depth: Level,
+) -> Bool {
   levels = depth - cell.level
-  node.is_sound(cell, sights, extent)
-    and node.is_sure(cell, sights, extent)
+  node.is_sound(cell, sights, forgiven, extent)
+    and node.is_sure(cell, sights, forgiven, extent)
     and node.fits(levels)
-    and node.remaining(levels) == survivors(sights, extent, cell, levels)
+    and node.remaining(levels) == survivors(sights, forgiven, extent, cell, levels)
 }
 
 proof fn a_join_keeps_the_count(node: Node, children: [Node; 8], levels: Int) {
@@ -88,46 +117,60 @@ proof fn children_add_up(
   children: [Node; 8],
   cell: Cell,
   sights: [Sight],
+  forgiven: Int,
   extent: Extent,
   depth: Level,
 ) {
-  require cell.level < depth, not is_ruled_out(cell, sights, extent)
-  require extent.judge(cell) is :undecided or undecided_on(cell, sights).size > 0
+  require cell.level < depth, extent.judge(cell) is not :excluded
   require every octant in 0..8 {
-    is_built(children[octant], undecided_on(cell, sights), extent, cell.child(octant), depth)
+    is_built(
+      children[octant],
+      undecided_on(cell, sights),
+      forgiven - objections_to(cell, sights),
+      extent,
+      cell.child(octant),
+      depth,
+    )
   }
 
   spec levels = depth - cell.level
   claim every node: Node {
     if is_join_of(node, children) {
-      node.remaining(levels) == survivors(sights, extent, cell, levels)
+      node.remaining(levels) == survivors(sights, forgiven, extent, cell, levels)
     }
   } by {
     a_join_keeps_the_count(node, children, levels)
   }
 
   prove every octant in 0..8 {
-    children[octant].remaining(levels - 1)
-      == survivors(undecided_on(cell, sights), extent, cell.child(octant), levels - 1)
+    children[octant].remaining(levels - 1) == survivors(
+      undecided_on(cell, sights),
+      forgiven - objections_to(cell, sights),
+      extent,
+      cell.child(octant),
+      levels - 1,
+    )
   }
 }
 
-proof fn survivors_fit(sights: [Sight], extent: Extent, cell: Cell, levels: Int) {
+proof fn survivors_fit(sights: [Sight], forgiven: Int, extent: Extent, cell: Cell, levels: Int) {
   require 0 <= levels <= max_depth - cell.level
   decreases levels
 
-  claim 0 <= survivors(sights, extent, cell, levels) <= cubes_in(levels)
+  claim 0 <= survivors(sights, forgiven, extent, cell, levels) <= cubes_in(levels)
 
   if levels > 0 {
-    undecided = undecided_on(cell, sights)
+    (undecided, spare) = (undecided_on(cell, sights), forgiven - objections_to(cell, sights))
     prove every octant in 0..8 {
-      0 <= survivors(undecided, extent, cell.child(octant), levels - 1) <= cubes_in(levels - 1)
+      0
+        <= survivors(undecided, spare, extent, cell.child(octant), levels - 1)
+        <= cubes_in(levels - 1)
     } by {
-      survivors_fit(undecided, extent, cell.child(octant), levels - 1)
+      survivors_fit(undecided, spare, extent, cell.child(octant), levels - 1)
     }
 
     prove range_list(0, 8)
-        .sum(octant => survivors(undecided, extent, cell.child(octant), levels - 1))
+        .sum(octant => survivors(undecided, spare, extent, cell.child(octant), levels - 1))
       <= 8 * cubes_in(levels - 1)
   }
 }
@@ -142,16 +185,16 @@ internal proof fn more_sights_leave_less(
   require 0 <= levels <= max_depth - cell.level, every sight in few { many.has(sight) }
   decreases levels
 
-  claim survivors(many, extent, cell, levels) <= survivors(few, extent, cell, levels)
+  claim survivors(many, 0, extent, cell, levels) <= survivors(few, 0, extent, cell, levels)
 
-  survivors_fit(few, extent, cell, levels)
-  survivors_fit(many, extent, cell, levels)
+  survivors_fit(few, 0, extent, cell, levels)
+  survivors_fit(many, 0, extent, cell, levels)
   if levels > 0 {
     of_few = undecided_on(cell, few)
     of_many = undecided_on(cell, many)
     prove every octant in 0..8 {
-      survivors(of_many, extent, cell.child(octant), levels - 1)
-        <= survivors(of_few, extent, cell.child(octant), levels - 1)
+      survivors(of_many, 0, extent, cell.child(octant), levels - 1)
+        <= survivors(of_few, 0, extent, cell.child(octant), levels - 1)
     } by {
       more_sights_leave_less(of_few, of_many, extent, cell.child(octant), levels - 1)
     }
@@ -160,6 +203,7 @@ internal proof fn more_sights_leave_less(
 
 internal proof fn another_level_leaves_less(
   sights: [Sight],
+  forgiven: Int,
   extent: Extent,
   cell: Cell,
   levels: Int,
@@ -167,16 +211,17 @@ internal proof fn another_level_leaves_less(
   require 0 <= levels < max_depth - cell.level
   decreases levels
 
-  claim survivors(sights, extent, cell, levels + 1) <= 8 * survivors(sights, extent, cell, levels)
+  claim survivors(sights, forgiven, extent, cell, levels + 1)
+    <= 8 * survivors(sights, forgiven, extent, cell, levels)
 
-  survivors_fit(sights, extent, cell, levels + 1)
+  survivors_fit(sights, forgiven, extent, cell, levels + 1)
   if levels > 0 {
-    undecided = undecided_on(cell, sights)
+    (undecided, spare) = (undecided_on(cell, sights), forgiven - objections_to(cell, sights))
     prove every octant in 0..8 {
-      survivors(undecided, extent, cell.child(octant), levels)
-        <= 8 * survivors(undecided, extent, cell.child(octant), levels - 1)
+      survivors(undecided, spare, extent, cell.child(octant), levels)
+        <= 8 * survivors(undecided, spare, extent, cell.child(octant), levels - 1)
     } by {
-      another_level_leaves_less(undecided, extent, cell.child(octant), levels - 1)
+      another_level_leaves_less(undecided, spare, extent, cell.child(octant), levels - 1)
     }
   }
 }
