@@ -1,6 +1,7 @@
 // The pixels that one cube falls on. A footprint's block would be too generous, since a large
 // cube's shadow is a hexagon that may fill half of it.
 
+import vectors { Vec3, vec3 }
 import ./cameras { Camera, Image, max_error }
 import ./cells { Cell, Point }
 import ./masks { Mask, Rect, max_side }
@@ -25,6 +26,16 @@ const edges: [(Int, Int); 12] = [
   (3, 7),
 ]
 
+// Octants, in order around each face.
+const faces: [[Int; 4]; 6] = [
+  [0, 1, 3, 2],
+  [4, 5, 7, 6],
+  [0, 1, 5, 4],
+  [2, 3, 7, 6],
+  [0, 2, 6, 4],
+  [1, 3, 7, 5],
+]
+
 internal spec fn Shadow.has(self, x: Int, y: Int) -> Bool {
   0 <= y < max_side and @columns(y).0 <= x <= @columns(y).1
 }
@@ -44,11 +55,27 @@ internal spec fn are_sound(camera: Camera, width: Size, height: Size) -> Bool {
 
 // The cube must have a footprint. The width and height are the frame's.
 internal fn Shadow.new(camera: Camera, cell: Cell, width: Size, height: Size) -> Shadow {
-  var corners = [(0.0, 0.0); 8], nearest = F64.infinity(), reach = 0.0
+  Shadow.between(images_of(camera, cell), width, height)
+}
+
+// Returns (u, v, w) for each of the cube's corners.
+fn images_of(camera: Camera, cell: Cell) -> [Vec3<F64>; 8] {
+  var images = [vec3(0.0, 0.0, 0.0); 8]
   for octant in 0..8 {
     corner = cell.corner(octant)
-    w = F64(camera.w.at(corner))
-    (x, y) = (F64(camera.u.at(corner)) / w, F64(camera.v.at(corner)) / w)
+    images[octant] =
+      vec3(F64(camera.u.at(corner)), F64(camera.v.at(corner)), F64(camera.w.at(corner)))
+  }
+
+  images
+}
+
+// The corners must all be in front of the camera.
+fn Shadow.between(images: [Vec3<F64>; 8], width: Size, height: Size) -> Shadow {
+  var corners = [(0.0, 0.0); 8], nearest = F64.infinity(), reach = 0.0
+  for octant, image in images {
+    w = image.z
+    (x, y) = (image.x / w, image.y / w)
     corners[octant] = (x, y)
     nearest = min(nearest, w)
     reach = max(reach, max(x.abs(), y.abs()))
@@ -81,6 +108,60 @@ internal fn Shadow.erase_from(self, edit mask: Mask, within: Rect) {
     (left, right) = (max(first, within.left), min(last, within.right))
     if left <= right { mask.erase(Rect { left, top: y, right, bottom: y }) }
   }
+}
+
+// Clears the pixels of `within` that a cube falls on or touches, even if it has no footprint, as
+// when it's beside the camera or around it. This is slower, since it cuts each face down to what's
+// in view.
+internal fn erase_faces(camera: Camera, cell: Cell, edit mask: Mask, within: Rect) {
+  require mask.encloses(within)
+
+  claim mask.width == old mask.width and mask.height == old mask.height
+
+  (width, height) = (mask.width, mask.height)
+  images = images_of(camera, cell)
+  for face in faces {
+    polygon = in_view(face.map(octant => images[octant]), width, height)
+
+    // The camera may be on this face, or just inside it.
+    if polygon.any(image => image.z <= F64(max_error)) {
+      mask.erase(within)
+      return
+    }
+
+    for last in 2..polygon.size {
+      // A triangle is a cube with six of its corners in one place.
+      var triangle = [polygon[last]; 8]
+      triangle[0] = polygon[0]
+      triangle[1] = polygon[last - 1]
+      Shadow.between(triangle, width, height).erase_from(edit mask, within)
+    }
+  }
+}
+
+// Returns the part of a polygon that may truly be in front of the camera and in the frame.
+fn in_view(take polygon: List<Vec3<F64>>, width: Size, height: Size) -> List<Vec3<F64>> {
+  var part = polygon
+  for wall in [
+    vec3(1.0, 0.0, 0.0),
+    vec3(-1.0, 0.0, F64(width)),
+    vec3(0.0, 1.0, 0.0),
+    vec3(0.0, -1.0, F64(height)),
+  ] {
+    // The camera's rounding is doubled, to cover that of the floats.
+    slack = 2.0 * F64(max_error) * (1.0 + wall.z)
+    var kept = List<Vec3<F64>>()
+    for at, from in part {
+      to = part[(at + 1) % part.size]
+      (start, end) = (wall.dot(from) + slack, wall.dot(to) + slack)
+      if start >= 0.0 { kept.push(from) }
+      if (start >= 0.0) != (end >= 0.0) { kept.push(from + (to - from) * (start / (start - end))) }
+    }
+
+    part = kept
+  }
+
+  part
 }
 
 // Returns the first and last columns that the shadow touches in a row. One that's outside of every

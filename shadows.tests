@@ -1,9 +1,10 @@
 import random { Rng }
+import vectors { vec3 }
 import ./cameras { Row }
 import ./cells { Corner, root, span }
 import ./exact { Exact }
 import ./grids { Grid }
-import ./projections { Projection }
+import ./projections { Pose, Projection }
 import ./scenes { unit_box }
 
 fn erased(u: [F64; 4], v: [F64; 4]) -> Text {
@@ -65,6 +66,33 @@ test "a shadow leaves the pixels that it only just misses" {
       """
 }
 
+// The camera is at (x, y, z), and looks along the y axis.
+fn erased_from(x: F64, y: F64, z: F64, focal_length: F64) -> Text {
+  pose = Pose { eye: vec3(x, y, z), target: vec3(x, y + 1.0, z), up: vec3(0.0, 0.0, 1.0) }
+  grid = Grid.over(unit_box) else panic("it has volume")
+  camera = Camera.new(Projection.perspective(pose, focal_length, 9, 7), grid)
+  var mask = Mask.filled_by(9, 7, (_, _) => true)
+  erase_faces(camera, root, edit mask, Rect { left: 0, top: 0, right: 8, bottom: 6 })
+  mask.text()
+}
+
+test "the faces of a cube beside the camera erase a wedge, however wide the lens" {
+  expect erased_from(-0.8, 0.5, 0.5, each(0.01, 1e-6)) == """
+    ########.
+    ######...
+    #####....
+    ####.....
+    #####....
+    ######...
+    ########.
+    """
+}
+
+test "the faces of a cube around the camera erase everything, and those of one behind it nothing" {
+  expect not erased_from(each(0.5, 0.0), 0.5, 0.5, 2.0).has('#')
+  expect not erased_from(0.5, 1.5, 0.5, 2.0).has('.')
+}
+
 fn exactly(row: [F64; 4], point: [F64; 3]) -> Exact {
   var sum = Exact.of(row[3])
   for axis in 0..3 {
@@ -111,13 +139,16 @@ test "a shadow has the pixel that a point truly falls on, however close the call
     }
 
     camera = Camera.new(Projection.from_rows(rows), grid)
-    if camera.footprint(cell) is none { continue }
-
     w = exactly(rows[2], point)
     (x, y) = (exactly(rows[0], point).floor_div(w), exactly(rows[1], point).floor_div(w))
+    row = Rect { left: 0, top: y, right: width - 1, bottom: y }
+    var by_faces = copy full
+    erase_faces(camera, cell, edit by_faces, row)
+    expect full.has(x, y) and not by_faces.has(x, y)
+    if camera.footprint(cell) is none { continue }
+
     var mask = copy full
-    Shadow.new(camera, cell, width, height)
-      .erase_from(edit mask, Rect { left: 0, top: y, right: width - 1, bottom: y })
+    Shadow.new(camera, cell, width, height).erase_from(edit mask, row)
     expect full.has(x, y) and not mask.has(x, y)
   }
 }
