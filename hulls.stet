@@ -12,6 +12,7 @@ import ./floats { is_rounded_down, is_rounded_up }
 import ./grids { Bounds, Grid, Planes, Position, volume_scale }
 import ./masks { Mask }
 import ./octree { Leaf, Node }
+import ./overruled
 import ./projections { Projection }
 import ./shadows
 import ./sights { Sight }
@@ -25,6 +26,14 @@ pub data View { mask: Mask, projection: Projection }
 internal spec fn View.objects_to(self, position: Position, margin: Int) -> Bool {
   image = cameras.image_of(position, @projection)
   @mask.is_clear_around(image.column(), image.row(), margin)
+}
+
+// Says whether a mask of the picture's size only has pixels at which it objects, and has none
+// unless something is forgiven.
+internal spec fn View.may_have_overruled(self, pixels: Mask, margin: Int, forgiven: Int) -> Bool {
+  pixels.width == @mask.width and pixels.height == @mask.height and every x: Int, y: Int {
+    if pixels.has(x, y) { forgiven > 0 and @mask.is_clear_around(x, y, margin) }
+  }
 }
 
 // Says whether a point is in the carved volume. There's no grid or rounding in this.
@@ -65,6 +74,9 @@ pub type Hull {
   // For each view, the pixels of its silhouette that no remaining cube falls on. Any at all mean
   // that the views disagree, or that the object reaches beyond the box.
   pub readonly unexplained: List<Mask>,
+  // For each view, the pixels at which it objects and on which a certain cube falls all the same.
+  // They show where it was outvoted, so there are none if nothing was forgiven.
+  pub readonly overruled: List<Mask>,
 }
   claim @tree.fits(@depth)
   claim @lower_count == @tree.tally(:certain, @depth) and @upper_count == @tree.remaining(@depth)
@@ -208,6 +220,12 @@ internal fn Hull.new(views: [View], box: Bounds, depth: Int, allowance: Allowanc
     )
   }
 
+  claim if succeeds {
+    result.overruled.size == views.size and every i, view in views {
+      view.may_have_overruled(result.overruled[i], allowance.margin(i), allowance.forgiven)
+    }
+  }
+
   // A point of the box stays if each picture has it in its silhouette, or doesn't show it.
   claim if succeeds {
     every point: Point {
@@ -239,13 +257,14 @@ internal fn Hull.new(views: [View], box: Bounds, depth: Int, allowance: Allowanc
     views.size,
     i => unexplained.find(sights[i].camera, views[i].mask, tree, depth),
   )
+  outvoted = parallel.map(sights, sight => overruled.find(sight, tree, allowance.forgiven))
   prove every position: Position { is_true_at(position, tree, views, allowance, box) } by {
     a_sound_tree_is_true(position, tree, views, allowance, sights, grid)
   }
 
   proof certain_cubes_are_inside(tree, root, depth, views, allowance, box)
   proof remaining_cubes_cover(tree, root, depth, views, allowance, box)
-  Hull { grid, tree, depth, lower_count, upper_count, unexplained: gaps }
+  Hull { grid, tree, depth, lower_count, upper_count, unexplained: gaps, overruled: outvoted }
 }
 
 fn sights_of(views: [View], allowance: Allowance, grid: Grid) -> List<Sight> {

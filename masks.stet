@@ -259,6 +259,13 @@ internal fn Mask.grown(self, margin: Int) -> Mask {
   grown
 }
 
+internal fn Mask.blank(width: Side, height: Side) -> Mask {
+  claim result.width == width and result.height == height
+  claim every x: Int, y: Int { not result.has(x, y) }
+
+  Mask { width, height, words: List.filled(height * words_in_row(width), u64(0)) }
+}
+
 // Makes a mask that has every pixel.
 internal fn Mask.full(width: Side, height: Side) -> Mask {
   claim result.width == width and result.height == height
@@ -269,6 +276,17 @@ internal fn Mask.full(width: Side, height: Side) -> Mask {
   stride = words_in_row(width)
   words = List.filled_by(height * stride, at => bits_in_word(at % stride, 0, width - 1))
   Mask { width, height, words }
+}
+
+// Returns the pixels that this mask has and the other lacks.
+internal fn Mask.without(self, other: Mask) -> Mask {
+  require other.width == @width, other.height == @height
+
+  claim result.width == @width and result.height == @height
+  claim every x: Int, y: Int { result.has(x, y) == (@has(x, y) and not other.has(x, y)) }
+
+  words = List.filled_by(@words.size, at => @words[at] & ~other.words[at])
+  Mask { width: @width, height: @height, words }
 }
 
 fn check_size(width: Int, height: Int) {

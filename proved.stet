@@ -235,3 +235,17 @@ pub proof fn nothing_falls_on_an_unexplained_pixel(
     if hull.cubes() returns cubes { hulls.each_cube_misses(hull, cubes, pixels, view.projection) }
   }
 }
+
+// Rule 7.
+pub proof fn overruled_pixels_are_objections(
+  views: [View],
+  box: Bounds,
+  depth: Int,
+  allowance: Allowance,
+) {
+  claim if carve_flawed(views, box, depth, allowance) returns hull {
+    hull.overruled.size == views.size and every i, view in views {
+      view.may_have_overruled(hull.overruled[i], allowance.margin(i), allowance.forgiven)
+    }
+  }
+}

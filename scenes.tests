@@ -104,3 +104,44 @@ pub fn point_in(edit rng: Rng, box: Bounds) -> Vec3<F64> {
   size = box.high - box.low
   box.low + vec3(size.x * rng.float(), size.y * rng.float(), size.z * rng.float())
 }
+
+// The plain model cuts each of a cube's faces down to what's in the pixel's pyramid of rays. The
+// pixel is first grown by `slack` on each side.
+pub fn falls_on(view: View, box: Bounds, x: Int, y: Int, slack: F64) -> Bool {
+  (left, top) = (F64(x) - slack, F64(y) - slack)
+  (right, bottom) = (F64(x + 1) + slack, F64(y + 1) + slack)
+  walls = [
+    vec3(1.0, 0.0, -left),
+    vec3(-1.0, 0.0, right),
+    vec3(0.0, 1.0, -top),
+    vec3(0.0, -1.0, bottom),
+  ]
+  corners = List.filled_by(8, i => image_of(view, box, i))
+  if walls.any(wall => corners.all(corner => wall.dot(corner) < 0.0)) { return false }
+
+  [[0, 1, 3, 2], [4, 5, 7, 6], [0, 1, 5, 4], [2, 3, 7, 6], [0, 2, 6, 4], [1, 3, 7, 5]].any(face => {
+    var polygon = face.map(i => corners[i])
+    for wall in walls { polygon = cut(polygon, wall) }
+    not polygon.is_empty()
+  })
+}
+
+fn image_of(view: View, box: Bounds, corner: Int) -> Vec3<F64> {
+  x = if corner % 2 == 0 { box.low.x } else { box.high.x }
+  y = if corner % 4 < 2 { box.low.y } else { box.high.y }
+  z = if corner < 4 { box.low.z } else { box.high.z }
+  image = view.projection.rows.map(row => row[0] * x + row[1] * y + row[2] * z + row[3])
+  vec3(image[0], image[1], image[2])
+}
+
+fn cut(polygon: [Vec3<F64>], wall: Vec3<F64>) -> List<Vec3<F64>> {
+  var kept = List<Vec3<F64>>()
+  for i, a in polygon {
+    b = polygon[(i + 1) % polygon.size]
+    (at_a, at_b) = (wall.dot(a), wall.dot(b))
+    if at_a >= 0.0 { kept.push(a) }
+    if (at_a >= 0.0) != (at_b >= 0.0) { kept.push(a + (b - a) * (at_a / (at_a - at_b))) }
+  }
+
+  kept
+}

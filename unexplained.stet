@@ -145,7 +145,7 @@ fn split(piece: Piece, edit next: List<Piece>) {
 }
 
 // Returns a block of the frame that has every pixel on which the cube might fall, if there are any.
-fn reach_in(frame: Mask, camera: Camera, cell: Cell, footprint: Rect?) -> Rect? {
+internal fn reach_in(frame: Mask, camera: Camera, cell: Cell, footprint: Rect?) -> Rect? {
   proved require footprint == camera.footprint(cell)
 
   claim every point: Point, image: Image {
@@ -161,7 +161,7 @@ fn reach_in(frame: Mask, camera: Camera, cell: Cell, footprint: Rect?) -> Rect? 
   Rect { left: 0, top: 0, right: frame.width - 1, bottom: frame.height - 1 }
 }
 
-fn is_beside(camera: Camera, cell: Cell) -> Bool {
+internal fn is_beside(camera: Camera, cell: Cell) -> Bool {
   var nearest = Int.max_value(), farthest = Int.min_value()
   for octant in 0..8 {
     w = camera.w.at(cell.corner(octant))

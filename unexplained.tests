@@ -1,6 +1,6 @@
 import random
 import vectors { Vec3, vec3 }
-import ./scenes { flat_view, random_scene, unit_box }
+import ./scenes { falls_on, flat_view, random_scene, unit_box }
 import ./silhouettes { Bounds, Pose, Projection, View, carve }
 
 test "what one view shows and another denies is unexplained" {
@@ -85,47 +85,6 @@ test "cubes of the deepest level explain pixels too" {
   hull = carve([view, end], Bounds { ..unit_box, high: vec3(1.0, thin, thin) }, 20)
   expect hull.cubes().all(cube => cube.level == 20)
   expect hull.unexplained[0].text() == "#...#"
-}
-
-// The plain model cuts each of a cube's faces down to what's in the pixel's pyramid of rays. The
-// pixel is first grown by `slack` on each side.
-fn falls_on(view: View, box: Bounds, x: Int, y: Int, slack: F64) -> Bool {
-  (left, top) = (F64(x) - slack, F64(y) - slack)
-  (right, bottom) = (F64(x + 1) + slack, F64(y + 1) + slack)
-  walls = [
-    vec3(1.0, 0.0, -left),
-    vec3(-1.0, 0.0, right),
-    vec3(0.0, 1.0, -top),
-    vec3(0.0, -1.0, bottom),
-  ]
-  corners = List.filled_by(8, i => image_of(view, box, i))
-  if walls.any(wall => corners.all(corner => wall.dot(corner) < 0.0)) { return false }
-
-  [[0, 1, 3, 2], [4, 5, 7, 6], [0, 1, 5, 4], [2, 3, 7, 6], [0, 2, 6, 4], [1, 3, 7, 5]].any(face => {
-    var polygon = face.map(i => corners[i])
-    for wall in walls { polygon = cut(polygon, wall) }
-    not polygon.is_empty()
-  })
-}
-
-fn image_of(view: View, box: Bounds, corner: Int) -> Vec3<F64> {
-  x = if corner % 2 == 0 { box.low.x } else { box.high.x }
-  y = if corner % 4 < 2 { box.low.y } else { box.high.y }
-  z = if corner < 4 { box.low.z } else { box.high.z }
-  image = view.projection.rows.map(row => row[0] * x + row[1] * y + row[2] * z + row[3])
-  vec3(image[0], image[1], image[2])
-}
-
-fn cut(polygon: [Vec3<F64>], wall: Vec3<F64>) -> List<Vec3<F64>> {
-  var kept = List<Vec3<F64>>()
-  for i, a in polygon {
-    b = polygon[(i + 1) % polygon.size]
-    (at_a, at_b) = (wall.dot(a), wall.dot(b))
-    if at_a >= 0.0 { kept.push(a) }
-    if (at_a >= 0.0) != (at_b >= 0.0) { kept.push(a + (b - a) * (at_a / (at_a - at_b))) }
-  }
-
-  kept
 }
 
 test "a pixel of a silhouette is unexplained just when no cube falls on it" (seed: u64) {

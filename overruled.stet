@@ -1,0 +1,44 @@
+// Finds where a picture was outvoted: the pixels at which it objects, and on which a certain cube
+// falls all the same.
+
+import ./cameras { Camera }
+import ./cells { Cell, root }
+import ./masks { Mask }
+import ./octree { Node }
+import ./shadows { Shadow }
+import ./sights { Sight }
+import ./unexplained { is_beside, reach_in }
+
+// Starts from the objections, erases each certain cube's shadow, and returns what was erased.
+internal fn find(sight: Sight, tree: Node, forgiven: Int) -> Mask {
+  claim result.width == sight.mask.width and result.height == sight.mask.height
+  claim every x: Int, y: Int {
+    if result.has(x, y) { forgiven > 0 and not sight.mask.has(x, y) }
+  }
+
+  // No view objects to a certain cube then, though its shadow might touch a pixel where one does.
+  (width, height) = (sight.mask.width, sight.mask.height)
+  if forgiven <= 0 { return Mask.blank(width, height) }
+
+  objections = Mask.full(width, height).without(sight.mask)
+  var upheld = copy objections
+  erase_certain(tree, root, sight.camera, edit upheld)
+  objections.without(upheld)
+}
+
+// Erases the shadows of the certain cubes under a node, whose cube is `cell`.
+fn erase_certain(node: Node, cell: Cell, camera: Camera, edit left: Mask) {
+  claim left.width == old left.width and left.height == old left.height
+
+  if node is :leaf(:excluded) | :leaf(:undecided) { return }
+  reach = reach_in(left, camera, cell, camera.footprint(cell)) else return
+  if left.is_all(reach, false) { return }
+
+  if node is :split(children) {
+    for octant, child in children { erase_certain(child, cell.child(octant), camera, edit left) }
+  } else if is_beside(camera, cell) {
+    shadows.erase_faces(camera, cell, edit left, reach)
+  } else {
+    Shadow.new(camera, cell, left.width, left.height).erase_from(edit left, reach)
+  }
+}

@@ -1,0 +1,88 @@
+import random
+import vectors { Vec3, vec3 }
+import ./scenes {
+  block_box, block_view, block_views, falls_on, objects_at, random_allowance, random_scene, square,
+  unit_box,
+}
+import ./silhouettes { Allowance, Pose, Projection, View, carve, carve_flawed }
+
+fn overruled_in(views: [View], forgiven: Int, margins: [Int] = []) -> List<Mask> {
+  carve_flawed(views, block_box, 8, Allowance { margins, forgiven }).overruled
+}
+
+fn only(pixels: [(Int, Int)]) -> Mask { Mask.filled_by(16, 16, (x, y) => pixels.has((x, y))) }
+
+test "a blank picture is overruled wherever the solid falls on it" {
+  blank = only([])
+  views = block_views() + [block_view(0, 1, blank)]
+  expect overruled_in(views, 0) == [blank, blank, blank, blank]
+  expect overruled_in(views, 1) == [blank, blank, blank, square()]
+  expect overruled_in(views, 1, [1, 1, 1, 1]).map(pixels => pixels.count()) == [0, 0, 0, 36]
+}
+
+test "each picture is overruled at its own hole" {
+  var views = block_views()
+  views[0].mask = square((6, 6))
+  views[1].mask = square((9, 9))
+  expect overruled_in(views, 1) == [only([(6, 6)]), only([(9, 9)]), only([])]
+}
+
+test "one view's margin can overrule the others" {
+  sides = Mask.filled_by(16, 16, (x, y) => (x == 5 or x == 10) and 6 <= y <= 9)
+  expect overruled_in(block_views(), 1, [1, 0, 0]) == [only([]), sides, sides]
+}
+
+test "undecided cubes overrule nothing" {
+  hull = carve_flawed(block_views(), block_box, 0, Allowance { forgiven: 1 })
+  expect hull.upper_count == 1 and hull.overruled.all(pixels => pixels.count() == 0)
+}
+
+test "with nothing forgiven, no pixel is overruled" (seed: u64) {
+  var rng = random.new(seed)
+  scene = random_scene(edit rng)
+  expect carve(scene.views, scene.box, rng.below(5)).overruled
+    == scene.views.map(view => Mask.filled_by(view.mask.width, view.mask.height, (_, _) => false))
+}
+
+fn overruled_from(eye: Vec3<F64>, focal_length: F64) -> Text {
+  pose = Pose { eye, target: eye + vec3(0.0, 1.0, 0.0), up: vec3(0.0, 0.0, 1.0) }
+  view = View {
+    mask: Mask.parse("....."),
+    projection: Projection.perspective(pose, focal_length, 5, 1),
+  }
+
+  carve_flawed([view], unit_box, 4, Allowance { forgiven: 1 }).overruled[0].text()
+}
+
+test "a cube around the camera overrules everything, and one beside it only its own side" {
+  expect overruled_from(vec3(0.5, 0.5, 0.5), 2.0) == "#####"
+  expect overruled_from(vec3(-0.2, 0.5, 0.5), 2.0) == "...##"
+  expect overruled_from(vec3(0.5, 1.5, 0.5), 2.0) == "....."
+}
+
+test "a camera that sees nearly half of space is only overruled on the cube's side" {
+  expect overruled_from(vec3(-0.2, 0.5, 0.5), each(0.1, 1e-3, 1e-6)) == "..###"
+}
+
+test "a pixel is overruled just when its view objects and a certain cube falls on it" (seed: u64) {
+  var rng = random.new(seed)
+  scene = random_scene(edit rng)
+  allowance = Allowance {
+    ..random_allowance(edit rng, scene.views.size),
+    forgiven: 1 + rng.below(2),
+  }
+
+  hull = carve_flawed(scene.views, scene.box, rng.below(4), allowance)
+  certain = hull.cubes().filter(cube => cube.state is :certain)
+  for i, view in scene.views {
+    for _ in 0..40 {
+      (x, y) = (rng.below(view.mask.width), rng.below(view.mask.height))
+      objects = objects_at(view.mask, allowance.margins[i], x, y)
+      if hull.overruled[i].has(x, y) {
+        expect objects and certain.any(cube => falls_on(view, cube.bounds, x, y, 0.01))
+      } else if objects {
+        expect not certain.any(cube => falls_on(view, cube.bounds, x, y, 0.0))
+      }
+    }
+  }
+}
