@@ -1,13 +1,15 @@
 // Times a turntable's worth of large pictures of a ball. Its arguments are the number of views, the
-// pixels along each side of a picture, and the depth.
+// pixels along each side of a picture, the depth, and perhaps a margin and a number to forgive.
 
 import math { tau }
-import silhouettes { Bounds, Mask, Pose, Projection, View }
+import silhouettes { Allowance, Bounds, Mask, Pose, Projection, View }
 import vectors { vec3 }
 
 fn main() -> u8 {
-  [some(count), some(side), some(depth)] = Env.args().map(arg => arg.to_int()) else {
-    Log.line("usage: bench VIEWS PIXELS DEPTH")
+  var numbers = Env.args().map(arg => arg.to_int())
+  if numbers.size == 3 { numbers.grow_by(2, some(0)) }
+  [some(count), some(side), some(depth), some(margin), some(forgiven)] = numbers else {
+    Log.line("usage: bench VIEWS PIXELS DEPTH [MARGIN FORGIVEN]")
     return 2
   }
 
@@ -29,10 +31,11 @@ fn main() -> u8 {
   })
 
   start = Clock.monotonic()
-  hull = silhouettes.carve(
+  hull = silhouettes.carve_flawed(
     views,
     Bounds { low: vec3(-1.25, -1.25, -1.25), high: vec3(1.25, 1.25, 1.25) },
     depth,
+    Allowance { margins: views.map(_ => margin), forgiven },
   )
   carved = Clock.monotonic()
   var cubes = 0
@@ -43,5 +46,6 @@ fn main() -> u8 {
   )
   Console.print("volume from {hull.lower_volume()} to {hull.upper_volume()}")
   Console.print("{hull.unexplained.sum(gaps => gaps.count())} pixels unexplained")
+  Console.print("{hull.overruled.sum(pixels => pixels.count())} pixels overruled")
   0
 }
