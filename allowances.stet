@@ -46,4 +46,8 @@ internal fn Allowance.check(self, view_count: Int) fails AllowanceError {
 }
 
 // Returns the margin of the view at this position, which is 0 if no margins were given.
-internal fn Allowance.margin(self, view: Int) -> Int { @margins.get(view) else 0 }
+internal fn Allowance.margin(self, view: Int) -> Int {
+  claim result == if 0 <= view < @margins.size { @margins[view] } else { 0 }
+
+  @margins.get(view) else 0
+}

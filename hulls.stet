@@ -15,7 +15,7 @@ import ./octree { Leaf, Node }
 import ./overruled
 import ./projections { Projection }
 import ./shadows
-import ./sights { Sight }
+import ./sights { Sight, is_on_background }
 import ./unexplained
 
 // An outline of the object, and the projection that it was seen through.
@@ -43,10 +43,18 @@ internal spec fn stays(
   allowance: Allowance,
   box: Bounds,
 ) -> Bool {
-  box.holds(position)
-    and range_list(0, views.size)
-        .count(i => views.get(i) is some(view) and view.objects_to(position, allowance.margin(i)))
-      <= allowance.forgiven
+  objections = range_list(0, views.size).count(i => is_objection(position, views, allowance, i))
+  box.holds(position) and objections <= allowance.forgiven
+}
+
+spec fn is_objection(position: Position, views: [View], allowance: Allowance, i: Int) -> Bool {
+  0 <= i < views.size and views[i].objects_to(position, allowance.margin(i))
+}
+
+internal spec fn are_distinct(places: [Int]) -> Bool {
+  every i, place in places {
+    every earlier in 0..i { places[earlier] != place }
+  }
 }
 
 pub type CarveError = bad_box | bad_depth(Int)

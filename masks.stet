@@ -1,5 +1,7 @@
 // Black-and-white pictures, at one bit a pixel.
 
+part proofs/masks
+
 // The most pixels along one side, as in a JPEG or a GIF.
 pub const max_side = 65_535
 
@@ -240,11 +242,20 @@ internal fn Mask.grown(self, margin: Int) -> Mask {
   side = 2 * margin + 1
   var down = List.filled(@width, 0)
   for y in 0..@height {
+    invariant grown.is_grown_before(self, margin, 0, y)
+    invariant every column in 0..@width { down[column] == @down(column, y - 1, side) }
+
     var across = 0
     row = @row(y)
     for x in 0..@width {
+      invariant grown.is_grown_before(self, margin, x, y) and across == @across(x - 1, y)
+      invariant every column in 0..@width {
+        down[column] == @down(column, if column < x { y } else { y - 1 }, side)
+      }
+
       across = if bit_at(row, x) { 0 } else { across + 1 }
       down[x] = if across >= side { down[x] + 1 } else { 0 }
+      proof the_runs_make_a_square(self, x, y, margin)
       if down[x] >= side {
         grown.erase(Rect {
           left: x - margin,

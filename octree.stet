@@ -151,7 +151,11 @@ internal fn build(
 
     match sight.judge(cell) {
       :excluded => {
-        if spare == 0 { return :leaf(:excluded) }
+        if spare == 0 {
+          proof too_many_object(sights, forgiven, extent, cell, depth)
+          return :leaf(:excluded)
+        }
+
         spare -= 1
       }
       :undecided => undecided.push(sight)
@@ -159,7 +163,11 @@ internal fn build(
     }
   }
 
-  if in_box is :certain and undecided.size <= spare { return :leaf(:certain) }
+  if in_box is :certain and undecided.size <= spare {
+    proof few_enough_object(sights, forgiven, extent, cell, depth)
+    return :leaf(:certain)
+  }
+
   if cell.level == depth { return :leaf(:undecided) }
 
   var children = [Node.leaf(:excluded); 8]

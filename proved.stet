@@ -24,6 +24,8 @@ pub proof fn carve_allows_for_nothing(views: [View], box: Bounds, depth: Int) {
         image = image_of(position, view.projection)
         image.is_on(view.mask) or not image.is_in_frame(view.mask.width, view.mask.height)
       })
+  } by {
+    hulls.nothing_allowed_means_no_objection(position, views, box)
   }
 }
 
@@ -94,8 +96,39 @@ pub proof fn more_views_never_raise_the_upper_bound(
     after.has_no_more_volume_than(before)
   }
 
-  hulls.more_views_leave_less(few, many, box, depth)
+  places = few.map(view => many.find_where(other => identical(view, other)) else 0)
+  hulls.a_stricter_carving_leaves_less(few, Allowance {}, many, Allowance {}, places, box, depth)
   if carve(few, box, depth) returns before and carve(many, box, depth) returns after {
+    hulls.the_volume_follows_the_count(before, after, 0)
+  }
+}
+
+// Rule 3, for adding views, forgiving less and narrowing margins, alone or together. Each of the
+// few views has a place of its own among the many, so one that's given twice is there twice.
+pub proof fn a_stricter_carving_never_raises_the_upper_bound(
+  few: [View],
+  kind: Allowance,
+  many: [View],
+  strict: Allowance,
+  places: [Int],
+  box: Bounds,
+  depth: Int,
+) {
+  require strict.forgiven <= kind.forgiven, places.size == few.size, hulls.are_distinct(places)
+  require every i, place in places {
+    0 <= place < many.size
+      and identical(many[place], few[i])
+      and strict.margin(place) <= kind.margin(i)
+  }
+
+  claim if carve_flawed(few, box, depth, kind) returns before
+      and carve_flawed(many, box, depth, strict) returns after {
+    after.upper_count <= before.upper_count and after.has_no_more_volume_than(before)
+  }
+
+  if carve_flawed(few, box, depth, kind) returns before
+      and carve_flawed(many, box, depth, strict) returns after {
+    hulls.a_stricter_carving_leaves_less(few, kind, many, strict, places, box, depth)
     hulls.the_volume_follows_the_count(before, after, 0)
   }
 }

@@ -10,7 +10,7 @@ proof fn a_sound_tree_is_true(
 ) {
   require tree.is_sound(root, sights, allowance.forgiven, grid.extent),
     tree.is_sure(root, sights, allowance.forgiven, grid.extent)
-  require sights.size == views.size
+  require sights.size == views.size, allowance.suits(views.size)
   require every i, view in views {
     sights[i].mask.is_grown_from(view.mask, allowance.margin(i))
       and sights[i].camera.stands_for(view.projection, grid.box)
@@ -27,7 +27,61 @@ proof fn a_sound_tree_is_true(
       } else {
         not sights[i].excludes(point)
       }
+    } by {
+      image = cameras.image_of(position, view.projection)
+      prove sights[i].camera.may_take(point, image)
+      prove view.objects_to(position, allowance.margin(i))
+        == is_on_background(image, sights[i].mask)
     }
+
+    objections_are_bracketed(position, point, views, allowance, sights, views.size)
+  }
+}
+
+proof fn objections_are_bracketed(
+  position: Position,
+  point: Point,
+  views: [View],
+  allowance: Allowance,
+  sights: [Sight],
+  count: Int,
+) {
+  require sights.size == views.size, 0 <= count <= views.size
+  require every i, view in views {
+    if view.objects_to(position, allowance.margin(i)) {
+      not sights[i].keeps(point)
+    } else {
+      not sights[i].excludes(point)
+    }
+  }
+
+  decreases count
+
+  claim sights[..count].count(sight => sight.excludes(point))
+    <= range_list(0, count).count(i => is_objection(position, views, allowance, i))
+    <= sights[..count].count(sight => not sight.keeps(point))
+
+  if count > 0 {
+    objections_are_bracketed(position, point, views, allowance, sights, count - 1)
+  }
+}
+
+internal proof fn nothing_allowed_means_no_objection(
+  position: Position,
+  views: [View],
+  box: Bounds,
+) {
+  claim stays(position, views, Allowance {}, box)
+    == (box.holds(position) and every view in views { not view.objects_to(position, 0) })
+  claim every view in views {
+    image = cameras.image_of(position, view.projection)
+    view.objects_to(position, 0) == is_on_background(image, view.mask)
+  }
+
+  count_range(range_list(0, views.size), i => is_objection(position, views, Allowance {}, i))
+  prove every i, view in views {
+    range_list(0, views.size)[i] == i
+      and is_objection(position, views, Allowance {}, i) == view.objects_to(position, 0)
   }
 }
 
@@ -89,29 +143,115 @@ internal proof fn a_certain_point_stays(
   octree.the_owner_has_it(hull.tree, root, hull.depth, box.point_of(position))
 }
 
-internal proof fn more_views_leave_less(few: [View], many: [View], box: Bounds, depth: Int) {
-  require every view in few {
-    any other in many { identical(view, other) }
+// Each item that passes in `few` has a place of its own in `many`, where it passes too.
+proof fn more_places_count_more(few: [Bool], many: [Bool], places: [Int]) {
+  require places.size == few.size, are_distinct(places)
+  require every i, place in places {
+    0 <= place < many.size and (if few[i] { many[place] })
   }
 
-  claim if Hull.new(few, box, depth, Allowance {}) returns before
-      and Hull.new(many, box, depth, Allowance {}) returns after {
+  decreases few.size
+
+  claim few.count(passes => passes) <= many.count(passes => passes)
+
+  if few.size > 0 {
+    last = few.size - 1
+    more_places_count_more(few[..last], many.with_item_at(places[last], false), places[..last])
+  }
+}
+
+proof fn a_wider_margin_has_more(
+  mask: Mask,
+  narrow: Sight,
+  by_few: Int,
+  wide: Sight,
+  by_more: Int,
+) {
+  require 0 <= by_few <= by_more, narrow.camera == wide.camera
+  require narrow.mask.is_grown_from(mask, by_few), wide.mask.is_grown_from(mask, by_more)
+
+  claim octree.is_within(narrow, wide)
+}
+
+proof fn more_sights_reject_more(
+  few: [Sight],
+  many: [Sight],
+  places: [Int],
+  depth: Int,
+  path: Int,
+) {
+  require places.size == few.size
+  require every i, place in places {
+    0 <= place < many.size and octree.is_within(many[place], few[i])
+  }
+
+  spec by_few = octree.rejections(few, root, depth, path)
+  spec by_many = octree.rejections(many, root, depth, path)
+  claim if by_many == 0 or are_distinct(places) { by_few <= by_many }
+
+  prove every i, place in places {
+    if octree.rejects(few[i], root, depth, path) { octree.rejects(many[place], root, depth, path) }
+  } by {
+    octree.a_smaller_mask_rejects_more(few[i], many[place], root, depth, path)
+  }
+
+  if are_distinct(places) {
+    more_places_count_more(
+      few.map(sight => octree.rejects(sight, root, depth, path)),
+      many.map(sight => octree.rejects(sight, root, depth, path)),
+      places,
+    )
+  }
+}
+
+internal proof fn a_stricter_carving_leaves_less(
+  few: [View],
+  kind: Allowance,
+  many: [View],
+  strict: Allowance,
+  places: [Int],
+  box: Bounds,
+  depth: Int,
+) {
+  require kind.suits(few.size), strict.suits(many.size), strict.forgiven <= kind.forgiven
+  require places.size == few.size, strict.forgiven == 0 or are_distinct(places)
+  require every i, place in places {
+    0 <= place < many.size
+      and identical(many[place], few[i])
+      and strict.margin(place) <= kind.margin(i)
+  }
+
+  claim if Hull.new(few, box, depth, kind) returns before
+      and Hull.new(many, box, depth, strict) returns after {
     after.upper_count <= before.upper_count
   }
 
-  if Hull.new(few, box, depth, Allowance {}) returns before
-      and Hull.new(many, box, depth, Allowance {}) returns after {
+  if Hull.new(few, box, depth, kind) returns before
+      and Hull.new(many, box, depth, strict) returns after {
     grid = before.grid
     prove identical(after.grid, grid)
-    if sights_of(few, Allowance {}, grid) returns of_few
-        and sights_of(many, Allowance {}, grid) returns of_many {
-      prove every i, view in few { of_many.has(of_few[i]) } by {
-        if many.find_where(other => identical(view, other)) is some(j) {
-          prove of_many[j] == of_few[i]
-        }
+    if sights_of(few, kind, grid) returns of_few and sights_of(many, strict, grid) returns of_many {
+      prove every i, place in places { octree.is_within(of_many[place], of_few[i]) } by {
+        a_wider_margin_has_more(
+          few[i].mask,
+          of_many[place],
+          strict.margin(place),
+          of_few[i],
+          kind.margin(i),
+        )
       }
 
-      octree.more_sights_leave_less(of_few, of_many, grid.extent, root, depth)
+      prove every route: octree.Route {
+        if octree.rejections(of_many, root, depth, route.path) <= strict.forgiven {
+          octree.rejections(of_few, root, depth, route.path) <= kind.forgiven
+        }
+      } by {
+        more_sights_reject_more(of_few, of_many, places, depth, route.path)
+      }
+
+      octree.stricter_sights_leave_less(
+        of_few, kind.forgiven, of_many, strict.forgiven, grid.extent, root, depth,
+      )
     }
   }
 }

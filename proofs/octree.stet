@@ -15,6 +15,53 @@ spec fn is_join_of(node: Node, children: [Node; 8]) -> Bool {
   }
 }
 
+// What the pictures that are decided about a cube add to the count at one of its points.
+proof fn objections_add_up(sights: [Sight], cell: Cell, point: Point) {
+  require cell.holds(point)
+  decreases sights.size
+
+  spec undecided = undecided_on(cell, sights)
+  claim sights.count(sight => sight.excludes(point))
+    >= objections_to(cell, sights) + undecided.count(sight => sight.excludes(point))
+  claim sights.count(sight => not sight.keeps(point))
+    <= objections_to(cell, sights) + undecided.count(sight => not sight.keeps(point))
+
+  if sights.size > 0 { objections_add_up(sights[..sights.size - 1], cell, point) }
+}
+
+proof fn too_many_object(sights: [Sight], forgiven: Int, extent: Extent, cell: Cell, depth: Level) {
+  require cell.level <= depth, objections_to(cell, sights) > forgiven
+
+  claim is_built(:leaf(:excluded), sights, forgiven, extent, cell, depth)
+
+  none_survive(sights, forgiven, extent, cell, depth - cell.level)
+  prove every point: Point {
+    if cell.holds(point) { is_right(:excluded, point, sights, forgiven, extent) }
+  } by {
+    objections_add_up(sights, cell, point)
+  }
+}
+
+proof fn few_enough_object(
+  sights: [Sight],
+  forgiven: Int,
+  extent: Extent,
+  cell: Cell,
+  depth: Level,
+) {
+  require cell.level <= depth, extent.judge(cell) is :certain
+  require objections_to(cell, sights) + undecided_on(cell, sights).size <= forgiven
+
+  claim is_built(:leaf(:certain), sights, forgiven, extent, cell, depth)
+
+  all_survive(sights, forgiven, extent, cell, depth - cell.level)
+  prove every point: Point {
+    if cell.holds(point) { is_right(:certain, point, sights, forgiven, extent) }
+  } by {
+    objections_add_up(sights, cell, point)
+  }
+}
+
 proof fn children_make_it_sound(
   children: [Node; 8],
   cell: Cell,
@@ -41,6 +88,7 @@ proof fn children_make_it_sound(
       }
     } by {
       cells.a_child_owns(cell, point)
+      objections_add_up(sights, cell, point)
     }
   }
 }
@@ -84,6 +132,7 @@ proof fn children_make_it_sure(
     } by {
       a_leaf_is_in_its_cube(node, cell, point, :certain)
       cells.children_fill_the_cube(cell, point)
+      objections_add_up(sights, cell, point)
     }
   }
 }
@@ -153,51 +202,178 @@ proof fn children_add_up(
   }
 }
 
-proof fn survivors_fit(sights: [Sight], forgiven: Int, extent: Extent, cell: Cell, levels: Int) {
-  require 0 <= levels <= max_depth - cell.level
+proof fn none_survive(sights: [Sight], forgiven: Int, extent: Extent, cell: Cell, levels: Int) {
+  require 0 <= levels <= max_depth - cell.level, objections_to(cell, sights) > forgiven
   decreases levels
 
-  claim 0 <= survivors(sights, forgiven, extent, cell, levels) <= cubes_in(levels)
+  claim survivors(sights, forgiven, extent, cell, levels) == 0
 
   if levels > 0 {
     (undecided, spare) = (undecided_on(cell, sights), forgiven - objections_to(cell, sights))
     prove every octant in 0..8 {
-      0
-        <= survivors(undecided, spare, extent, cell.child(octant), levels - 1)
-        <= cubes_in(levels - 1)
+      survivors(undecided, spare, extent, cell.child(octant), levels - 1) == 0
     } by {
-      survivors_fit(undecided, spare, extent, cell.child(octant), levels - 1)
+      none_survive(undecided, spare, extent, cell.child(octant), levels - 1)
     }
-
-    prove range_list(0, 8)
-        .sum(octant => survivors(undecided, spare, extent, cell.child(octant), levels - 1))
-      <= 8 * cubes_in(levels - 1)
   }
 }
 
-internal proof fn more_sights_leave_less(
+proof fn all_survive(sights: [Sight], forgiven: Int, extent: Extent, cell: Cell, levels: Int) {
+  require 0 <= levels <= max_depth - cell.level, extent.judge(cell) is :certain
+  require objections_to(cell, sights) + undecided_on(cell, sights).size <= forgiven
+  decreases levels
+
+  claim survivors(sights, forgiven, extent, cell, levels) == cubes_in(levels)
+
+  if levels > 0 {
+    (undecided, spare) = (undecided_on(cell, sights), forgiven - objections_to(cell, sights))
+    prove every octant in 0..8 {
+      survivors(undecided, spare, extent, cell.child(octant), levels - 1) == cubes_in(levels - 1)
+    } by {
+      no_sight_counts_twice(undecided, cell.child(octant))
+      all_survive(undecided, spare, extent, cell.child(octant), levels - 1)
+    }
+
+    prove cubes_in(levels) == 8 * cubes_in(levels - 1)
+  }
+}
+
+proof fn no_sight_counts_twice(sights: [Sight], cell: Cell) {
+  claim objections_to(cell, sights) + undecided_on(cell, sights).size <= sights.size
+}
+
+// Says whether a picture excludes one of the cubes on the way from `cell` to a smallest cube,
+// before it keeps one. The octants on the way are the digits of `path` in base 8, lowest first.
+internal spec fn rejects(sight: Sight, cell: Cell, levels: Int, path: Int) -> Bool {
+  decreases levels
+
+  if sight.judge(cell) is not :undecided { return sight.judge(cell) is :excluded }
+  if levels <= 0 or cell.level == max_depth { return false }
+  rejects(sight, cell.child(path.floor_mod(8)), levels - 1, path.floor_div(8))
+}
+
+internal spec fn rejections(sights: [Sight], cell: Cell, levels: Int, path: Int) -> Int {
+  sights.count(sight => rejects(sight, cell, levels, path))
+}
+
+// A path whose number has no limit.
+internal spec data Route { path: Int }
+
+proof fn rejections_add_up(sights: [Sight], cell: Cell, levels: Int, octant: Octant, rest: Int) {
+  require 0 <= levels <= max_depth - cell.level
+  decreases sights.size
+
+  claim rejections(sights, cell, levels, octant + 8 * rest)
+    == objections_to(cell, sights)
+      + if levels > 0 {
+        rejections(undecided_on(cell, sights), cell.child(octant), levels - 1, rest)
+      } else {
+        0
+      }
+
+  prove (octant + 8 * rest).floor_mod(8) == octant and (octant + 8 * rest).floor_div(8) == rest
+
+  if sights.size > 0 {
+    rejections_add_up(sights[..sights.size - 1], cell, levels, octant, rest)
+  }
+}
+
+// The carving with `few` forgives `kind` objections, and the one with `many` forgives `strict`.
+internal proof fn stricter_sights_leave_less(
   few: [Sight],
+  kind: Int,
   many: [Sight],
+  strict: Int,
   extent: Extent,
   cell: Cell,
   levels: Int,
 ) {
-  require 0 <= levels <= max_depth - cell.level, every sight in few { many.has(sight) }
+  require 0 <= levels <= max_depth - cell.level
+  require every route: Route {
+    if rejections(many, cell, levels, route.path) <= strict {
+      rejections(few, cell, levels, route.path) <= kind
+    }
+  }
+
   decreases levels
 
-  claim survivors(many, 0, extent, cell, levels) <= survivors(few, 0, extent, cell, levels)
+  claim survivors(many, strict, extent, cell, levels) <= survivors(few, kind, extent, cell, levels)
 
-  survivors_fit(few, 0, extent, cell, levels)
-  survivors_fit(many, 0, extent, cell, levels)
-  if levels > 0 {
-    of_few = undecided_on(cell, few)
-    of_many = undecided_on(cell, many)
-    prove every octant in 0..8 {
-      survivors(of_many, 0, extent, cell.child(octant), levels - 1)
-        <= survivors(of_few, 0, extent, cell.child(octant), levels - 1)
-    } by {
-      more_sights_leave_less(of_few, of_many, extent, cell.child(octant), levels - 1)
+  (of_few, few_spare) = (undecided_on(cell, few), kind - objections_to(cell, few))
+  (of_many, many_spare) = (undecided_on(cell, many), strict - objections_to(cell, many))
+  if levels == 0 {
+    first = Route { path: 0 }
+    prove if rejections(many, cell, levels, first.path) <= strict {
+      rejections(few, cell, levels, first.path) <= kind
     }
+
+    rejections_add_up(few, cell, 0, 0, 0)
+    rejections_add_up(many, cell, 0, 0, 0)
+  } else {
+    prove every octant in 0..8 {
+      survivors(of_many, many_spare, extent, cell.child(octant), levels - 1)
+        <= survivors(of_few, few_spare, extent, cell.child(octant), levels - 1)
+    } by {
+      child = cell.child(octant)
+      prove every route: Route {
+        if rejections(of_many, child, levels - 1, route.path) <= many_spare {
+          rejections(of_few, child, levels - 1, route.path) <= few_spare
+        }
+      } by {
+        whole = Route { path: octant + 8 * route.path }
+        prove if rejections(many, cell, levels, whole.path) <= strict {
+          rejections(few, cell, levels, whole.path) <= kind
+        }
+
+        rejections_add_up(few, cell, levels, octant, route.path)
+        rejections_add_up(many, cell, levels, octant, route.path)
+      }
+
+      stricter_sights_leave_less(of_few, few_spare, of_many, many_spare, extent, child, levels - 1)
+    }
+  }
+}
+
+// Says whether two pictures differ only in that the first has fewer pixels.
+internal spec fn is_within(narrow: Sight, wide: Sight) -> Bool {
+  narrow.camera == wide.camera
+    and narrow.mask.width == wide.mask.width
+    and narrow.mask.height == wide.mask.height
+    and every y in 0..wide.mask.height {
+      every x in 0..wide.mask.width {
+        if narrow.mask.has(x, y) { wide.mask.has(x, y) }
+      }
+    }
+}
+
+proof fn a_smaller_mask_is_stricter(wide: Sight, narrow: Sight, cell: Cell) {
+  require is_within(narrow, wide)
+
+  claim if wide.judge(cell) is :excluded { narrow.judge(cell) is :excluded }
+  claim if narrow.judge(cell) is :certain { wide.judge(cell) is :certain }
+}
+
+internal proof fn a_smaller_mask_rejects_more(
+  wide: Sight,
+  narrow: Sight,
+  cell: Cell,
+  levels: Int,
+  path: Int,
+) {
+  require is_within(narrow, wide)
+  decreases levels
+
+  claim if rejects(wide, cell, levels, path) { rejects(narrow, cell, levels, path) }
+
+  a_smaller_mask_is_stricter(wide, narrow, cell)
+  if levels > 0 and cell.level < max_depth {
+    a_smaller_mask_rejects_more(
+      wide,
+      narrow,
+      cell.child(path.floor_mod(8)),
+      levels - 1,
+      path.floor_div(8),
+    )
   }
 }
 
@@ -214,7 +390,6 @@ internal proof fn another_level_leaves_less(
   claim survivors(sights, forgiven, extent, cell, levels + 1)
     <= 8 * survivors(sights, forgiven, extent, cell, levels)
 
-  survivors_fit(sights, forgiven, extent, cell, levels + 1)
   if levels > 0 {
     (undecided, spare) = (undecided_on(cell, sights), forgiven - objections_to(cell, sights))
     prove every octant in 0..8 {
