@@ -243,7 +243,6 @@ internal fn Mask.grown(self, margin: Int) -> Mask {
   var down = List.filled(@width, 0)
   for y in 0..@height {
     invariant grown.is_grown_before(self, margin, 0, y)
-    invariant every column in 0..@width { down[column] == @down(column, y - 1, side) }
 
     var across = 0
     row = @row(y)

@@ -77,12 +77,6 @@ internal proof fn nothing_allowed_means_no_objection(
     image = cameras.image_of(position, view.projection)
     view.objects_to(position, 0) == is_on_background(image, view.mask)
   }
-
-  count_range(range_list(0, views.size), i => is_objection(position, views, Allowance {}, i))
-  prove every i, view in views {
-    range_list(0, views.size)[i] == i
-      and is_objection(position, views, Allowance {}, i) == view.objects_to(position, 0)
-  }
 }
 
 internal proof fn some_cube_holds(position: Position, hull: Hull, cubes: [Cube]) {

@@ -35,11 +35,6 @@ proof fn too_many_object(sights: [Sight], forgiven: Int, extent: Extent, cell: C
   claim is_built(:leaf(:excluded), sights, forgiven, extent, cell, depth)
 
   none_survive(sights, forgiven, extent, cell, depth - cell.level)
-  prove every point: Point {
-    if cell.holds(point) { is_right(:excluded, point, sights, forgiven, extent) }
-  } by {
-    objections_add_up(sights, cell, point)
-  }
 }
 
 proof fn few_enough_object(
@@ -57,8 +52,6 @@ proof fn few_enough_object(
   all_survive(sights, forgiven, extent, cell, depth - cell.level)
   prove every point: Point {
     if cell.holds(point) { is_right(:certain, point, sights, forgiven, extent) }
-  } by {
-    objections_add_up(sights, cell, point)
   }
 }
 
@@ -306,9 +299,6 @@ internal proof fn stricter_sights_leave_less(
     prove if rejections(many, cell, levels, first.path) <= strict {
       rejections(few, cell, levels, first.path) <= kind
     }
-
-    rejections_add_up(few, cell, 0, 0, 0)
-    rejections_add_up(many, cell, 0, 0, 0)
   } else {
     prove every octant in 0..8 {
       survivors(of_many, many_spare, extent, cell.child(octant), levels - 1)
@@ -325,6 +315,7 @@ internal proof fn stricter_sights_leave_less(
           rejections(few, cell, levels, whole.path) <= kind
         }
 
+        // In each carving, the rejections are those of this cube and those further down.
         rejections_add_up(few, cell, levels, octant, route.path)
         rejections_add_up(many, cell, levels, octant, route.path)
       }
