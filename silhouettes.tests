@@ -229,12 +229,19 @@ test "the rules hold on edges, and for huge, tiny and degenerate numbers" (seed:
   projection = Projection.from_rows(rows) catch :nothing_in_front { return }
   view = View { mask: Mask.filled_by(3, 3, (_, _) => rng.below(3) == 0), projection }
   size = [1.0, 1.0, 4.0, 1e-320, 1e308][rng.below(5)]
-  hull = carve([view], Bounds { low: vec3(-size, 0.0, 0.0), high: vec3(size, size, size) }, 3)
+  box = Bounds { low: vec3(-size, 0.0, 0.0), high: vec3(size, size, size) }
+  hull = carve([view], box, 3)
+  overruled = carve_flawed([view], box, 3, Allowance { forgiven: 1 }).overruled[0]
   expect 0.0 <= hull.lower_volume() <= hull.upper_volume()
   for _ in 0..30 {
     point = vec3(F64(rng.below(9) - 4), F64(rng.below(5)), F64(rng.below(5))) / 4.0 * size
     expect hull.state_at(point)
       != if is_exactly_on_background(view, point) { :certain } else { :excluded }
+
+    // With its one view forgiven, the whole box is certain, and overrules every objection to it.
+    if is_exactly_on_background(view, point) {
+      expect not is_exactly_on_background(View { mask: overruled, projection }, point)
+    }
   }
 }
 
