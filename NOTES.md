@@ -48,7 +48,8 @@ pixel. The *carved volume* is the points of the box to which no more views objec
   rounding is an error: the hidden pixels are just left out.
 - A pixel is overruled if its view objects at it and a certain cube falls on it. One that such a cube
   only touches, or misses by the camera's rounding, may go either way. A certain cube that holds or
-  touches a camera may overrule all of that camera's objections. A wide lens makes no difference.
+  touches a camera may overrule all of that camera's objections. A 175-degree lens doesn't do that,
+  though the rounding grows to many pixels beyond 179.9 degrees.
 - Objections are counted point by point, and a view that's given twice counts twice. The views' order
   doesn't change the solid. Forgiving as many as there are views, or more, carves nothing.
 - A margin may be wider than its picture, and a wide one takes no longer to apply than a narrow one.

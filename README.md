@@ -30,6 +30,63 @@ fn main() {
 demo/main.stet carves a ring from twelve pinhole cameras. Build it with
 `stet build demo/main.stet -o tmp/demo`, and run tmp/demo.
 
+## Flawed pictures
+
+With `carve`, one bad picture ruins the solid. `carve_flawed` also takes an `Allowance`, which has:
+
+- `margins`, a number of pixels for each view, for small holes and a calibration that's a little off.
+  A view *objects at* a pixel if every pixel within that many columns and rows is inside the frame and
+  is background. So the silhouette grows by a square, and a strip along the frame's edges carves
+  nothing. A view *objects to* a point that's in front of its camera and falls on such a pixel.
+- `forgiven`, how many views may object to a point that stays. They can be different views at
+  different points, and a view that's given twice counts twice.
+
+```stet
+import local/silhouettes { Allowance, Bounds, Mask, Pose, Projection, View }
+import math { tau }
+import vectors { vec3 }
+
+fn main() {
+  // A ball of volume 4.19, from 36 sides. Picture 7 has lost its lower third to a shadow.
+  views = List.filled_by(36, i => {
+    (turn, tilt) = (tau * F64(i) / 36.0, 0.6 * F64(i % 3 - 1))
+    eye = vec3(turn.cos(), turn.sin(), tilt)
+    pose = Pose { eye, target: vec3(0.0, 0.0, 0.0), up: vec3(0.0, 0.0, 1.0) }
+    mask = Mask.filled_by(512, 512, (x, y) => {
+      (F64(x) - 255.5).hypot(F64(y) - 255.5) < 200.0 and not (i == 7 and y > 322)
+    })
+
+    View { mask, projection: Projection.orthographic(pose, 200.0, mask.width, mask.height) }
+  })
+
+  box = Bounds { low: vec3(-1.2, -1.2, -1.2), high: vec3(1.2, 1.2, 1.2) }
+  ruined = silhouettes.carve(views, box, 8)
+  Console.print("from {ruined.lower_volume().to_fixed(2)} to {ruined.upper_volume().to_fixed(2)}")
+
+  // Each outline may be off by a pixel, and at each point one picture may be wrong.
+  allowance = Allowance { margins: views.map(_ => 1), forgiven: 1 }
+  hull = silhouettes.carve_flawed(views, box, 8, allowance)
+  Console.print("from {hull.lower_volume().to_fixed(2)} to {hull.upper_volume().to_fixed(2)}")
+
+  if hull.overruled.find_max_by(pixels => pixels.count()) is some(worst) {
+    Console.print("picture {worst} was outvoted at {hull.overruled[worst].count()} pixels")
+  }
+}
+```
+
+```
+from 3.03 to 3.18
+from 4.19 to 4.39
+picture 7 was outvoted at 36618 pixels
+```
+
+`overruled[7]` shows the shadow. Good pictures are overruled too, in a thin rim around their outlines
+(under 400 pixels each here), so look for the one that stands out.
+
+**Forgiving keeps any space that too few pictures see.** A view that doesn't see a point doesn't
+object to it. So if you forgive 2, whatever only two pictures see is kept, and is certain, even if both
+show it empty. Keep the box inside most of the frames, and forgive as few as you can.
+
 ## What goes in
 
 | Call | What it does |
@@ -38,16 +95,18 @@ demo/main.stet carves a ring from twelve pinhole cameras. Build it with
 | `Projection.from_rows(rows)` | Takes a 3 by 4 matrix from (x, y, z, 1) to (u, v, w). A point falls at (u / w, v / w), and is in front of the camera if w > 0. |
 | `Projection.perspective`, `Projection.orthographic` | Make that matrix from a camera's pose. Pass them the mask's width and height, and an `up` that isn't along the line of sight. |
 | `carve(views, box, depth)` | Carves the box. The smallest cubes' side is the box's longest side over 2^depth, and the depth is from 0 to 20. |
+| `carve_flawed(views, box, depth, allowance)` | The same, with margins and forgiven objections. `Allowance {}` has none of either, and gives `carve`'s answers. It fails with an `AllowanceError` if a margin or the number to forgive is negative, or if there are margins but not one for each view. |
 
 The top left pixel covers the square from (0, 0) to (1, 1). If your calibration puts that pixel's
 middle at (0, 0), as OpenCV's does, add 0.5 to its principal point. Undo lens distortion first.
 
 ## What comes out
 
-The *carved volume* is the part of the box that no picture shows to be background. It includes space
-that's outside the pictures' frames. A cube is `:certain` if it's known to be wholly inside that
-volume, `:excluded` if it's known to be outside, and otherwise `:undecided`. The object itself may be
-smaller than the lower bound, since no outline shows a dent.
+The *carved volume* is the points of the box to which no more views object than are forgiven. With
+`carve`, that's the part that no picture shows to be background. It includes space that's outside the
+pictures' frames. A cube is `:certain` if it's known to be wholly inside that volume, `:excluded` if
+it's known to be outside, and otherwise `:undecided`. The object itself may be smaller than the lower
+bound, since no outline shows a dent.
 
 | On a `Hull` | What it is |
 |-|-|
@@ -55,18 +114,37 @@ smaller than the lower bound, since no outline shows a dent.
 | `state_at(point)` | The state of the cube that holds a point. |
 | `lower_volume()`, `upper_volume()` | Bounds on the carved volume, in your units. |
 | `lower_count`, `upper_count` | The same, in whole smallest cubes. Eight at one depth make one at the depth before. |
-| `unexplained` | For each view, a mask of its silhouette's pixels on which no remaining cube falls. These mean that the views disagree, or that the box is too small. |
+| `unexplained` | For each view, a mask of its silhouette's pixels on which no remaining cube falls. These mean that the views disagree, or that the box is too small. A margin adds none. |
+| `overruled` | For each view, a mask of the pixels at which it objects and on which a certain cube falls all the same. One that such a cube only touches, or misses by rounding, may go either way. They're empty if nothing is forgiven. |
+
+## Limits
 
 On four cores, 36 views of 2048 by 2048 pixels take 1.5 s and 330 MB at depth 10, and leave 5.8
 million cubes (bench/main.stet). Each extra level takes about four times as much of each, or up to
-eight times while a mask has specks or holes that are finer than the cubes.
+eight times while a mask has specks or holes that are finer than the cubes. A margin of any
+width adds about 25 ms of one core for each such picture, and forgiving a few views can double the time.
+
+- **Memory.** Nothing limits it. Depths up to 20 are accepted, but few scenes fit beyond about 13.
+- **Very wide lenses.** From a field of view of about 175 degrees, cubes beside the camera may be taken
+  to explain its whole picture, so its unexplained pixels go unreported. Overruled pixels are only
+  affected beyond 179.9 degrees, where there may be too many.
+- **Very near cameras.** Rounding makes a near cube's shadow too large, which hides unexplained pixels
+  and adds overruled ones. In a frame 4,096 wide, that's about 4 pixels for a cube at 1/200,000 of the
+  box's side, and ten times that at a tenth as far. A cube that touches a camera may cover all of its
+  picture.
+- **A matrix of the wrong sign.** A pinhole matrix that's negated isn't refused. It's a camera that
+  faces away, so it carves nothing and its whole silhouette is unexplained.
+- **A box that isn't a cube.** The cubes are still true cubes, and one that crosses a face of the box
+  is undecided and counts in full. So a 100 by 100 by 1 box has an upper volume of 62,500 at depth 4.
+  Sides that differ only by rounding count too: with no views, the box from (0.1, 0.2, 0.3) to
+  (1.1, 1.2, 1.3) is 20 million cubes at depth 11.
 
 ## What's proved
 
-proved.stet states the rules about `carve` and what it returns. They hold for every box, matrix, mask
-and depth, and for every point with rational coordinates. Each float is taken at its exact value, so
-no rounding is left out. A point *stays* if it's in the box and no picture shows it, inside its frame
-and in front of its camera, on a background pixel.
+proved.stet states the rules about `carve_flawed` and what it returns, and that `carve` returns the
+same as it does with `Allowance {}`. They hold for every box, matrix, mask, depth and allowance, and
+for every point with rational coordinates. Each float is taken at its exact value, so no rounding is
+left out. A point *stays* if it's in the box and no more views object to it than are forgiven.
 
 - A point that stays is within the bounds of one of the `cubes()`, and `state_at` doesn't call it
   excluded. So a point inside every silhouette is kept, and no picture excludes space outside its
@@ -79,12 +157,17 @@ and in front of its camera, on a background pixel.
   carved volume is between the bounds.
 - The cubes add up to the two counts, and undecided ones are all of the smallest size.
 - Each volume is its count times the smallest cube's volume, rounded outward to the nearest float.
-- Adding a level, or views in any order, never raises `upper_volume()`. Adding views never raises
-  `upper_count`, and a level, whose cubes are an eighth the size, at most multiplies it by eight.
-- An unexplained pixel is in its view's silhouette.
+- With the same margins and number forgiven, adding a level, or views in any order, never raises
+  `upper_volume()`. Adding views never raises `upper_count`, and a level, whose cubes are an eighth the
+  size, at most multiplies it by eight.
+- Forgiving more, or widening a margin, never lowers either. The views' order changes neither.
+- An unexplained pixel is in its view's silhouette, as it was drawn and without its margin.
 - No remaining cube falls on an unexplained pixel, and nor does any point that stays, **provided
   that the shadow of a single cube is drawn correctly.** That drawing is in floats, and is only tested.
+- A view objects at each of its overruled pixels, and there are none if nothing is forgiven.
 - `carve` fails only for a depth that's out of range, or a box that isn't finite or has no volume.
+  `carve_flawed` also fails for an allowance that's negative or has the wrong number of margins, and
+  for nothing else.
 - `Mask.from_bytes` and `Mask.parse` accept any well-formed picture of an allowed size, and keep its
   pixels. For `filled_by`, that's proved for the closures that this project passes, and not for yours.
 - `Projection.from_rows` accepts any finite matrix that has something in front of it, and keeps its
@@ -100,6 +183,10 @@ own libraries, and on parallel work giving a plain loop's result.
   with exact arithmetic, at points that are within a rounding error of a pixel's corner.
 - That a pixel on which nothing falls does get reported, against a model that clips each cube to each
   pixel's rays. Reporting none at all would satisfy the proofs.
+- That a certain cube falls on each overruled pixel, and that each objection on which one falls is
+  reported, against the same model. Reporting none, or every objection once something is forgiven,
+  would satisfy the proofs.
+- That the views' order doesn't change the cubes, and which error a bad allowance gets.
 - That background does get carved, and that the bounds close in as the depth grows. Calling every
   cube undecided would satisfy the rules above.
 - That the true cubes don't overlap, and that eight certain siblings come back as one.
@@ -108,3 +195,5 @@ own libraries, and on parallel work giving a plain loop's result.
   text.
 
 test/large.stet checks one carving of real size, from twelve pictures of 2048 by 2048 pixels.
+test/flawed.stet rescues a ball from a shadow, from highlights and from a bad calibration, and
+test/unedited.stet stands for the programs that were written before `carve_flawed`.
