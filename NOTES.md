@@ -1,7 +1,14 @@
 # Notes
 
 ## Open questions about the spec
-None.
+1. **Where does a cube go if its middle is in a layer that's outside the box?** The ticket counts a cube
+   in the layer that holds its middle, and also gives a layer outside the box 0 for everything. Those
+   clash for an undecided cube that sticks out of a box that isn't a cube: in a 100 by 100 by 1 box at
+   depth 4, every middle is at z = 3.125. For now the layer outside has 0, and the cube goes to the
+   highest layer that reaches into the box. Otherwise a cut at z = 1 would call the whole box empty.
+2. **Should a layer's volumes be bounds on what's exactly between its cuts?** For now they're those of
+   its whole cubes, as the ticket counts them. So a cut through cubes acts as if it were on their
+   nearest face, and the volume between the cuts as given can be outside the layer's two volumes.
 
 ## Rules that must always hold
 A view *objects at* a pixel if every pixel within its margin, in columns and in rows, is inside the
@@ -18,8 +25,9 @@ pixel. The *carved volume* is the points of the box to which no more views objec
 6. A pixel is only called unexplained if no remaining cube falls on it, and it's in the silhouette as
    the caller drew it, without its margin.
 7. A pixel is only called overruled if its view objects at it, and never if nothing is forgiven.
-8. A program that was written before margins and forgiving works unedited, with the same answers and
-   speed. So `View` gets no new field, and `CarveError` no new case: patterns list them all.
+8. A program that was written before margins, forgiving or layers works unedited, with the same answers
+   and speed. So `View` gets no new field, and no error type a new case: patterns list them all.
+9. No cube is lost or counted twice: the layers' counts add up exactly to the carving's.
 
 ## Other rules
 - Space that no picture sees is part of the carved volume, and can be certain. With no views, every
@@ -61,3 +69,9 @@ pixel. The *carved volume* is the points of the box to which no more views objec
 - A box with no volume is refused, and so is a matrix that isn't finite or has nothing in front of it.
 - A pose is refused if its `up` is along its line of sight, or so nearly that rounding would decide
   which way the picture is turned. That includes an eye within a few dozen floats of its target.
+- A cut is compared with a cube's true middle, with no rounding. A layer that's thinner than a smallest
+  cube may hold no middle, and then has 0 for everything.
+- A layer that only touches a face of the box is outside it.
+- 0 and -0 are the same cut. One that's neither finite nor in order is refused as not finite.
+- Measuring layers doesn't carve again, and a thousand layers of a large carving take no longer than
+  the carving did.
