@@ -147,6 +147,21 @@ internal fn Grid.locate(self, point: Vec3<F64>) -> Corner? {
   })
 }
 
+// A slice is the cubes at one level that share a place along an axis. Returns how many slices are
+// below a cut, going by their middles. One whose middle is on the cut is below it.
+internal fn Grid.slices_below(self, axis: Axis, cut: F64, level: Level) -> Int {
+  require cut.is_finite()
+
+  if cut <= @box.low.component(axis) { return 0 }
+
+  // The box's last slice may have its middle beyond the box, where no layer may have anything.
+  if cut >= @box.high.component(axis) { return 1 << level }
+
+  offset = Exact.of(cut).minus(@origin[axis])
+  half_slices = offset.floor_div(@step.scaled(max_depth - level - 1))
+  (half_slices + 1) / 2
+}
+
 // Remembers the floats below and above each axis's coordinates. Exact arithmetic is slow, and many
 // cubes share each plane.
 internal data Planes { known: Map<(Int, Int), (F64, F64)> = Map() }
