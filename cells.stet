@@ -1,5 +1,7 @@
 // The octree's cubes, in whole-number coordinates.
 
+import vectors { Axis }
+
 // At one more level, the count of smallest cubes wouldn't fit in an Int.
 pub const max_depth = 20
 
@@ -18,6 +20,8 @@ internal data Cell { x: Coordinate, y: Coordinate, z: Coordinate, level: Level }
 
 // One of a cube's eight children or corners. Bits 0, 1 and 2 choose the high side in x, y and z.
 internal type Octant = Int where 0 <= it < 8
+
+internal fn is_high(octant: Octant, axis: Axis) -> Bool { (octant >> axis) % 2 == 1 }
 
 // Any point with rational coordinates: (x / scale, y / scale, z / scale).
 internal spec data Point { x: Int, y: Int, z: Int, scale: Int }

@@ -10,6 +10,7 @@ import ./cameras { Camera, Image }
 import ./cells { Cell, Level, Point, State, max_depth, root }
 import ./floats { is_rounded_down, is_rounded_up }
 import ./grids { Bounds, Grid, Planes, Position, volume_scale }
+import ./layers { Axis, CutError, Layer }
 import ./masks { Mask }
 import ./octree { Leaf, Node }
 import ./overruled
@@ -305,6 +306,15 @@ pub fn Hull.upper_volume(self) -> F64 {
   claim is_rounded_up(result, @upper_count * @grid.box.cubed(), volume_scale(@depth))
 
   @grid.volume_of(@upper_count, @depth).round_up()
+}
+
+// Returns a layer below the first cut, one between each cut and the next, and one above the last.
+// The cuts are coordinates along the axis, and must be finite and rising. A smallest cube is in the
+// layer that holds its middle, or in the lower one if that's on a cut. A layer that's outside the
+// box is empty, so a middle that's beyond the box counts as being on the box's face.
+pub fn Hull.layers(self, axis: Axis, cuts: [F64]) -> List<Layer> fails CutError {
+  layers.check_cuts(cuts)
+  layers.measure(@tree, @grid, @depth, axis, cuts)
 }
 
 // A cube that remains, so its state is certain or undecided. Its side is the largest cube's over

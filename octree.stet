@@ -2,6 +2,7 @@
 
 part proofs/octree
 
+import vectors { Axis }
 import ./cells { Cell, Corner, Extent, Level, Octant, Point, State, max_depth, root }
 import ./sights { Sight }
 
@@ -211,6 +212,35 @@ internal fn Node.count(self, state: State, levels: Level) -> Int {
   match self {
     :leaf(found) => if found == state { 1 << (3 * levels) } else { 0 }
     :split(children) => children.sum(child => child.count(state, levels - 1))
+  }
+}
+
+// Counts as `count` does, but only in the slices `from..to` along an axis. A slice is one smallest
+// cube thick, and this node's lowest is 0.
+internal fn Node.count_between(
+  self,
+  state: State,
+  levels: Level,
+  axis: Axis,
+  from: Int,
+  to: Int,
+) -> Int {
+  side = 1 << levels
+  thickness = min(to, side) - max(from, 0)
+  if thickness <= 0 { return 0 }
+  if thickness == side { return @count(state, levels) }
+
+  match self {
+    :leaf(found) => if found == state { thickness * side * side } else { 0 }
+    :split(children) => {
+      var total = 0
+      for octant, child in children {
+        first = if cells.is_high(octant, axis) { side / 2 } else { 0 }
+        total += child.count_between(state, levels - 1, axis, from - first, to - first)
+      }
+
+      total
+    }
   }
 }
 

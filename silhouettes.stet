@@ -6,6 +6,7 @@ import ./allowances
 import ./cells
 import ./grids
 import ./hulls
+import ./layers
 import ./masks
 import ./projections
 
@@ -25,6 +26,10 @@ pub type CarveError = hulls.CarveError
 
 pub type Allowance = allowances.Allowance
 pub type AllowanceError = allowances.AllowanceError
+
+pub type Axis = layers.Axis
+pub type Layer = layers.Layer
+pub type CutError = layers.CutError
 
 pub const max_depth = cells.max_depth
 
