@@ -1,6 +1,7 @@
+import random
 import vectors { vec3 }
-import ./scenes { block_box, block_view, block_views, square }
-import ./silhouettes { Allowance, Bounds, Mask, carve, carve_flawed }
+import ./scenes { block_box, block_view, block_views, random_allowance, random_scene, square }
+import ./silhouettes { Allowance, Bounds, Hull, Mask, carve, carve_flawed }
 
 const empty = Layer { certain_count: 0, undecided_count: 0, lower_volume: 0.0, upper_volume: 0.0 }
 
@@ -80,3 +81,78 @@ test "the first cut that's out of order or not finite is refused" {
 
 expect CutError.not_finite(0).text() == "cuts[0] must be finite"
 expect CutError.out_of_order(2).text() == "cuts[2] must be greater than the cut before it"
+
+test "a cube whose middle is on a cut is in the lower layer, and a thin layer may have none" {
+  expect carve([], block_box, 3).layers(each(Axis.all), [2.25, 2.5, 2.75, 3.25])
+    == [solid(128, 128.0), solid(64, 64.0), empty, empty, solid(320, 320.0)]
+  expect carve([], block_box, 0).layers(:z, [4.0]) == [solid(1, 512.0), empty]
+}
+
+test "a cube whose middle is beyond the box is in the last layer that reaches into the box" {
+  hull = carve([], Bounds { low: vec3(0.0, 0.0, 0.0), high: vec3(100.0, 100.0, 1.0) }, 4)
+  sheet = Layer { ..empty, undecided_count: 256, upper_volume: 62_500.0 }
+  expect hull.layers(:z, [0.0, 1.0]) == [empty, sheet, empty]
+  expect hull.layers(:z, [0.5, 2.0, 4.0]) == [empty, sheet, empty, empty]
+}
+
+test "a carving with nothing left has empty layers" {
+  blank = block_view(0, 1, Mask.filled_by(16, 16, (_, _) => false))
+  expect carve([blank], block_box, 5).layers(:x, [4.0]) == [empty, empty]
+}
+
+test "a box may be wider than the largest float, or a few of the least floats wide" {
+  most = F64.max_value()
+  huge = carve([], Bounds { low: vec3(-most, -most, -most), high: vec3(most, most, most) }, 20)
+  half = Layer { ..solid(1 << 59, most), upper_volume: F64.infinity() }
+  expect huge.layers(:y, [-most, 5e-324, most]) == [empty, half, half, empty]
+
+  tiny = carve([], Bounds { low: vec3(0.0, 0.0, 0.0), high: vec3(1e-323, 1e-323, 1e-323) }, 20)
+  speck = Layer { ..solid(1 << 59, 0.0), upper_volume: 5e-324 }
+  expect tiny.layers(:y, [5e-324]) == [speck, speck]
+}
+
+// The plain model, from the ticket's words. It takes each cube apart, and looks at each middle.
+fn counts_by_middles(hull: Hull, box: Bounds, axis: Axis, cuts: [F64]) -> List<(Int, Int)> {
+  along = match axis {
+    :x => 0
+    :y => 1
+    :z => 2
+  }
+
+  var counts = List.filled(cuts.size + 1, (0, 0))
+  for cube in hull.cubes() {
+    (low, high) = (cube.bounds.low.component(along), cube.bounds.high.component(along))
+    across = Int(2).pow(hull.depth - cube.level)
+    for step in 0..across {
+      middle = low + (high - low) * (F64(step) + 0.5) / F64(across)
+      edit layer = counts[cuts.count(cut => cut < middle and cut < box.high.component(along))]
+      if cube.state is :certain { layer.0 += across * across } else { layer.1 += across * across }
+    }
+  }
+
+  counts
+}
+
+test "layers match the plain model, and add up to the carving" (seed: u64, axis: Axis) {
+  var rng = random.new(seed)
+  scene = random_scene(edit rng)
+  hull =
+    carve_flawed(scene.views, scene.box, rng.below(6), random_allowance(edit rng, scene.views.size))
+  low = scene.box.low.component(Int(axis))
+  cuts = List.filled_by(rng.below(40), _ => low - 0.2 + 1.9 * rng.float()).sorted()
+
+  layers = hull.layers(axis, cuts)
+  expect layers.map(layer => layer.counts()) == counts_by_middles(hull, scene.box, axis, cuts)
+  expect layers.sum(layer => layer.certain_count) == hull.lower_count
+  expect layers.sum(layer => layer.undecided_count) == hull.upper_count - hull.lower_count
+}
+
+// Every number here is a float, so the model's middles are exact.
+test "layers match the plain model when cuts are on faces and middles" (seed: u64, axis: Axis) {
+  var rng = random.new(seed)
+  box = Bounds { ..block_box, high: vec3(8.0, F64(1 + rng.below(32)) / 4.0, 5.25) }
+  hull = carve_flawed(block_views(), box, rng.below(5), random_allowance(edit rng, 3))
+  cuts = List.filled_by(40, i => F64(i) / 4.0 - 1.0).filter(_ => rng.below(3) == 0)
+  expect hull.layers(axis, cuts).map(layer => layer.counts())
+    == counts_by_middles(hull, box, axis, cuts)
+}
