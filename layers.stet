@@ -41,8 +41,7 @@ internal fn measure(tree: Node, grid: Grid, depth: Level, axis: Axis, cuts: [F64
   // Layer i has the slices from edges[i] up to edges[i + 1].
   edges = [0] + cuts.map(cut => grid.slices_below(Int(axis), cut, depth)) + [1 << depth]
   parallel.filled_by(cuts.size + 1, i => {
-    certain_count = tree.count_between(:certain, depth, Int(axis), edges[i], edges[i + 1])
-    undecided_count = tree.count_between(:undecided, depth, Int(axis), edges[i], edges[i + 1])
+    (certain_count, undecided_count) = tree.count_slices(depth, Int(axis), edges[i], edges[i + 1])
     Layer {
       certain_count,
       undecided_count,

@@ -215,33 +215,43 @@ internal fn Node.count(self, state: State, levels: Level) -> Int {
   }
 }
 
-// Counts as `count` does, but only in the slices `from..to` along an axis. A slice is one smallest
-// cube thick, and this node's lowest is 0.
-internal fn Node.count_between(
+// Returns how many smallest cubes are certain and how many are undecided, in the slices `from..to`
+// along an axis. A slice is one smallest cube thick, and this node's lowest is 0. It's inline
+// because a call for each leaf would take most of the time.
+internal inline fn Node.count_slices(
   self,
-  state: State,
   levels: Level,
   axis: Axis,
   from: Int,
   to: Int,
-) -> Int {
-  side = 1 << levels
-  thickness = min(to, side) - max(from, 0)
-  if thickness <= 0 { return 0 }
-  if thickness == side { return @count(state, levels) }
+) -> (Int, Int) {
+  thickness = min(to, 1 << levels) - max(from, 0)
+  if thickness <= 0 { return (0, 0) }
 
   match self {
-    :leaf(found) => if found == state { thickness * side * side } else { 0 }
-    :split(children) => {
-      var total = 0
-      for octant, child in children {
-        first = if cells.is_high(octant, axis) { side / 2 } else { 0 }
-        total += child.count_between(state, levels - 1, axis, from - first, to - first)
-      }
-
-      total
-    }
+    :leaf(:excluded) => (0, 0)
+    :leaf(:certain) => (thickness << (2 * levels), 0)
+    :leaf(:undecided) => (0, thickness << (2 * levels))
+    :split(children) => count_slices_of(children, levels - 1, axis, from, to)
   }
+}
+
+fn count_slices_of(
+  children: [Node; 8],
+  levels: Level,
+  axis: Axis,
+  from: Int,
+  to: Int,
+) -> (Int, Int) {
+  var certain = 0, undecided = 0
+  for octant, child in children {
+    first = if cells.is_high(octant, axis) { 1 << levels } else { 0 }
+    counts = child.count_slices(levels, axis, from - first, to - first)
+    certain += counts.0
+    undecided += counts.1
+  }
+
+  (certain, undecided)
 }
 
 // Returns the state of the leaf that holds a point of `cell`, which is this node's cube.
