@@ -44,6 +44,11 @@ fn main() -> u8 {
   Console.print(
     "carved in {carved - start}, and visited {cubes} cubes in {Clock.monotonic() - carved}"
   )
+
+  cuts = List.filled_by(999, i => 2.0 * F64(i + 1) / 1000.0 - 1.0)
+  visited = Clock.monotonic()
+  layers = hull.layers(:z, cuts)
+  Console.print("measured {layers.size} layers in {Clock.monotonic() - visited}")
   Console.print("volume from {hull.lower_volume()} to {hull.upper_volume()}")
   Console.print("{hull.unexplained.sum(gaps => gaps.count())} pixels unexplained")
   Console.print("{hull.overruled.sum(pixels => pixels.count())} pixels overruled")

@@ -27,7 +27,11 @@ fn main() -> u8 {
   })
 
   views[0].mask = Mask.filled_by(side, side, (x, y) => disc.has(x, y) or bird.has(x, y))
+  start = Clock.monotonic()
   hull = silhouettes.carve(views, box, depth)
+  carved = Clock.monotonic()
+  layers = hull.layers(:z, List.filled_by(999, i => F64(i + 1) / 500.0 - 1.0))
+  measured = Clock.monotonic()
 
   var rng = random.new(1), lost = 0, kept = 0
   for _ in 0..20_000 {
@@ -40,6 +44,9 @@ fn main() -> u8 {
   hull.each_cube(cube => count += Int(8).pow(depth - cube.level))
 
   ball = 2.0 * tau / 3.0
+
+  // The first 750 layers are below z = 0.5, and so is 27/32 of the ball.
+  filled = layers[..750].sum(layer => layer.upper_volume) / (27.0 / 32.0 * ball)
   checks = [
     ("the ball's surface stays", lost == 0),
     ("what's well outside the ball is carved", kept == 0),
@@ -51,6 +58,13 @@ fn main() -> u8 {
     ("the cubes add up to the upper count", count == hull.upper_count),
     ("just the bird is unexplained", hull.unexplained[0] == bird),
     ("the other pictures are explained", hull.unexplained[1..].all(gaps => gaps.count() == 0)),
+    (
+      "the layers add up to the counts",
+      layers.sum(layer => layer.certain_count) == hull.lower_count
+        and layers.sum(layer => layer.undecided_count) == hull.upper_count - hull.lower_count,
+    ),
+    ("the layers below a line have just over that part of the ball", 1.0 < filled < 1.05),
+    ("a thousand layers take no longer than the carving", measured - carved <= carved - start),
   ]
 
   for (rule, holds) in checks {
