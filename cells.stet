@@ -21,8 +21,6 @@ internal data Cell { x: Coordinate, y: Coordinate, z: Coordinate, level: Level }
 // One of a cube's eight children or corners. Bits 0, 1 and 2 choose the high side in x, y and z.
 internal type Octant = Int where 0 <= it < 8
 
-internal fn is_high(octant: Octant, axis: Axis) -> Bool { (octant >> axis) % 2 == 1 }
-
 // Any point with rational coordinates: (x / scale, y / scale, z / scale).
 internal spec data Point { x: Int, y: Int, z: Int, scale: Int }
 
@@ -95,6 +93,10 @@ internal const root = Cell { x: 0, y: 0, z: 0, level: 0 }
 internal fn side_at(level: Level) -> Int { 1 << (max_depth - level) }
 
 internal fn Cell.side(self) -> Int { side_at(@level) }
+
+internal spec fn Cell.low(self, axis: Axis) -> Int {
+  if axis == 0 { @x } else if axis == 1 { @y } else { @z }
+}
 
 internal fn Cell.corner(self, octant: Octant) -> Corner { @stepped(octant, @side()) }
 

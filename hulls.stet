@@ -313,6 +313,21 @@ pub fn Hull.upper_volume(self) -> F64 {
 // layer that holds its middle, or in the lower one if that's on a cut. A layer that's outside the
 // box is empty, so a middle that's beyond the box counts as being on the box's face.
 pub fn Hull.layers(self, axis: Axis, cuts: [F64]) -> List<Layer> fails CutError {
+  claim succeeds == layers.are_rising(cuts)
+  claim if succeeds {
+    layers.are_counts_of(result, @tree, @grid.box, @depth, axis, cuts)
+  }
+
+  claim if succeeds {
+    every layer in result { layer.has_its_volumes(@grid.box, @depth) }
+  }
+
+  // No cube is lost or counted twice.
+  claim if succeeds {
+    result.sum(layer => layer.certain_count) == @lower_count
+      and result.sum(layer => layer.undecided_count) == @upper_count - @lower_count
+  }
+
   layers.check_cuts(cuts)
   layers.measure(@tree, @grid, @depth, axis, cuts)
 }

@@ -1,8 +1,11 @@
 // Measures a carving between cuts along an axis.
 
+part proofs/layers
+
 import parallel
-import ./cells { Level }
-import ./grids { Grid }
+import ./cells { Cell, Level, State, max_depth, root, side_at }
+import ./floats { is_rounded_down, is_rounded_up }
+import ./grids { Bounds, Grid, volume_scale }
 import ./octree { Node }
 
 pub type Axis = x | y | z
@@ -30,7 +33,65 @@ pub CutError is Shown {
   }
 }
 
+internal spec fn are_rising(cuts: [F64]) -> Bool {
+  every at, cut in cuts { cut.is_finite() and (at == 0 or cuts[at - 1] < cut) }
+}
+
+// Says whether a smallest cube is in layer `i`: above the cut before it, and below the one after.
+spec fn is_in_layer(cell: Cell, box: Bounds, axis: Axis, cuts: [F64], i: Int) -> Bool {
+  (low, side) = (cell.low(Int(axis)), cell.side())
+  0 <= i <= cuts.size
+    and (i == 0 or not box.has_below(cuts[i - 1], Int(axis), low, side))
+    and (i == cuts.size or box.has_below(cuts[i], Int(axis), low, side))
+}
+
+// How many of a node's smallest cubes are in this state and in layer `i`, asking each in turn.
+spec fn count_in_layer(
+  node: Node,
+  cell: Cell,
+  levels: Int,
+  state: State,
+  box: Bounds,
+  axis: Axis,
+  cuts: [F64],
+  i: Int,
+) -> Int {
+  decreases levels
+
+  if levels <= 0 or cell.level == max_depth {
+    return Int(node.is_all(state) and is_in_layer(cell, box, axis, cuts, i))
+  }
+
+  range_list(0, 8).sum(octant => {
+    count_in_layer(node.part(octant), cell.child(octant), levels - 1, state, box, axis, cuts, i)
+  })
+}
+
+// Says whether each layer has the counts of just the smallest cubes that are in it.
+internal spec fn are_counts_of(
+  layers: [Layer],
+  tree: Node,
+  box: Bounds,
+  depth: Level,
+  axis: Axis,
+  cuts: [F64],
+) -> Bool {
+  layers.size == cuts.size + 1 and every i, layer in layers {
+    layer.certain_count == count_in_layer(tree, root, depth, :certain, box, axis, cuts, i)
+      and layer.undecided_count == count_in_layer(tree, root, depth, :undecided, box, axis, cuts, i)
+  }
+}
+
+// Says whether the volumes are those of the layer's cubes, rounded outward to the nearest floats.
+internal spec fn Layer.has_its_volumes(self, box: Bounds, depth: Int) -> Bool {
+  remaining = @certain_count + @undecided_count
+  is_rounded_down(@lower_volume, @certain_count * box.cubed(), volume_scale(depth))
+    and is_rounded_up(@upper_volume, remaining * box.cubed(), volume_scale(depth))
+}
+
 internal fn check_cuts(cuts: [F64]) fails CutError {
+  claim succeeds == are_rising(cuts)
+
   for at, cut in cuts {
     if not cut.is_finite() { fail :not_finite(at) }
     if at > 0 and cut <= cuts[at - 1] { fail :out_of_order(at) }
@@ -38,15 +99,34 @@ internal fn check_cuts(cuts: [F64]) fails CutError {
 }
 
 internal fn measure(tree: Node, grid: Grid, depth: Level, axis: Axis, cuts: [F64]) -> List<Layer> {
+  proved require tree.fits(depth), are_rising(cuts)
+
+  claim are_counts_of(result, tree, grid.box, depth, axis, cuts)
+  claim every layer in result { layer.has_its_volumes(grid.box, depth) }
+  claim result.sum(layer => layer.certain_count) == tree.tally(:certain, depth)
+  claim result.sum(layer => layer.undecided_count) == tree.tally(:undecided, depth)
+
   // Layer i has the slices from edges[i] up to edges[i + 1].
   edges = [0] + cuts.map(cut => grid.slices_below(Int(axis), cut, depth)) + [1 << depth]
-  parallel.filled_by(cuts.size + 1, i => {
-    (certain_count, undecided_count) = tree.count_slices(depth, Int(axis), edges[i], edges[i + 1])
-    Layer {
-      certain_count,
-      undecided_count,
-      lower_volume: grid.volume_of(certain_count, depth).round_down(),
-      upper_volume: grid.volume_of(certain_count + undecided_count, depth).round_up(),
-    }
-  })
+  layers = parallel.filled_by(
+    cuts.size + 1,
+    i => layer_of(tree, grid, depth, axis, edges[i], edges[i + 1]),
+  )
+  proof the_slices_are_the_layers(layers, edges, tree, grid.box, depth, axis, cuts)
+  proof the_layers_add_up(layers, edges, tree, grid.box, depth, axis, cuts)
+  layers
+}
+
+fn layer_of(tree: Node, grid: Grid, depth: Level, axis: Axis, from: Int, to: Int) -> Layer {
+  proved require tree.fits(depth)
+
+  claim result.has_slices(tree, depth, axis, from, to) and result.has_its_volumes(grid.box, depth)
+
+  (certain_count, undecided_count) = tree.count_slices(depth, Int(axis), from, to)
+  Layer {
+    certain_count,
+    undecided_count,
+    lower_volume: grid.volume_of(certain_count, depth).round_down(),
+    upper_volume: grid.volume_of(certain_count + undecided_count, depth).round_up(),
+  }
 }

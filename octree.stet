@@ -99,6 +99,26 @@ internal spec fn Node.tally(self, state: State, levels: Int) -> Int {
   }
 }
 
+// The same, in the slices `from..to` along an axis, counting one smallest cube at a time.
+internal spec fn Node.tally_slices(
+  self,
+  state: State,
+  levels: Int,
+  axis: Axis,
+  from: Int,
+  to: Int,
+) -> Int {
+  decreases levels
+
+  if not (0 < levels <= max_depth) { return Int(@is_all(state) and from <= 0 < to) }
+  range_list(0, 8).sum(octant => {
+    first = first_slice(octant, axis, levels - 1)
+    @part(octant).tally_slices(state, levels - 1, axis, from - first, to - first)
+  })
+}
+
+internal spec fn Node.is_all(self, state: State) -> Bool { self is :leaf(found) and found == state }
+
 internal spec fn cubes_in(levels: Int) -> Int { 1 << (3 * max(levels, 0)) }
 
 internal spec fn Node.remaining(self, levels: Int) -> Int {
@@ -225,6 +245,13 @@ internal inline fn Node.count_slices(
   from: Int,
   to: Int,
 ) -> (Int, Int) {
+  proved require @fits(levels)
+
+  claim result.0 == @tally_slices(:certain, levels, axis, from, to)
+  claim result.1 == @tally_slices(:undecided, levels, axis, from, to)
+
+  proof slices_of_a_whole_cube(self, :certain, levels, axis, from, to)
+  proof slices_of_a_whole_cube(self, :undecided, levels, axis, from, to)
   thickness = min(to, 1 << levels) - max(from, 0)
   if thickness <= 0 { return (0, 0) }
 
@@ -243,15 +270,28 @@ fn count_slices_of(
   from: Int,
   to: Int,
 ) -> (Int, Int) {
+  proved require every child in children { child.fits(levels) }
+
+  claim result.0 == slices_under(children, 8, :certain, levels, axis, from, to)
+  claim result.1 == slices_under(children, 8, :undecided, levels, axis, from, to)
+
   var certain = 0, undecided = 0
   for octant, child in children {
-    first = if cells.is_high(octant, axis) { 1 << levels } else { 0 }
+    invariant certain == slices_under(children, octant, :certain, levels, axis, from, to)
+    invariant undecided == slices_under(children, octant, :undecided, levels, axis, from, to)
+
+    first = first_slice(octant, axis, levels)
     counts = child.count_slices(levels, axis, from - first, to - first)
     certain += counts.0
     undecided += counts.1
   }
 
   (certain, undecided)
+}
+
+// Returns which of its parent's slices a child starts at, if the child has `levels` below it.
+internal fn first_slice(octant: Octant, axis: Axis, levels: Level) -> Int {
+  if (octant >> axis) % 2 == 1 { 1 << levels } else { 0 }
 }
 
 // Returns the state of the leaf that holds a point of `cell`, which is this node's cube.

@@ -85,3 +85,52 @@ proof fn outer_faces_enclose_the_cube(bounds: Bounds, cell: Cell, box: Bounds) {
     between_the_faces(low.z, high.z, box, 2, cell.z, side, position.z, position.scale)
   }
 }
+
+proof fn half_slices_find_the_middles(
+  halves: Int,
+  box: Bounds,
+  cut: F64,
+  axis: Axis,
+  level: Level,
+) {
+  spec offset = ticks(cut) - ticks(box.low.component(axis))
+
+  require offset > 0, ticks(cut) < ticks(box.high.component(axis))
+  require halves * box.longest_side()
+    <= offset * two_to(level + 1)
+    < (halves + 1) * box.longest_side()
+
+  claim box.are_below((halves + 1) / 2, cut, axis, level)
+
+  big.power_of_two_is_shift(level + 1)
+  prove offset < box.longest_side()
+  prove 0 <= halves < 2 * (1 << level)
+  prove side_at(level) * two_to(level + 1) == 2 * span by { cases level }
+  prove every slice in 0..1 << level {
+    (2 * slice + 1 <= halves) == box.has_below(cut, axis, slice * side_at(level), side_at(level))
+  } by {
+    prove (2 * slice + 1 <= halves)
+      == ((2 * slice + 1) * box.longest_side() <= offset * two_to(level + 1))
+  }
+}
+
+internal proof fn a_higher_cut_has_more_below(
+  box: Bounds,
+  few: Int,
+  low: F64,
+  many: Int,
+  high: F64,
+  axis: Axis,
+  level: Level,
+) {
+  require low.is_finite(), high.is_finite(), low < high
+  require box.are_below(few, low, axis, level), box.are_below(many, high, axis, level)
+
+  claim few <= many
+
+  floats.ticks_keep_the_order(low, high)
+  if many < few {
+    prove box.has_below(low, axis, many * side_at(level), side_at(level))
+    prove not box.has_below(high, axis, many * side_at(level), side_at(level))
+  }
+}

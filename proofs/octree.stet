@@ -505,3 +505,123 @@ internal proof fn the_parts_add_up(node: Node, state: State, levels: Int) {
 
   prove cubes_in(levels) == 8 * cubes_in(levels - 1)
 }
+
+// What the first `count` children have in their parent's slices `from..to`.
+spec fn slices_under(
+  children: [Node; 8],
+  count: Int,
+  state: State,
+  levels: Level,
+  axis: Axis,
+  from: Int,
+  to: Int,
+) -> Int {
+  decreases count
+
+  if not (0 < count <= 8) { return 0 }
+  first = first_slice(count - 1, axis, levels)
+  slices_under(children, count - 1, state, levels, axis, from, to)
+    + children[count - 1].tally_slices(state, levels, axis, from - first, to - first)
+}
+
+proof fn slices_of_a_whole_cube(
+  node: Node,
+  state: State,
+  levels: Level,
+  axis: Axis,
+  from: Int,
+  to: Int,
+) {
+  decreases levels
+
+  spec thickness = max(min(to, 1 << levels) - max(from, 0), 0)
+  claim if thickness == 0 or node is :leaf(_) {
+    node.tally_slices(state, levels, axis, from, to)
+      == if node.is_all(state) { thickness * (1 << (2 * levels)) } else { 0 }
+  }
+
+  if levels > 0 and (thickness == 0 or node is :leaf(_)) {
+    half = 1 << (levels - 1)
+    area = 1 << (2 * (levels - 1))
+    lower = max(min(to, half) - max(from, 0), 0)
+    upper = max(min(to - half, half) - max(from - half, 0), 0)
+    prove 1 << levels == 2 * half and 1 << (2 * levels) == 4 * area
+    prove thickness == lower + upper
+    prove every octant in 0..8 {
+      first = first_slice(octant, axis, levels - 1)
+      node.part(octant).tally_slices(state, levels - 1, axis, from - first, to - first)
+        == if not node.is_all(state) { 0 } else if first == 0 { lower * area } else { upper * area }
+    } by {
+      first = first_slice(octant, axis, levels - 1)
+      slices_of_a_whole_cube(node.part(octant), state, levels - 1, axis, from - first, to - first)
+    }
+
+    prove node.tally_slices(state, levels, axis, from, to)
+        == if node.is_all(state) { 4 * lower * area + 4 * upper * area } else { 0 } by {
+      cases axis
+    }
+  }
+}
+
+internal proof fn slices_add_up(
+  node: Node,
+  state: State,
+  levels: Level,
+  axis: Axis,
+  from: Int,
+  middle: Int,
+  to: Int,
+) {
+  require from <= middle <= to
+  decreases levels
+
+  claim node.tally_slices(state, levels, axis, from, to)
+    == node.tally_slices(state, levels, axis, from, middle)
+      + node.tally_slices(state, levels, axis, middle, to)
+
+  if levels > 0 {
+    prove every octant in 0..8 {
+      (child, first) = (node.part(octant), first_slice(octant, axis, levels - 1))
+      child.tally_slices(state, levels - 1, axis, from - first, to - first)
+        == child.tally_slices(state, levels - 1, axis, from - first, middle - first)
+          + child.tally_slices(state, levels - 1, axis, middle - first, to - first)
+    } by {
+      first = first_slice(octant, axis, levels - 1)
+      slices_add_up(
+        node.part(octant),
+        state,
+        levels - 1,
+        axis,
+        from - first,
+        middle - first,
+        to - first,
+      )
+    }
+  }
+}
+
+internal proof fn all_slices_have_it_all(
+  node: Node,
+  state: State,
+  levels: Level,
+  axis: Axis,
+  from: Int,
+  to: Int,
+) {
+  require node.fits(levels), from <= 0, to >= 1 << levels
+  decreases levels
+
+  claim node.tally_slices(state, levels, axis, from, to) == node.tally(state, levels)
+
+  if levels > 0 {
+    the_parts_add_up(node, state, levels)
+    prove every octant in 0..8 {
+      first = first_slice(octant, axis, levels - 1)
+      node.part(octant).tally_slices(state, levels - 1, axis, from - first, to - first)
+        == node.part(octant).tally(state, levels - 1)
+    } by {
+      first = first_slice(octant, axis, levels - 1)
+      all_slices_have_it_all(node.part(octant), state, levels - 1, axis, from - first, to - first)
+    }
+  }
+}
