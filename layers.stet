@@ -46,7 +46,7 @@ spec fn is_in_layer(cell: Cell, box: Bounds, axis: Axis, cuts: [F64], i: Int) ->
 }
 
 // How many of a node's smallest cubes are in this state and in layer `i`, asking each in turn.
-spec fn count_in_layer(
+internal spec fn count_in_layer(
   node: Node,
   cell: Cell,
   levels: Int,
@@ -57,6 +57,8 @@ spec fn count_in_layer(
   i: Int,
 ) -> Int {
   decreases levels
+
+  claim result >= 0
 
   if levels <= 0 or cell.level == max_depth {
     return Int(node.is_all(state) and is_in_layer(cell, box, axis, cuts, i))

@@ -8,7 +8,7 @@ import ./floats { is_at_least, is_at_most }
 import ./grids { Grid, Position, is_finite, position_of, volume_scale }
 import ./hulls { count_in, count_inside, count_to_cover, stays }
 import ./shadows
-import ./silhouettes { Allowance, Bounds, View, carve, carve_flawed }
+import ./silhouettes { Allowance, Axis, Bounds, Hull, View, carve, carve_flawed }
 import ./unexplained
 
 // So the rules below hold for `carve` too. There, a point stays unless a picture shows it, in front
@@ -280,5 +280,37 @@ pub proof fn overruled_pixels_are_objections(
     hull.overruled.size == views.size and every i, view in views {
       view.may_have_overruled(hull.overruled[i], allowance.margin(i), allowance.forgiven)
     }
+  }
+}
+
+// Rule 9. No count is negative, so one layer can't make up for another that has too many.
+pub proof fn the_layers_add_up_to_the_counts(hull: Hull, axis: Axis, cuts: [F64]) {
+  claim if hull.layers(axis, cuts) returns layers {
+    layers.sum(layer => layer.certain_count) == hull.lower_count
+      and layers.sum(layer => layer.undecided_count) == hull.upper_count - hull.lower_count
+      and every layer in layers { layer.certain_count >= 0 and layer.undecided_count >= 0 }
+  }
+}
+
+// That includes a layer that only touches the box, and one that a cube sticks out into.
+pub proof fn a_layer_outside_the_box_has_no_cubes(
+  views: [View],
+  box: Bounds,
+  depth: Int,
+  allowance: Allowance,
+  axis: Axis,
+  cuts: [F64],
+  i: Size,
+) {
+  require i < cuts.size and cuts[i] <= box.low.component(Int(axis))
+    or 0 < i <= cuts.size and cuts[i - 1] >= box.high.component(Int(axis))
+
+  claim if carve_flawed(views, box, depth, allowance) returns hull
+      and hull.layers(axis, cuts) returns layers {
+    layers[i].certain_count == 0 and layers[i].undecided_count == 0
+  }
+
+  if carve_flawed(views, box, depth, allowance) returns hull and hull.layers(axis, cuts) returns _ {
+    hulls.nothing_is_outside_the_box(hull, axis, cuts, i)
   }
 }

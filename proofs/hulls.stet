@@ -479,3 +479,15 @@ internal proof fn the_volume_follows_the_count(before: Hull, after: Hull, levels
     )
   }
 }
+
+internal proof fn nothing_is_outside_the_box(hull: Hull, axis: Axis, cuts: [F64], i: Int) {
+  spec box = hull.grid.box
+
+  require layers.are_rising(cuts), layers.is_outside(box, axis, cuts, i)
+
+  claim layers.count_in_layer(hull.tree, root, hull.depth, :certain, box, axis, cuts, i) == 0
+  claim layers.count_in_layer(hull.tree, root, hull.depth, :undecided, box, axis, cuts, i) == 0
+
+  layers.nothing_is_outside_the_box(hull.tree, root, hull.depth, :certain, box, axis, cuts, i)
+  layers.nothing_is_outside_the_box(hull.tree, root, hull.depth, :undecided, box, axis, cuts, i)
+}

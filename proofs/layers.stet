@@ -159,3 +159,49 @@ proof fn the_first_layers_add_up(
     the_first_layers_add_up(layers[..last], edges, tree, depth, axis)
   }
 }
+
+// Says whether layer `i` has none of the box's inside.
+internal spec fn is_outside(box: Bounds, axis: Axis, cuts: [F64], i: Int) -> Bool {
+  0 <= i < cuts.size and cuts[i] <= box.low.component(Int(axis))
+    or 0 < i <= cuts.size and cuts[i - 1] >= box.high.component(Int(axis))
+}
+
+internal proof fn nothing_is_outside_the_box(
+  node: Node,
+  cell: Cell,
+  levels: Int,
+  state: State,
+  box: Bounds,
+  axis: Axis,
+  cuts: [F64],
+  i: Int,
+) {
+  require box.has_volume(), box.longest_side() > 0, are_rising(cuts), is_outside(box, axis, cuts, i)
+  decreases levels
+
+  claim count_in_layer(node, cell, levels, state, box, axis, cuts, i) == 0
+
+  if levels <= 0 or cell.level == max_depth {
+    (low, high) = (box.low.component(Int(axis)), box.high.component(Int(axis)))
+    floats.ticks_keep_the_order(low, high)
+    if i < cuts.size { floats.ticks_keep_the_order(low, cuts[i]) }
+    if i > 0 { floats.ticks_keep_the_order(cuts[i - 1], high) }
+    prove not is_in_layer(cell, box, axis, cuts, i)
+  } else {
+    prove every octant in 0..8 {
+      count_in_layer(node.part(octant), cell.child(octant), levels - 1, state, box, axis, cuts, i)
+        == 0
+    } by {
+      nothing_is_outside_the_box(
+        node.part(octant),
+        cell.child(octant),
+        levels - 1,
+        state,
+        box,
+        axis,
+        cuts,
+        i,
+      )
+    }
+  }
+}
