@@ -277,9 +277,6 @@ fn count_slices_of(
 
   var certain = 0, undecided = 0
   for octant, child in children {
-    invariant certain == slices_under(children, octant, :certain, levels, axis, from, to)
-    invariant undecided == slices_under(children, octant, :undecided, levels, axis, from, to)
-
     first = first_slice(octant, axis, levels)
     counts = child.count_slices(levels, axis, from - first, to - first)
     certain += counts.0

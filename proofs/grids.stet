@@ -103,9 +103,6 @@ proof fn half_slices_find_the_middles(
   claim box.are_below((halves + 1) / 2, cut, axis, level)
 
   big.power_of_two_is_shift(level + 1)
-  prove offset < box.longest_side()
-  prove 0 <= halves < 2 * (1 << level)
-  prove side_at(level) * two_to(level + 1) == 2 * span by { cases level }
   prove every slice in 0..1 << level {
     (2 * slice + 1 <= halves) == box.has_below(cut, axis, slice * side_at(level), side_at(level))
   } by {
@@ -130,7 +127,7 @@ internal proof fn a_higher_cut_has_more_below(
 
   floats.ticks_keep_the_order(low, high)
   if many < few {
+    // Then a slice would be below the low cut, and yet not below the high one.
     prove box.has_below(low, axis, many * side_at(level), side_at(level))
-    prove not box.has_below(high, axis, many * side_at(level), side_at(level))
   }
 }

@@ -39,7 +39,7 @@ proof fn a_node_is_cut_at_the_edges(
     == node.tally_slices(state, levels, Int(axis), edges[i] - first, edges[i + 1] - first)
 
   if levels == 0 {
-    prove 0 <= first < 1 << depth by { cases depth }
+    prove 0 <= first < 1 << depth
     prove is_in_layer(cell, box, axis, cuts, i) == (edges[i] <= first < edges[i + 1])
   } else {
     prove every octant in 0..8 {
@@ -49,7 +49,6 @@ proof fn a_node_is_cut_at_the_edges(
           .tally_slices(state, levels - 1, Int(axis), edges[i] - start, edges[i + 1] - start)
     } by {
       start = first + octree.first_slice(octant, Int(axis), levels - 1)
-      a_child_starts_at_its_slice(cell, octant, depth, axis)
       a_node_is_cut_at_the_edges(
         node.part(octant),
         cell.child(octant),
@@ -63,18 +62,6 @@ proof fn a_node_is_cut_at_the_edges(
         i,
       )
     }
-  }
-}
-
-proof fn a_child_starts_at_its_slice(cell: Cell, octant: cells.Octant, depth: Level, axis: Axis) {
-  require cell.level < depth
-
-  claim cell.child(octant).low(Int(axis))
-    == cell.low(Int(axis))
-      + octree.first_slice(octant, Int(axis), depth - cell.level - 1) * side_at(depth)
-
-  prove side_at(cell.level + 1) == (1 << (depth - cell.level - 1)) * side_at(depth) by {
-    cases depth
   }
 }
 
@@ -186,7 +173,6 @@ internal proof fn nothing_is_outside_the_box(
     floats.ticks_keep_the_order(low, high)
     if i < cuts.size { floats.ticks_keep_the_order(low, cuts[i]) }
     if i > 0 { floats.ticks_keep_the_order(cuts[i - 1], high) }
-    prove not is_in_layer(cell, box, axis, cuts, i)
   } else {
     prove every octant in 0..8 {
       count_in_layer(node.part(octant), cell.child(octant), levels - 1, state, box, axis, cuts, i)
