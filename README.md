@@ -87,6 +87,37 @@ picture 7 was outvoted at 36618 pixels
 object to it. So if you forgive 2, whatever only two pictures see is kept, and is certain, even if both
 show it empty. Keep the box inside most of the frames, and forgive as few as you can.
 
+## Layers
+
+`hull.layers(axis, cuts)` measures a finished carving along `:x`, `:y` or `:z`. It returns a layer
+below the first cut, one between each cut and the next, and one above the last. With the `hull` of the
+first example:
+
+```stet
+for layer in hull.layers(:z, [-0.6, 0.0, 0.3]) {
+  Console.print("from {layer.lower_volume.to_fixed(2)} to {layer.upper_volume.to_fixed(2)}")
+}
+```
+
+```
+from 0.54 to 0.58
+from 2.08 to 2.14
+from 1.15 to 1.18
+from 1.47 to 1.55
+```
+
+A `Layer` also has a `certain_count` and an `undecided_count`, in whole smallest cubes. A smallest cube
+is in the layer that holds its middle, or in the lower one if its middle is on a cut. A layer that's
+outside the box has 0 for everything, so a cube that sticks out into one is counted in the highest layer
+that reaches into the box.
+
+**A layer's volumes are those of whole cubes.** So a cut acts as if it were on the nearest face of a
+smallest cube, up to half a side away, and the volumes don't allow for that. Keep layers many cubes
+thick, or put the cuts on faces, as above: those are a whole number of sides from the box's low corner.
+
+Cuts must be finite, and each greater than the one before. Otherwise the call fails with a `CutError`,
+`:not_finite(i)` or `:out_of_order(i)`, where `cuts[i]` is the first at fault.
+
 ## What goes in
 
 | Call | What it does |
@@ -114,6 +145,7 @@ bound, since no outline shows a dent.
 | `state_at(point)` | The state of the cube that holds a point. |
 | `lower_volume()`, `upper_volume()` | Bounds on the carved volume, in your units. |
 | `lower_count`, `upper_count` | The same, in whole smallest cubes. Eight at one depth make one at the depth before. |
+| `layers(axis, cuts)` | The counts and volumes of each layer between the cuts, lowest first. |
 | `unexplained` | For each view, a mask of its silhouette's pixels on which no remaining cube falls. These mean that the views disagree, or that the box is too small. A margin adds none. |
 | `overruled` | For each view, a mask of the pixels at which it objects and on which a certain cube falls all the same. One that such a cube only touches, or misses by rounding, may go either way. They're empty if nothing is forgiven. |
 
@@ -123,6 +155,7 @@ On four cores, 36 views of 2048 by 2048 pixels take 1.5 s and 330 MB at depth 10
 million cubes (bench/main.stet). Each extra level takes about four times as much of each, or up to
 eight times while a mask has specks or holes that are finer than the cubes. A margin of any
 width adds about 25 ms of one core for each such picture, and forgiving a few views can double the time.
+A thousand layers of that carving take about 60 ms.
 
 - **Memory.** Nothing limits it. Depths up to 20 are accepted, but few scenes fit beyond about 13.
 - **Very wide lenses.** From a field of view of about 175 degrees, cubes beside the camera may be taken
@@ -165,6 +198,13 @@ left out. A point *stays* if it's in the box and no more views object to it than
 - No remaining cube falls on an unexplained pixel, and nor does any point that stays, **provided
   that the shadow of a single cube is drawn correctly.** That drawing is in floats, and is only tested.
 - A view objects at each of its overruled pixels, and there are none if nothing is forgiven.
+- The layers' certain and undecided counts add up exactly to the carving's, and none is negative.
+- Each layer counts just the smallest cubes whose true middles it holds, with one on a cut going to the
+  lower layer. The exception is that a layer outside the box has no cubes, and the highest layer that
+  reaches into the box gets them.
+- A layer's volumes are those of its certain cubes and of all its cubes, rounded outward to the nearest
+  float.
+- `layers` fails just when a cut isn't finite, or isn't greater than the one before.
 - `carve` fails only for a depth that's out of range, or a box that isn't finite or has no volume.
   `carve_flawed` also fails for an allowance that's negative or has the wrong number of margins, and
   for nothing else.
@@ -187,6 +227,7 @@ own libraries, and on parallel work giving a plain loop's result.
   reported, against the same model. Reporting none, or every objection once something is forgiven,
   would satisfy the proofs.
 - That the views' order doesn't change the cubes, and which error a bad allowance gets.
+- Which cut a `CutError` names, and that a thousand layers take no longer than the carving.
 - That background does get carved, and that the bounds close in as the depth grows. Calling every
   cube undecided would satisfy the rules above.
 - That the true cubes don't overlap, and that eight certain siblings come back as one.
@@ -194,6 +235,6 @@ own libraries, and on parallel work giving a plain loop's result.
   refuse, since the proofs start from a matrix. So are `Projection.project`, and a mask's `count` and
   text.
 
-test/large.stet checks one carving of real size, from twelve pictures of 2048 by 2048 pixels.
+test/large.stet checks one carving of real size and its layers, from twelve pictures of 2048 by 2048.
 test/flawed.stet rescues a ball from a shadow, from highlights and from a bad calibration, and
 test/unedited.stet stands for the programs that were written before `carve_flawed`.
