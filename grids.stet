@@ -150,6 +150,8 @@ internal fn Grid.locate(self, point: Vec3<F64>) -> Corner? {
 // Says whether a cube that reaches from `low` to `low + side` along an axis is below a cut. It is
 // if its middle is no higher than the cut, or if all of the box is below the cut.
 internal spec fn Bounds.has_below(self, cut: F64, axis: Axis, low: Int, side: Int) -> Bool {
+  opaque
+
   @plane(axis, low) + @plane(axis, low + side) <= 2 * ticks(cut) * span
     or ticks(@high.component(axis)) <= ticks(cut)
 }

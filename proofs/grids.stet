@@ -131,3 +131,16 @@ internal proof fn a_higher_cut_has_more_below(
     prove box.has_below(low, axis, many * side_at(level), side_at(level))
   }
 }
+
+internal proof fn a_cut_outside_the_box(box: Bounds, cut: F64, axis: Axis, cell: Cell) {
+  require box.has_volume(), box.longest_side() > 0, cut.is_finite()
+
+  spec is_below = box.has_below(cut, axis, cell.low(axis), cell.side())
+  claim if cut <= box.low.component(axis) { not is_below }
+  claim if cut >= box.high.component(axis) { is_below }
+
+  (low, high) = (box.low.component(axis), box.high.component(axis))
+  floats.ticks_keep_the_order(low, high)
+  floats.ticks_keep_the_order(low, cut)
+  floats.ticks_keep_the_order(cut, high)
+}

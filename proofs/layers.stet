@@ -169,10 +169,10 @@ internal proof fn nothing_is_outside_the_box(
   claim count_in_layer(node, cell, levels, state, box, axis, cuts, i) == 0
 
   if levels <= 0 or cell.level == max_depth {
-    (low, high) = (box.low.component(Int(axis)), box.high.component(Int(axis)))
-    floats.ticks_keep_the_order(low, high)
-    if i < cuts.size { floats.ticks_keep_the_order(low, cuts[i]) }
-    if i > 0 { floats.ticks_keep_the_order(cuts[i - 1], high) }
+    if i < cuts.size { grids.a_cut_outside_the_box(box, cuts[i], Int(axis), cell) }
+    if i > 0 {
+      grids.a_cut_outside_the_box(box, cuts[i - 1], Int(axis), cell)
+    }
   } else {
     prove every octant in 0..8 {
       count_in_layer(node.part(octant), cell.child(octant), levels - 1, state, box, axis, cuts, i)
