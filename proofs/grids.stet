@@ -140,7 +140,6 @@ internal proof fn a_cut_outside_the_box(box: Bounds, cut: F64, axis: Axis, cell:
   claim if cut >= box.high.component(axis) { is_below }
 
   (low, high) = (box.low.component(axis), box.high.component(axis))
-  floats.ticks_keep_the_order(low, high)
   floats.ticks_keep_the_order(low, cut)
   floats.ticks_keep_the_order(cut, high)
 }

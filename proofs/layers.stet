@@ -40,7 +40,6 @@ proof fn a_node_is_cut_at_the_edges(
 
   if levels == 0 {
     prove 0 <= first < 1 << depth
-    prove is_in_layer(cell, box, axis, cuts, i) == (edges[i] <= first < edges[i + 1])
   } else {
     prove every octant in 0..8 {
       start = first + octree.first_slice(octant, Int(axis), levels - 1)
