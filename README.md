@@ -174,40 +174,54 @@ A thousand layers of that carving take about 60 ms.
 
 ## What's proved
 
-proved.stet states the rules about `carve_flawed` and what it returns, and that `carve` returns the
-same as it does with `Allowance {}`. They hold for every box, matrix, mask, depth and allowance, and
-for every point with rational coordinates. Each float is taken at its exact value, so no rounding is
-left out. A point *stays* if it's in the box and no more views object to it than are forgiven.
+These rules hold for `carve` and `carve_flawed`, with any box, matrix, mask, depth and allowance. Each
+float is taken at its exact value, so no rounding is left out. A point *stays* if it's in the carved
+volume: it's in the box, and no more views object to it than are forgiven. Most of the claims are in
+proved.stet, and they cover every point with rational coordinates.
 
-- A point that stays is within the bounds of one of the `cubes()`, and `state_at` doesn't call it
+**Cubes**
+
+- A point that stays is within the `bounds` of one of the `cubes()`, and `state_at` doesn't call it
   excluded. So a point inside every silhouette is kept, and no picture excludes space outside its
-  frame. `cubes()` is just what `each_cube` visits.
+  frame. `each_cube` visits the same cubes.
 - `state_at` only calls a point certain if it stays, and all of a certain cube stays, faces included.
-- A cube's `bounds` are its true faces, each rounded outward to the nearest float. The rules above
-  and below about all of a cube's points are about the true cube, and not the sliver that this adds.
-- `lower_count` and `lower_volume()` are no more than the smallest cubes that are wholly in the carved
-  volume. `upper_count` and `upper_volume()` are no less than those that it takes to cover it. So the
-  carved volume is between the bounds.
+- A cube's `bounds` are its true faces, each rounded outward to the nearest float. Rules about all of a
+  cube's points mean the true cube, without the sliver that this rounding adds.
+
+**Volumes**
+
+- The carved volume is between `lower_volume()` and `upper_volume()`. `lower_count` is at most the
+  number of smallest cubes that are wholly inside it, and `upper_count` is at least the number that it
+  takes to cover it.
 - The cubes add up to the two counts, and undecided ones are all of the smallest size.
 - Each volume is its count times the smallest cube's volume, rounded outward to the nearest float.
-- With the same margins and number forgiven, adding a level, or views in any order, never raises
-  `upper_volume()`. Adding views never raises `upper_count`, and a level, whose cubes are an eighth the
-  size, at most multiplies it by eight.
-- Forgiving more, or widening a margin, never lowers either. The views' order changes neither.
-- An unexplained pixel is in its view's silhouette, as it was drawn and without its margin.
-- No remaining cube falls on an unexplained pixel, and nor does any point that stays, **provided
-  that the shadow of a single cube is drawn correctly.** That drawing is in floats, and is only tested.
-- A view objects at each of its overruled pixels, and there are none if nothing is forgiven.
+- Adding a view, forgiving fewer or narrowing a margin never raises `upper_count` or `upper_volume()`,
+  and the views' order doesn't change them.
+- Adding a level never raises `upper_volume()`, and at most multiplies `upper_count` by eight.
+
+**Layers**
+
 - The layers' certain and undecided counts add up exactly to the carving's, and none is negative.
-- Each layer counts just the smallest cubes whose true middles it holds, with one on a cut going to the
-  lower layer. The exception is that a layer outside the box has no cubes, and the highest layer that
-  reaches into the box gets them.
+- Each smallest cube is counted in the layer that holds its middle, or in the lower one if its middle
+  is on a cut. But a layer that's outside the box has no cubes: any that stick out into it go to the
+  highest layer that reaches into the box.
 - A layer's volumes are those of its certain cubes and of all its cubes, rounded outward to the nearest
-  float.
+  float. **They aren't bounds on the volume between the cuts,** which can be outside them when a cut
+  goes through cubes.
+
+**Pixels**
+
+- An unexplained pixel is in its view's silhouette, as it was drawn and without its margin.
+- No remaining cube falls on an unexplained pixel, and nor does any point that stays, **provided that
+  the pixels under a single cube are found correctly.** That step uses floats, and is only tested.
+- A view objects at each of its overruled pixels, and there are none if nothing is forgiven.
+
+**What's accepted**
+
+- `carve` fails just for a depth that's out of range, or a box that isn't finite or has no volume.
+- `carve_flawed` fails just for those, a negative margin or number to forgive, or the wrong number of
+  margins. With `Allowance {}`, it returns the same as `carve`.
 - `layers` fails just when a cut isn't finite, or isn't greater than the one before.
-- `carve` fails only for a depth that's out of range, or a box that isn't finite or has no volume.
-  `carve_flawed` also fails for an allowance that's negative or has the wrong number of margins, and
-  for nothing else.
 - `Mask.from_bytes` and `Mask.parse` accept any well-formed picture of an allowed size, and keep its
   pixels. For `filled_by`, that's proved for the closures that this project passes, and not for yours.
 - `Projection.from_rows` accepts any finite matrix that has something in front of it, and keeps its
@@ -219,21 +233,27 @@ own libraries, and on parallel work giving a plain loop's result.
 
 ## What's only tested
 
-- That one cube's shadow has every pixel that the cube falls on (`shadows.are_sound`). It's compared
-  with exact arithmetic, at points that are within a rounding error of a pixel's corner.
-- That a pixel on which nothing falls does get reported, against a model that clips each cube to each
-  pixel's rays. Reporting none at all would satisfy the proofs.
-- That a certain cube falls on each overruled pixel, and that each objection on which one falls is
-  reported, against the same model. Reporting none, or every objection once something is forgiven,
-  would satisfy the proofs.
-- That the views' order doesn't change the cubes, and which error a bad allowance gets.
-- Which cut a `CutError` names, and that a thousand layers take no longer than the carving.
-- That background does get carved, and that the bounds close in as the depth grows. Calling every
-  cube undecided would satisfy the rules above.
-- That the true cubes don't overlap, and that eight certain siblings come back as one.
+The proofs don't say that an answer is tight or complete. Calling every cube undecided, and reporting
+no pixels at all, would satisfy them. So these are only tested:
+
+- That background does get carved, and that the bounds close in as the depth grows. Nothing is proved
+  about how the lower bound moves with another view, level or allowance.
+- That each silhouette pixel on which nothing falls is reported as unexplained, and that the overruled
+  pixels are just the objections on which a certain cube falls. Both are compared with a model that
+  clips each cube to each pixel's rays.
+
+So are these:
+
+- That none of the pixels under a single cube is missed (`shadows.are_sound`). It's compared with exact
+  arithmetic, at points that are within a rounding error of a pixel's corner.
 - The matrices that `Projection.perspective` and `Projection.orthographic` make, and which poses they
-  refuse, since the proofs start from a matrix. So are `Projection.project`, and a mask's `count` and
-  text.
+  refuse. The proofs start from a matrix.
+- That the true cubes don't overlap, that eight certain siblings come back as one, and that the views'
+  order doesn't change the cubes.
+- That `:x`, `:y` and `:z` each cut along the axis of that name, and that a thousand layers take no
+  longer than the carving.
+- Which error a bad allowance gets, and which cut a `CutError` names.
+- `Projection.project`, and a mask's `count` and text.
 
 test/large.stet checks one carving of real size and its layers, from twelve pictures of 2048 by 2048.
 test/flawed.stet rescues a ball from a shadow, from highlights and from a bad calibration, and
