@@ -7,6 +7,7 @@ import ./cells { Cell, Level, State, max_depth, root, side_at }
 import ./floats { is_rounded_down, is_rounded_up }
 import ./grids { Bounds, Grid, volume_scale }
 import ./octree { Node }
+import ./profiles { Profile }
 
 pub type Axis = x | y | z
 
@@ -110,25 +111,35 @@ internal fn measure(tree: Node, grid: Grid, depth: Level, axis: Axis, cuts: [F64
 
   // Layer i has the slices from edges[i] up to edges[i + 1].
   edges = [0] + cuts.map(cut => grid.slices_below(Int(axis), cut, depth)) + [1 << depth]
-  layers = parallel.filled_by(
-    cuts.size + 1,
-    i => layer_of(tree, grid, depth, axis, edges[i], edges[i + 1]),
-  )
+  proof the_edges_rise(edges, grid.box, depth, axis, cuts)
+  profile = Profile.new(tree, depth, Int(axis), edges)
+  layers =
+    parallel.filled_by(cuts.size + 1, i => layer_of(profile, grid, depth, edges[i], edges[i + 1]))
+  prove every i, layer in layers {
+    layer.has_slices(tree, depth, axis, edges[i], edges[i + 1])
+  } by {
+    octree.slices_add_up(tree, :certain, depth, Int(axis), 0, edges[i], edges[i + 1])
+    octree.slices_add_up(tree, :undecided, depth, Int(axis), 0, edges[i], edges[i + 1])
+  }
+
   proof the_slices_are_the_layers(layers, edges, tree, grid.box, depth, axis, cuts)
   proof the_layers_add_up(layers, edges, tree, grid.box, depth, axis, cuts)
   layers
 }
 
-fn layer_of(tree: Node, grid: Grid, depth: Level, axis: Axis, from: Int, to: Int) -> Layer {
-  proved require tree.fits(depth)
+fn layer_of(profile: Profile, grid: Grid, depth: Level, from: Int, to: Int) -> Layer {
+  proved require profile.has(from), profile.has(to)
 
-  claim result.has_slices(tree, depth, axis, from, to) and result.has_its_volumes(grid.box, depth)
+  claim result.certain_count == profile.below(to).certain - profile.below(from).certain
+  claim result.undecided_count == profile.below(to).undecided - profile.below(from).undecided
+  claim result.has_its_volumes(grid.box, depth)
 
-  (certain_count, undecided_count) = tree.count_slices(depth, Int(axis), from, to)
+  (bottom, top) = (profile.below(from), profile.below(to))
+  (certain, undecided) = (top.certain - bottom.certain, top.undecided - bottom.undecided)
   Layer {
-    certain_count,
-    undecided_count,
-    lower_volume: grid.volume_of(certain_count, depth).round_down(),
-    upper_volume: grid.volume_of(certain_count + undecided_count, depth).round_up(),
+    certain_count: certain,
+    undecided_count: undecided,
+    lower_volume: grid.volume_of(certain, depth).round_down(),
+    upper_volume: grid.volume_of(certain + undecided, depth).round_up(),
   }
 }

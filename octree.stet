@@ -235,57 +235,6 @@ internal fn Node.count(self, state: State, levels: Level) -> Int {
   }
 }
 
-// Returns how many smallest cubes are certain and how many are undecided, in the slices `from..to`
-// along an axis. A slice is one smallest cube thick, and this node's lowest is 0. It's inline
-// because a call for each leaf would take most of the time.
-internal inline fn Node.count_slices(
-  self,
-  levels: Level,
-  axis: Axis,
-  from: Int,
-  to: Int,
-) -> (Int, Int) {
-  proved require @fits(levels)
-
-  claim result.0 == @tally_slices(:certain, levels, axis, from, to)
-  claim result.1 == @tally_slices(:undecided, levels, axis, from, to)
-
-  proof slices_of_a_whole_cube(self, :certain, levels, axis, from, to)
-  proof slices_of_a_whole_cube(self, :undecided, levels, axis, from, to)
-  thickness = min(to, 1 << levels) - max(from, 0)
-  if thickness <= 0 { return (0, 0) }
-
-  match self {
-    :leaf(:excluded) => (0, 0)
-    :leaf(:certain) => (thickness << (2 * levels), 0)
-    :leaf(:undecided) => (0, thickness << (2 * levels))
-    :split(children) => count_slices_of(children, levels - 1, axis, from, to)
-  }
-}
-
-fn count_slices_of(
-  children: [Node; 8],
-  levels: Level,
-  axis: Axis,
-  from: Int,
-  to: Int,
-) -> (Int, Int) {
-  proved require every child in children { child.fits(levels) }
-
-  claim result.0 == slices_under(children, 8, :certain, levels, axis, from, to)
-  claim result.1 == slices_under(children, 8, :undecided, levels, axis, from, to)
-
-  var certain = 0, undecided = 0
-  for octant, child in children {
-    first = first_slice(octant, axis, levels)
-    counts = child.count_slices(levels, axis, from - first, to - first)
-    certain += counts.0
-    undecided += counts.1
-  }
-
-  (certain, undecided)
-}
-
 // Returns which of its parent's slices a child starts at, if the child has `levels` below it.
 internal fn first_slice(octant: Octant, axis: Axis, levels: Level) -> Int {
   if (octant >> axis) % 2 == 1 { 1 << levels } else { 0 }

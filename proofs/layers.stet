@@ -87,6 +87,24 @@ proof fn the_slices_are_the_layers(
   }
 }
 
+proof fn the_edges_rise(edges: [Int], box: Bounds, depth: Level, axis: Axis, cuts: [F64]) {
+  require are_edges(edges, box, depth, axis, cuts), are_rising(cuts)
+
+  claim every i in 0..cuts.size + 1 { 0 <= edges[i] <= edges[i + 1] } by {
+    if 0 < i < cuts.size {
+      grids.a_higher_cut_has_more_below(
+        box,
+        edges[i],
+        cuts[i - 1],
+        edges[i + 1],
+        cuts[i],
+        Int(axis),
+        depth,
+      )
+    }
+  }
+}
+
 proof fn the_layers_add_up(
   layers: [Layer],
   edges: [Int],
@@ -102,20 +120,7 @@ proof fn the_layers_add_up(
   claim layers.sum(layer => layer.certain_count) == tree.tally(:certain, depth)
   claim layers.sum(layer => layer.undecided_count) == tree.tally(:undecided, depth)
 
-  prove every i in 0..layers.size { 0 <= edges[i] <= edges[i + 1] } by {
-    if 0 < i < cuts.size {
-      grids.a_higher_cut_has_more_below(
-        box,
-        edges[i],
-        cuts[i - 1],
-        edges[i + 1],
-        cuts[i],
-        Int(axis),
-        depth,
-      )
-    }
-  }
-
+  the_edges_rise(edges, box, depth, axis, cuts)
   the_first_layers_add_up(layers, edges, tree, depth, axis)
   octree.all_slices_have_it_all(tree, :certain, depth, Int(axis), 0, 1 << depth)
   octree.all_slices_have_it_all(tree, :undecided, depth, Int(axis), 0, 1 << depth)

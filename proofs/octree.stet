@@ -506,25 +506,7 @@ internal proof fn the_parts_add_up(node: Node, state: State, levels: Int) {
   prove cubes_in(levels) == 8 * cubes_in(levels - 1)
 }
 
-// What the first `count` children have in their parent's slices `from..to`.
-spec fn slices_under(
-  children: [Node; 8],
-  count: Int,
-  state: State,
-  levels: Level,
-  axis: Axis,
-  from: Int,
-  to: Int,
-) -> Int {
-  decreases count
-
-  if not (0 < count <= 8) { return 0 }
-  first = first_slice(count - 1, axis, levels)
-  slices_under(children, count - 1, state, levels, axis, from, to)
-    + children[count - 1].tally_slices(state, levels, axis, from - first, to - first)
-}
-
-proof fn slices_of_a_whole_cube(
+internal proof fn slices_of_a_whole_cube(
   node: Node,
   state: State,
   levels: Level,
