@@ -1,13 +1,15 @@
 import random
 import vectors { vec3 }
 import ./scenes { block_box, block_view, block_views, random_allowance, random_scene, square }
-import ./silhouettes { Allowance, Bounds, Hull, Mask, carve, carve_flawed }
+import ./silhouettes { Allowance, Bounds, Hull, Mask, Pose, Projection, View, carve, carve_flawed }
 
 const empty = Layer { certain_count: 0, undecided_count: 0, lower_volume: 0.0, upper_volume: 0.0 }
 
 fn solid(count: Int, volume: F64) -> Layer {
   Layer { certain_count: count, undecided_count: 0, lower_volume: volume, upper_volume: volume }
 }
+
+fn Layer.volumes(self) -> (F64, F64) { (@lower_volume, @upper_volume) }
 
 fn Layer.counts(self) -> (Int, Int) { (@certain_count, @undecided_count) }
 
@@ -93,6 +95,64 @@ test "a cube whose middle is beyond the box is in the last layer that reaches in
   sheet = Layer { ..empty, undecided_count: 256, upper_volume: 62_500.0 }
   expect hull.layers(:z, [0.0, 1.0]) == [empty, sheet, empty]
   expect hull.layers(:z, [0.5, 2.0, 4.0]) == [empty, sheet, empty, empty]
+}
+
+test "a cube that a cut goes through gives each layer its part, and is counted in one" {
+  hull = carve([], block_box, 3)
+  expect hull.layers(:z, [2.25, 2.375]) == [solid(128, 144.0), solid(0, 8.0), solid(384, 360.0)]
+  expect hull.layers(:x, [2.5]) == [solid(192, 160.0), solid(320, 352.0)]
+  expect hull.layers(:y, [2.0, 5.0]) == [solid(128, 128.0), solid(192, 192.0), solid(192, 192.0)]
+}
+
+test "equal layers of a solid box have equal volumes" {
+  hull = carve([], Bounds { low: vec3(0.0, 0.0, 0.0), high: vec3(100.0, 100.0, 100.0) }, 8)
+  expect hull.layers(:z, List.filled_by(99, i => F64(i + 1))).map(layer => layer.volumes())
+    == List.filled(100, (10_000.0, 10_000.0))
+}
+
+test "a thin box's layers have their parts, and the highest has what sticks out" {
+  hull = carve([], Bounds { low: vec3(0.0, 0.0, 0.0), high: vec3(100.0, 100.0, 1.0) }, 4)
+  sheet = Layer { ..empty, undecided_count: 256, upper_volume: 62_500.0 }
+  expect hull.layers(:z, [0.5, 1.0])
+    == [Layer { ..empty, upper_volume: 5_000.0 }, Layer { ..sheet, upper_volume: 57_500.0 }, empty]
+  expect hull.layers(:z, [1.0]) == [sheet, empty]
+
+  // As a float, 0.999 is a little less than that.
+  expect hull.layers(:z, [0.999]).map(layer => layer.volumes())
+    == [(0.0, 9_990.0), (0.0, F64(52_510.0).nextafter(F64.infinity()))]
+}
+
+test "a layer may be an eighth of a cube thick, at the deepest level" {
+  part = F64(2.0).powi(-14)
+  expect carve([], block_box, 20).layers(:x, [F64(2.0).powi(-20)])
+    == [solid(0, part), solid(1 << 60, 512.0 - part)]
+}
+
+// The first example of README.md.
+fn two_cylinders() -> Hull {
+  disc = Mask.filled_by(256, 256, (x, y) => (F64(x) - 127.5).hypot(F64(y) - 127.5) < 100.0)
+  views = [vec3(5.0, 0.0, 0.0), vec3(0.0, 5.0, 0.0)].map(eye => {
+    pose = Pose { eye, target: vec3(0.0, 0.0, 0.0), up: vec3(0.0, 0.0, 1.0) }
+    View { mask: disc, projection: Projection.orthographic(pose, 100.0, 256, 256) }
+  })
+
+  carve(views, Bounds { low: vec3(-1.2, -1.2, -1.2), high: vec3(1.2, 1.2, 1.2) }, 8)
+}
+
+test "the layers of two cylinders have their true volumes between their bounds" {
+  hull = two_cylinders()
+  middle = hull.layers(:z, [0.0, 0.05, 0.1])[1..3]
+  expect middle.map(layer => "{layer.lower_volume.to_fixed(4)} {layer.upper_volume.to_fixed(4)}")
+    == ["0.1975 0.2013", "0.1970 0.2013"]
+  expect middle[0].counts() == (224_720, 4_260)
+
+  // At height z, the solid is a square whose area is 4 * (1 - z * z).
+  cuts = List.filled_by(41, i => F64(i - 20) / 20.0)
+  for at, layer in hull.layers(:z, cuts)[1..41] {
+    (low, high) = (cuts[at], cuts[at + 1])
+    volume = 4.0 * (high - low - (high.powi(3) - low.powi(3)) / 3.0)
+    expect layer.lower_volume <= volume <= layer.upper_volume
+  }
 }
 
 test "a carving with nothing left has empty layers" {
