@@ -28,6 +28,8 @@ pixel. The *carved volume* is the points of the box to which no more views objec
 8. A program that was written before margins, forgiving or layers works unedited, with the same answers
    and speed. So `View` gets no new field, and no error type a new case: patterns list them all.
 9. No cube is lost or counted twice: the layers' counts add up exactly to the carving's.
+10. The carved volume between a layer's cuts lies between that layer's two volumes, wherever the cuts
+    are. Adding a view or a level never raises a layer's upper volume.
 
 ## Other rules
 - Space that no picture sees is part of the carved volume, and can be certain. With no views, every

@@ -17,6 +17,7 @@ import ./overruled
 import ./projections { Projection }
 import ./shadows
 import ./sights { Sight, is_on_background }
+import ./slabs { Slab }
 import ./unexplained
 
 // An outline of the object, and the projection that it was seen through.
@@ -153,6 +154,44 @@ internal spec fn count_to_cover(
   if levels <= 0 or cell.level == max_depth { return Int(some_stay(cell, views, allowance, box)) }
   range_list(0, 8)
     .sum(octant => count_to_cover(views, allowance, box, cell.child(octant), levels - 1))
+}
+
+// What a slab has of the smallest cubes that are wholly in the carved volume.
+internal spec fn share_inside(
+  slab: Slab,
+  views: [View],
+  allowance: Allowance,
+  box: Bounds,
+  cell: Cell,
+  levels: Int,
+) -> Int {
+  decreases levels
+
+  if levels <= 0 or cell.level == max_depth {
+    return if all_stay(cell, views, allowance, box) { slab.share_of(cell) } else { 0 }
+  }
+
+  range_list(0, 8)
+    .sum(octant => share_inside(slab, views, allowance, box, cell.child(octant), levels - 1))
+}
+
+// What a slab has of the smallest cubes that it takes to cover the carved volume.
+internal spec fn share_to_cover(
+  slab: Slab,
+  views: [View],
+  allowance: Allowance,
+  box: Bounds,
+  cell: Cell,
+  levels: Int,
+) -> Int {
+  decreases levels
+
+  if levels <= 0 or cell.level == max_depth {
+    return if some_stay(cell, views, allowance, box) { slab.share_of(cell) } else { 0 }
+  }
+
+  range_list(0, 8)
+    .sum(octant => share_to_cover(slab, views, allowance, box, cell.child(octant), levels - 1))
 }
 
 spec fn all_stay(cell: Cell, views: [View], allowance: Allowance, box: Bounds) -> Bool {

@@ -1,6 +1,8 @@
 import random
 import vectors { vec3 }
-import ./scenes { block_box, block_view, block_views, random_allowance, random_scene, square }
+import ./scenes {
+  Scene, block_box, block_view, block_views, random_allowance, random_scene, square,
+}
 import ./silhouettes { Allowance, Bounds, Hull, Mask, Pose, Projection, View, carve, carve_flawed }
 
 const empty = Layer { certain_count: 0, undecided_count: 0, lower_volume: 0.0, upper_volume: 0.0 }
@@ -171,14 +173,17 @@ test "a box may be wider than the largest float, or a few of the least floats wi
   expect tiny.layers(:y, [5e-324]) == [speck, speck]
 }
 
-// The plain model, from the ticket's words. It takes each cube apart, and looks at each middle.
-fn counts_by_middles(hull: Hull, box: Bounds, axis: Axis, cuts: [F64]) -> List<(Int, Int)> {
-  along = match axis {
+fn Axis.number(self) -> Int {
+  match self {
     :x => 0
     :y => 1
     :z => 2
   }
+}
 
+// The plain model, from the ticket's words. It takes each cube apart, and looks at each middle.
+fn counts_by_middles(hull: Hull, box: Bounds, axis: Axis, cuts: [F64]) -> List<(Int, Int)> {
+  along = axis.number()
   var counts = List.filled(cuts.size + 1, (0, 0))
   for cube in hull.cubes() {
     (low, high) = (cube.bounds.low.component(along), cube.bounds.high.component(along))
@@ -193,6 +198,27 @@ fn counts_by_middles(hull: Hull, box: Bounds, axis: Axis, cuts: [F64]) -> List<(
   counts
 }
 
+// The plain model of the volumes. It gives each layer the part of each cube that's in it.
+fn volumes_by_parts(hull: Hull, box: Bounds, axis: Axis, cuts: [F64]) -> List<(F64, F64)> {
+  along = axis.number()
+
+  // Nothing is cut off beyond the box.
+  ends = [-F64.infinity()]
+    + cuts.map(cut => if cut < box.high.component(along) { cut } else { F64.infinity() })
+    + [F64.infinity()]
+  var volumes = List.filled(cuts.size + 1, (0.0, 0.0))
+  for cube in hull.cubes() {
+    (low, high) = (cube.bounds.low.component(along), cube.bounds.high.component(along))
+    for at, edit volume in volumes {
+      part = (high - low).powi(2) * max(min(high, ends[at + 1]) - max(low, ends[at]), 0.0)
+      if cube.state is :certain { volume.0 += part }
+      volume.1 += part
+    }
+  }
+
+  volumes
+}
+
 test "layers match the plain model, and add up to the carving" (seed: u64, axis: Axis) {
   var rng = random.new(seed)
   scene = random_scene(edit rng)
@@ -205,9 +231,13 @@ test "layers match the plain model, and add up to the carving" (seed: u64, axis:
   expect layers.map(layer => layer.counts()) == counts_by_middles(hull, scene.box, axis, cuts)
   expect layers.sum(layer => layer.certain_count) == hull.lower_count
   expect layers.sum(layer => layer.undecided_count) == hull.upper_count - hull.lower_count
+  for at, (lower, upper) in volumes_by_parts(hull, scene.box, axis, cuts) {
+    expect (layers[at].lower_volume - lower).abs() < 1e-11
+    expect (layers[at].upper_volume - upper).abs() < 1e-11
+  }
 }
 
-// Every number here is a float, so the model's middles are exact.
+// Every number here is a float, so the models' middles and volumes are exact.
 test "layers match the plain model when cuts are on faces and middles" (seed: u64, axis: Axis) {
   var rng = random.new(seed)
   box = Bounds { ..block_box, high: vec3(8.0, F64(1 + rng.below(32)) / 4.0, 5.25) }
@@ -215,4 +245,21 @@ test "layers match the plain model when cuts are on faces and middles" (seed: u6
   cuts = List.filled_by(40, i => F64(i) / 4.0 - 1.0).filter(_ => rng.below(3) == 0)
   expect hull.layers(axis, cuts).map(layer => layer.counts())
     == counts_by_middles(hull, box, axis, cuts)
+  expect hull.layers(axis, cuts).map(layer => layer.volumes())
+    == volumes_by_parts(hull, box, axis, cuts)
+}
+
+test "another view or level never raises a layer's upper volume" (seed: u64, axis: Axis) {
+  var rng = random.new(seed)
+  Scene { views, box } = random_scene(edit rng)
+  depth = rng.below(5)
+  low = box.low.component(Int(axis))
+  cuts = List.filled_by(rng.below(40), _ => low - 0.2 + 1.9 * rng.float()).sorted()
+
+  before = carve(views[1..], box, depth).layers(axis, cuts)
+  for hull in [carve(views, box, depth), carve(views[1..], box, depth + 1)] {
+    for at, layer in hull.layers(axis, cuts) {
+      expect layer.upper_volume <= before[at].upper_volume
+    }
+  }
 }

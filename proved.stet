@@ -3,12 +3,13 @@
 
 import vectors { Vec3 }
 import ./cameras { Camera, image_of }
-import ./cells { Level, root }
+import ./cells { Level, max_depth, root }
 import ./floats { is_at_least, is_at_most }
 import ./grids { Grid, Position, is_finite, position_of, volume_scale }
-import ./hulls { count_in, count_inside, count_to_cover, stays }
+import ./hulls { count_in, count_inside, count_to_cover, share_inside, share_to_cover, stays }
 import ./shadows
 import ./silhouettes { Allowance, Axis, Bounds, Hull, View, carve, carve_flawed }
+import ./slabs
 import ./unexplained
 
 // So the rules below hold for `carve` too. There, a point stays unless a picture shows it, in front
@@ -312,5 +313,32 @@ pub proof fn a_layer_outside_the_box_has_no_cubes(
 
   if carve_flawed(views, box, depth, allowance) returns hull and hull.layers(axis, cuts) returns _ {
     hulls.nothing_is_outside_the_box(hull, axis, cuts, i)
+  }
+}
+
+// Rule 10. Between two cuts, the carved volume holds the parts of the smallest cubes that are
+// wholly inside it, and is held by the parts of those that it takes to cover it.
+pub proof fn a_layers_volumes_bracket_the_carved_volume(
+  views: [View],
+  box: Bounds,
+  depth: Int,
+  allowance: Allowance,
+  axis: Axis,
+  cuts: [F64],
+  i: Size,
+) {
+  require i <= cuts.size
+
+  spec slab = slabs.between_cuts(box, Int(axis), cuts, i)
+  spec inside = share_inside(slab, views, allowance, box, root, depth)
+  spec cover = share_to_cover(slab, views, allowance, box, root, depth)
+  claim if carve_flawed(views, box, depth, allowance) returns hull
+      and hull.layers(axis, cuts) returns layers {
+    is_at_most(layers[i].lower_volume, inside * slab.step * slab.step, volume_scale(max_depth))
+      and is_at_least(
+        layers[i].upper_volume,
+        cover * slab.step * slab.step,
+        volume_scale(max_depth),
+      )
   }
 }
