@@ -1,14 +1,7 @@
 # Notes
 
 ## Open questions about the spec
-1. **Where does a cube go if its middle is in a layer that's outside the box?** The ticket counts a cube
-   in the layer that holds its middle, and also gives a layer outside the box 0 for everything. Those
-   clash for an undecided cube that sticks out of a box that isn't a cube: in a 100 by 100 by 1 box at
-   depth 4, every middle is at z = 3.125. For now the layer outside has 0, and the cube goes to the
-   highest layer that reaches into the box. Otherwise a cut at z = 1 would call the whole box empty.
-2. **Should a layer's volumes be bounds on what's exactly between its cuts?** For now they're those of
-   its whole cubes, as the ticket counts them. So a cut through cubes acts as if it were on their
-   nearest face, and the volume between the cuts as given can be outside the layer's two volumes.
+None.
 
 ## Rules that must always hold
 A view *objects at* a pixel if every pixel within its margin, in columns and in rows, is inside the
@@ -71,8 +64,7 @@ pixel. The *carved volume* is the points of the box to which no more views objec
 - A box with no volume is refused, and so is a matrix that isn't finite or has nothing in front of it.
 - A pose is refused if its `up` is along its line of sight, or so nearly that rounding would decide
   which way the picture is turned. That includes an eye within a few dozen floats of its target.
-- A cut is compared with a cube's true middle, with no rounding. A layer that's thinner than a smallest
-  cube may hold no middle, and then has 0 for everything.
+- A cut is compared with a cube's true faces and middle, with no rounding.
 - A layer that only touches a face of the box is outside it.
 - 0 and -0 are the same cut. One that's neither finite nor in order is refused as not finite.
 - Measuring layers doesn't carve again, and a thousand layers of a large carving take no longer than

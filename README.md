@@ -106,14 +106,15 @@ from 1.15 to 1.18
 from 1.47 to 1.55
 ```
 
-A `Layer` also has a `certain_count` and an `undecided_count`, in whole smallest cubes. A smallest cube
-is in the layer that holds its middle, or in the lower one if its middle is on a cut. A layer that's
-outside the box has 0 for everything, so a cube that sticks out into one is counted in the highest layer
-that reaches into the box.
+The carved volume between a layer's cuts lies between its two volumes, wherever the cuts are. A cube
+that a cut goes through gives each layer just the part that's in it.
 
-**A layer's volumes are those of whole cubes.** So a cut acts as if it were on the nearest face of a
-smallest cube, up to half a side away, and the volumes don't allow for that. Keep layers many cubes
-thick, or put the cuts on faces, as above: those are a whole number of sides from the box's low corner.
+A `Layer` also has a `certain_count` and an `undecided_count`, in whole smallest cubes. A smallest cube
+is counted in the layer that holds its middle, or in the lower one if its middle is on a cut. So a thin
+layer may have a volume and count no cubes.
+
+A layer that's outside the box has 0 for everything. Whatever sticks out into one belongs to the highest
+layer that reaches into the box.
 
 Cuts must be finite, and each greater than the one before. Otherwise the call fails with a `CutError`,
 `:not_finite(i)` or `:out_of_order(i)`, where `cuts[i]` is the first at fault.

@@ -348,9 +348,10 @@ pub fn Hull.upper_volume(self) -> F64 {
 }
 
 // Returns a layer below the first cut, one between each cut and the next, and one above the last.
-// The cuts are coordinates along the axis, and must be finite and rising. A smallest cube is in the
-// layer that holds its middle, or in the lower one if that's on a cut. A layer that's outside the
-// box is empty, so a middle that's beyond the box counts as being on the box's face.
+// The cuts are coordinates along the axis, and must be finite and rising. A cube that a cut goes
+// through gives each layer its part of the volume. But a smallest cube is counted in the layer that
+// holds its middle, or in the lower one if that's on a cut. A layer that's outside the box is
+// empty, so what sticks out into it goes to the highest layer that reaches into the box.
 pub fn Hull.layers(self, axis: Axis, cuts: [F64]) -> List<Layer> fails CutError {
   claim succeeds == layers.are_rising(cuts)
   claim if succeeds {
@@ -358,7 +359,9 @@ pub fn Hull.layers(self, axis: Axis, cuts: [F64]) -> List<Layer> fails CutError 
   }
 
   claim if succeeds {
-    every layer in result { layer.has_its_volumes(@grid.box, @depth) }
+    every i, layer in result {
+      layer.has_volumes_of(slabs.of_layer(@grid.box, Int(axis), cuts, i), @tree)
+    }
   }
 
   // No cube is lost or counted twice.

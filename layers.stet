@@ -7,18 +7,20 @@ import ./cells { Cell, Level, State, max_depth, root, side_at }
 import ./floats { is_rounded_down, is_rounded_up }
 import ./grids { Bounds, Grid, volume_scale }
 import ./octree { Node }
-import ./profiles { Profile }
+import ./profiles { Counts, Profile }
+import ./slabs { Height, Slab, Volumes }
 
 pub type Axis = x | y | z
 
-// The smallest cubes whose middles are between two cuts. A large cube counts as the smallest cubes
-// that make it up.
+// What a carving has between two cuts. The carved volume there lies between the two volumes.
 pub data Layer {
+  // The counts are of the smallest cubes whose middles are in the layer. A large cube counts as the
+  // smallest cubes that make it up.
   certain_count: Int,
   undecided_count: Int,
-  // The volume of the certain cubes, rounded down.
+  // The volume of the certain cubes' parts in the layer, rounded down.
   lower_volume: F64,
-  // The volume of the certain and the undecided cubes, rounded up.
+  // The volume of the certain and the undecided cubes' parts in the layer, rounded up.
   upper_volume: F64,
 }
 
@@ -85,11 +87,12 @@ internal spec fn are_counts_of(
   }
 }
 
-// Says whether the volumes are those of the layer's cubes, rounded outward to the nearest floats.
-internal spec fn Layer.has_its_volumes(self, box: Bounds, depth: Int) -> Bool {
-  remaining = @certain_count + @undecided_count
-  is_rounded_down(@lower_volume, @certain_count * box.cubed(), volume_scale(depth))
-    and is_rounded_up(@upper_volume, remaining * box.cubed(), volume_scale(depth))
+// Says whether the volumes are those of the cubes' parts in a slab, rounded outward to the nearest
+// floats.
+internal spec fn Layer.has_volumes_of(self, slab: Slab, tree: Node) -> Bool {
+  (area, scale) = (slab.step * slab.step, volume_scale(max_depth))
+  is_rounded_down(@lower_volume, slab.share_in(tree, root, :certain) * area, scale)
+    and is_rounded_up(@upper_volume, slab.remaining_in(tree, root) * area, scale)
 }
 
 internal fn check_cuts(cuts: [F64]) fails CutError {
@@ -105,16 +108,29 @@ internal fn measure(tree: Node, grid: Grid, depth: Level, axis: Axis, cuts: [F64
   proved require tree.fits(depth), are_rising(cuts)
 
   claim are_counts_of(result, tree, grid.box, depth, axis, cuts)
-  claim every layer in result { layer.has_its_volumes(grid.box, depth) }
+  claim every i, layer in result {
+    layer.has_volumes_of(slabs.of_layer(grid.box, Int(axis), cuts, i), tree)
+  }
+
   claim result.sum(layer => layer.certain_count) == tree.tally(:certain, depth)
   claim result.sum(layer => layer.undecided_count) == tree.tally(:undecided, depth)
 
-  // Layer i has the slices from edges[i] up to edges[i + 1].
-  edges = [0] + cuts.map(cut => grid.slices_below(Int(axis), cut, depth)) + [1 << depth]
+  // Layer i counts the slices from edges[i] up to edges[i + 1], and has the volume from heights[i]
+  // up to heights[i + 1].
+  along = Int(axis)
+  ends = [grid.box.low.component(along)] + cuts + [grid.box.high.component(along)]
+  edges = parallel.map(ends, cut => grid.slices_below(along, cut, depth))
+  heights = parallel.map(ends, cut => Height.new(cut, grid, along, depth))
   proof the_edges_rise(edges, grid.box, depth, axis, cuts)
-  profile = Profile.new(tree, depth, Int(axis), edges)
-  layers =
-    parallel.filled_by(cuts.size + 1, i => layer_of(profile, grid, depth, edges[i], edges[i + 1]))
+
+  wanted = edges + heights.map(height => height.slices) + heights.map(height => height.slices + 1)
+  profile = Profile.new(tree, depth, along, wanted)
+  counts = edges.map(edge => profile.below(edge))
+  volumes = parallel.map(heights, height => height.volumes_below(profile, grid, depth))
+  layers = parallel.filled_by(
+    cuts.size + 1,
+    i => layer_between(counts[i], counts[i + 1], volumes[i], volumes[i + 1]),
+  )
   prove every i, layer in layers {
     layer.has_slices(tree, depth, axis, edges[i], edges[i + 1])
   } by {
@@ -127,19 +143,12 @@ internal fn measure(tree: Node, grid: Grid, depth: Level, axis: Axis, cuts: [F64
   layers
 }
 
-fn layer_of(profile: Profile, grid: Grid, depth: Level, from: Int, to: Int) -> Layer {
-  proved require profile.has(from), profile.has(to)
-
-  claim result.certain_count == profile.below(to).certain - profile.below(from).certain
-  claim result.undecided_count == profile.below(to).undecided - profile.below(from).undecided
-  claim result.has_its_volumes(grid.box, depth)
-
-  (bottom, top) = (profile.below(from), profile.below(to))
-  (certain, undecided) = (top.certain - bottom.certain, top.undecided - bottom.undecided)
+// Returns what's below one cut, without what's below the one before.
+fn layer_between(few: Counts, many: Counts, less: Volumes, more: Volumes) -> Layer {
   Layer {
-    certain_count: certain,
-    undecided_count: undecided,
-    lower_volume: grid.volume_of(certain, depth).round_down(),
-    upper_volume: grid.volume_of(certain + undecided, depth).round_up(),
+    certain_count: many.certain - few.certain,
+    undecided_count: many.undecided - few.undecided,
+    lower_volume: more.certain.minus(less.certain).round_down(),
+    upper_volume: more.remaining.minus(less.remaining).round_up(),
   }
 }

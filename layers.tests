@@ -86,17 +86,22 @@ test "the first cut that's out of order or not finite is refused" {
 expect CutError.not_finite(0).text() == "cuts[0] must be finite"
 expect CutError.out_of_order(2).text() == "cuts[2] must be greater than the cut before it"
 
-test "a cube whose middle is on a cut is in the lower layer, and a thin layer may have none" {
+test "a cube whose middle is on a cut is in the lower layer, and a thin layer may count none" {
   expect carve([], block_box, 3).layers(each(Axis.all), [2.25, 2.5, 2.75, 3.25])
-    == [solid(128, 128.0), solid(64, 64.0), empty, empty, solid(320, 320.0)]
-  expect carve([], block_box, 0).layers(:z, [4.0]) == [solid(1, 512.0), empty]
+    == [solid(128, 144.0), solid(64, 16.0), solid(0, 16.0), solid(0, 32.0), solid(320, 304.0)]
+  expect carve([], block_box, 0).layers(:z, [4.0]) == [solid(1, 256.0), solid(0, 256.0)]
 }
 
 test "a cube whose middle is beyond the box is in the last layer that reaches into the box" {
   hull = carve([], Bounds { low: vec3(0.0, 0.0, 0.0), high: vec3(100.0, 100.0, 1.0) }, 4)
   sheet = Layer { ..empty, undecided_count: 256, upper_volume: 62_500.0 }
   expect hull.layers(:z, [0.0, 1.0]) == [empty, sheet, empty]
-  expect hull.layers(:z, [0.5, 2.0, 4.0]) == [empty, sheet, empty, empty]
+  expect hull.layers(:z, [0.5, 2.0, 4.0]) == [
+    Layer { ..empty, upper_volume: 5_000.0 },
+    Layer { ..sheet, upper_volume: 57_500.0 },
+    empty,
+    empty,
+  ]
 }
 
 test "a cube that a cut goes through gives each layer its part, and is counted in one" {
