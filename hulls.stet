@@ -360,7 +360,7 @@ pub fn Hull.layers(self, axis: Axis, cuts: [F64]) -> List<Layer> fails CutError 
 
   claim if succeeds {
     every i, layer in result {
-      layer.has_volumes_of(slabs.of_layer(@grid.box, Int(axis), cuts, i), @tree)
+      layer.has_volumes_of(slabs.of_layer(@grid.box, Int(axis), cuts, i), @tree, @depth)
     }
   }
 

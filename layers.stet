@@ -89,10 +89,10 @@ internal spec fn are_counts_of(
 
 // Says whether the volumes are those of the cubes' parts in a slab, rounded outward to the nearest
 // floats.
-internal spec fn Layer.has_volumes_of(self, slab: Slab, tree: Node) -> Bool {
+internal spec fn Layer.has_volumes_of(self, slab: Slab, tree: Node, depth: Level) -> Bool {
   (area, scale) = (slab.step * slab.step, volume_scale(max_depth))
-  is_rounded_down(@lower_volume, slab.share_in(tree, root, :certain) * area, scale)
-    and is_rounded_up(@upper_volume, slab.remaining_in(tree, root) * area, scale)
+  is_rounded_down(@lower_volume, slab.share_in(tree, root, depth, :certain) * area, scale)
+    and is_rounded_up(@upper_volume, slab.remaining_in(tree, root, depth) * area, scale)
 }
 
 internal fn check_cuts(cuts: [F64]) fails CutError {
@@ -109,7 +109,7 @@ internal fn measure(tree: Node, grid: Grid, depth: Level, axis: Axis, cuts: [F64
 
   claim are_counts_of(result, tree, grid.box, depth, axis, cuts)
   claim every i, layer in result {
-    layer.has_volumes_of(slabs.of_layer(grid.box, Int(axis), cuts, i), tree)
+    layer.has_volumes_of(slabs.of_layer(grid.box, Int(axis), cuts, i), tree, depth)
   }
 
   claim result.sum(layer => layer.certain_count) == tree.tally(:certain, depth)
@@ -127,6 +127,21 @@ internal fn measure(tree: Node, grid: Grid, depth: Level, axis: Axis, cuts: [F64
   profile = Profile.new(tree, depth, along, wanted)
   counts = edges.map(edge => profile.below(edge))
   volumes = parallel.map(heights, height => height.volumes_below(profile, grid, depth))
+  prove every at, below in volumes {
+    below.are_in(slabs.under(ends[at], grid.box, along), tree, depth)
+  } by {
+    slabs.the_slices_give_the_volumes(
+      below,
+      heights[at],
+      ends[at],
+      profile,
+      tree,
+      grid,
+      depth,
+      along,
+    )
+  }
+
   layers = parallel.filled_by(
     cuts.size + 1,
     i => layer_between(counts[i], counts[i + 1], volumes[i], volumes[i + 1]),
@@ -138,6 +153,22 @@ internal fn measure(tree: Node, grid: Grid, depth: Level, axis: Axis, cuts: [F64
     octree.slices_add_up(tree, :undecided, depth, Int(axis), 0, edges[i], edges[i + 1])
   }
 
+  prove every i, layer in layers {
+    layer.has_volumes_of(slabs.of_layer(grid.box, along, cuts, i), tree, depth)
+  } by {
+    a_layer_is_between_its_ends(
+      layer,
+      volumes[i],
+      volumes[i + 1],
+      tree,
+      grid.box,
+      depth,
+      axis,
+      cuts,
+      i,
+    )
+  }
+
   proof the_slices_are_the_layers(layers, edges, tree, grid.box, depth, axis, cuts)
   proof the_layers_add_up(layers, edges, tree, grid.box, depth, axis, cuts)
   layers
@@ -145,6 +176,10 @@ internal fn measure(tree: Node, grid: Grid, depth: Level, axis: Axis, cuts: [F64
 
 // Returns what's below one cut, without what's below the one before.
 fn layer_between(few: Counts, many: Counts, less: Volumes, more: Volumes) -> Layer {
+  claim result.certain_count == many.certain - few.certain
+  claim result.undecided_count == many.undecided - few.undecided
+  claim result.is_between(less, more)
+
   Layer {
     certain_count: many.certain - few.certain,
     undecided_count: many.undecided - few.undecided,

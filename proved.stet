@@ -294,7 +294,7 @@ pub proof fn the_layers_add_up_to_the_counts(hull: Hull, axis: Axis, cuts: [F64]
 }
 
 // That includes a layer that only touches the box, and one that a cube sticks out into.
-pub proof fn a_layer_outside_the_box_has_no_cubes(
+pub proof fn a_layer_outside_the_box_is_empty(
   views: [View],
   box: Bounds,
   depth: Int,
@@ -308,11 +308,15 @@ pub proof fn a_layer_outside_the_box_has_no_cubes(
 
   claim if carve_flawed(views, box, depth, allowance) returns hull
       and hull.layers(axis, cuts) returns layers {
-    layers[i].certain_count == 0 and layers[i].undecided_count == 0
+    layers[i].certain_count == 0
+      and layers[i].undecided_count == 0
+      and layers[i].lower_volume == 0.0
+      and layers[i].upper_volume == 0.0
   }
 
-  if carve_flawed(views, box, depth, allowance) returns hull and hull.layers(axis, cuts) returns _ {
-    hulls.nothing_is_outside_the_box(hull, axis, cuts, i)
+  if carve_flawed(views, box, depth, allowance) returns hull
+      and hull.layers(axis, cuts) returns layers {
+    hulls.nothing_is_outside_the_box(layers[i], hull, axis, cuts, i)
   }
 }
 
@@ -340,5 +344,10 @@ pub proof fn a_layers_volumes_bracket_the_carved_volume(
         cover * slab.step * slab.step,
         volume_scale(max_depth),
       )
+  }
+
+  if carve_flawed(views, box, depth, allowance) returns hull
+      and hull.layers(axis, cuts) returns layers {
+    hulls.a_layer_brackets_the_carved_volume(layers[i], hull, views, allowance, box, axis, cuts, i)
   }
 }

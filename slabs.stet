@@ -1,12 +1,17 @@
 // The space between two cuts, and how much of a carving's volume is in it.
 
+part proofs/slabs
+
 import vectors { Axis }
-import ./cells { Cell, Level, State, max_depth, root, side_at, span }
+import ./cells { Cell, Level, Octant, State, max_depth, root, side_at, span }
 import ./exact { Exact }
 import ./floats { tick, ticks }
 import ./grids { Bounds, Grid }
 import ./octree { Node }
-import ./profiles { Profile }
+import ./profiles { Counts, Profile }
+
+// Lengths are exact in this unit, which is a tick / span.
+const fine_unit = tick - max_depth
 
 // The space between two planes across an axis. Their heights above the box's low face are in
 // ticks / span, and so is `step`, the length of the grid's unit.
@@ -21,21 +26,22 @@ internal spec fn Slab.share_of(self, cell: Cell) -> Int {
   side * side * max(min(@top, (low + side) * @step) - max(@bottom, low * @step), 0)
 }
 
-// The shares of a node's cubes in this state. The node's cube is `cell`.
-internal spec fn Slab.share_in(self, node: Node, cell: Cell, state: State) -> Int {
-  decreases max_depth - cell.level
+// The shares of a node's smallest cubes in this state, taken one at a time.
+internal spec fn Slab.share_in(self, node: Node, cell: Cell, levels: Int, state: State) -> Int {
+  decreases levels
 
-  match node {
-    :leaf(found) => if found == state { @share_of(cell) } else { 0 }
-    :split(children) => {
-      if cell.level == max_depth { return 0 }
-      range_list(0, 8).sum(octant => @share_in(children[octant], cell.child(octant), state))
-    }
+  claim result >= 0
+
+  if levels <= 0 or cell.level == max_depth {
+    return if node.is_all(state) { @share_of(cell) } else { 0 }
   }
+
+  range_list(0, 8)
+    .sum(octant => @share_in(node.part(octant), cell.child(octant), levels - 1, state))
 }
 
-internal spec fn Slab.remaining_in(self, node: Node, cell: Cell) -> Int {
-  @share_in(node, cell, :certain) + @share_in(node, cell, :undecided)
+internal spec fn Slab.remaining_in(self, node: Node, cell: Cell, levels: Int) -> Int {
+  @share_in(node, cell, levels, :certain) + @share_in(node, cell, levels, :undecided)
 }
 
 spec fn height_of(cut: F64, box: Bounds, axis: Axis) -> Int {
@@ -73,16 +79,28 @@ internal spec fn of_layer(box: Bounds, axis: Axis, cuts: [F64], i: Int) -> Slab 
 // Where a cut is: above this many whole slices, and `rest` into the next.
 internal data Height { slices: Int, rest: Exact }
 
+internal spec fn Height.is_at(self, height: Int, box: Bounds, depth: Level) -> Bool {
+  side = side_at(depth) * box.longest_side()
+  @slices >= 0
+    and 0 <= height - @slices * side < side
+    and @rest.equals(height - @slices * side, fine_unit)
+}
+
 // A cut that isn't inside the box is at one end of the grid.
 internal fn Height.new(cut: F64, grid: Grid, axis: Axis, depth: Level) -> Height {
   require cut.is_finite()
 
+  claim result.is_at(height_on_grid(cut, grid.box, axis), grid.box, depth)
+
+  proof floats.ticks_keep_the_order(grid.box.low.component(axis), cut)
+  proof exact.in_a_finer_unit(Exact.of_int(0), 0, fine_unit)
   if cut <= grid.box.low.component(axis) { return Height { slices: 0, rest: Exact.of_int(0) } }
   if cut >= grid.box.high.component(axis) {
     return Height { slices: 1 << depth, rest: Exact.of_int(0) }
   }
 
   offset = Exact.of(cut).minus(grid.origin[axis])
+  proof grids.in_steps(offset, tick)
   side = side_of(grid, depth)
   slices = offset.floor_div(side)
   Height { slices, rest: offset.minus(side.times(Exact.of_int(slices))) }
@@ -91,9 +109,24 @@ internal fn Height.new(cut: F64, grid: Grid, axis: Axis, depth: Level) -> Height
 // The volume of some cubes' parts, with no rounding.
 internal data Volumes { certain: Exact, remaining: Exact }
 
+// Says whether these are the volumes of the tree's parts in a slab.
+internal spec fn Volumes.are_in(self, slab: Slab, tree: Node, depth: Level) -> Bool {
+  area = slab.step * slab.step
+  @certain.equals(slab.share_in(tree, root, depth, :certain) * area, 3 * fine_unit)
+    and @remaining.equals(slab.remaining_in(tree, root, depth) * area, 3 * fine_unit)
+}
+
 // The profile must have both edges of the slice that the cut goes through.
 internal fn Height.volumes_below(self, profile: Profile, grid: Grid, depth: Level) -> Volumes {
   proved require profile.has(@slices), profile.has(@slices + 1)
+
+  claim result.are_by_slices(
+    self,
+    profile.below(@slices),
+    profile.below(@slices + 1),
+    grid.box,
+    depth,
+  )
 
   (whole, touched) = (profile.below(@slices), profile.below(@slices + 1))
   side = side_of(grid, depth)
@@ -105,8 +138,20 @@ internal fn Height.volumes_below(self, profile: Profile, grid: Grid, depth: Leve
 // Returns the volume of some whole cubes, and of the lower parts of those that the cut goes
 // through.
 fn Height.volume_of(self, whole: Int, crossed: Int, side: Exact) -> Exact {
+  claim if side.is_whole_in(fine_unit) and @rest.is_whole_in(fine_unit) {
+    length = side.count(fine_unit)
+    result.equals(
+      length * length * (length * whole + @rest.count(fine_unit) * crossed),
+      3 * fine_unit,
+    )
+  }
+
   thickness = side.times(Exact.of_int(whole)).plus(@rest.times(Exact.of_int(crossed)))
   side.times(side).times(thickness)
 }
 
-fn side_of(grid: Grid, depth: Level) -> Exact { grid.step.times(Exact.of_int(side_at(depth))) }
+fn side_of(grid: Grid, depth: Level) -> Exact {
+  claim result.equals(side_at(depth) * grid.box.longest_side(), fine_unit)
+
+  grid.step.times(Exact.of_int(side_at(depth)))
+}

@@ -480,14 +480,195 @@ internal proof fn the_volume_follows_the_count(before: Hull, after: Hull, levels
   }
 }
 
-internal proof fn nothing_is_outside_the_box(hull: Hull, axis: Axis, cuts: [F64], i: Int) {
+internal proof fn nothing_is_outside_the_box(
+  layer: Layer,
+  hull: Hull,
+  axis: Axis,
+  cuts: [F64],
+  i: Int,
+) {
   spec box = hull.grid.box
 
   require layers.are_rising(cuts), layers.is_outside(box, axis, cuts, i)
+  require layer.has_volumes_of(slabs.of_layer(box, Int(axis), cuts, i), hull.tree, hull.depth)
 
+  claim layer.lower_volume == 0.0 and layer.upper_volume == 0.0
   claim layers.count_in_layer(hull.tree, root, hull.depth, :certain, box, axis, cuts, i) == 0
   claim layers.count_in_layer(hull.tree, root, hull.depth, :undecided, box, axis, cuts, i) == 0
 
   layers.nothing_is_outside_the_box(hull.tree, root, hull.depth, :certain, box, axis, cuts, i)
   layers.nothing_is_outside_the_box(hull.tree, root, hull.depth, :undecided, box, axis, cuts, i)
+  layers.no_volume_is_outside_the_box(layer, hull.tree, box, hull.depth, axis, cuts, i)
+}
+
+proof fn a_cube_that_stays_is_in_the_box(
+  cell: Cell,
+  views: [View],
+  allowance: Allowance,
+  box: Bounds,
+  axis: Axis,
+) {
+  require box.has_volume(), box.longest_side() > 0, all_stay(cell, views, allowance, box)
+
+  claim slabs.is_below_the_top(cell, box, Int(axis))
+
+  corner = Position {
+    x: floats.ticks(box.low.x) * cells.span + box.longest_side() * (cell.x + cell.side()),
+    y: floats.ticks(box.low.y) * cells.span + box.longest_side() * (cell.y + cell.side()),
+    z: floats.ticks(box.low.z) * cells.span + box.longest_side() * (cell.z + cell.side()),
+    scale: cells.span,
+  }
+
+  prove cell.holds(box.point_of(corner))
+  prove box.holds(corner)
+}
+
+proof fn certain_parts_are_inside(
+  given: Slab,
+  between: Slab,
+  node: Node,
+  cell: Cell,
+  levels: Int,
+  views: [View],
+  allowance: Allowance,
+  box: Bounds,
+) {
+  require 0 <= levels <= max_depth - cell.level, node.fits(levels)
+  require every position: Position {
+    if node.has(cell, box.point_of(position), :certain) { stays(position, views, allowance, box) }
+  }
+
+  require every cube: Cell {
+    if all_stay(cube, views, allowance, box) { given.share_of(cube) <= between.share_of(cube) }
+  }
+
+  decreases levels
+
+  claim given.share_in(node, cell, levels, :certain)
+    <= share_inside(between, views, allowance, box, cell, levels)
+
+  if levels > 0 {
+    prove every octant in 0..8 {
+      given.share_in(node.part(octant), cell.child(octant), levels - 1, :certain)
+        <= share_inside(between, views, allowance, box, cell.child(octant), levels - 1)
+    } by {
+      prove every position: Position {
+        if node.part(octant).has(cell.child(octant), box.point_of(position), :certain) {
+          stays(position, views, allowance, box)
+        }
+      } by {
+        cells.children_fill_the_cube(cell, box.point_of(position))
+      }
+
+      certain_parts_are_inside(
+        given,
+        between,
+        node.part(octant),
+        cell.child(octant),
+        levels - 1,
+        views,
+        allowance,
+        box,
+      )
+    }
+  }
+}
+
+proof fn remaining_parts_cover(
+  given: Slab,
+  between: Slab,
+  node: Node,
+  cell: Cell,
+  levels: Int,
+  views: [View],
+  allowance: Allowance,
+  box: Bounds,
+) {
+  require 0 <= levels <= max_depth - cell.level, node.fits(levels)
+  require every position: Position {
+    if cell.owns(box.point_of(position)) and stays(position, views, allowance, box) {
+      node.state_of(cell, box.point_of(position)) is not :excluded
+    }
+  }
+
+  require every cube: Cell { between.share_of(cube) <= given.share_of(cube) }
+  decreases levels
+
+  claim given.remaining_in(node, cell, levels)
+    >= share_to_cover(between, views, allowance, box, cell, levels)
+
+  if levels > 0 {
+    slabs.the_parts_remain(given, node, cell, levels)
+    prove every octant in 0..8 {
+      given.remaining_in(node.part(octant), cell.child(octant), levels - 1)
+        >= share_to_cover(between, views, allowance, box, cell.child(octant), levels - 1)
+    } by {
+      child = cell.child(octant)
+      prove every position: Position {
+        if child.owns(box.point_of(position)) and stays(position, views, allowance, box) {
+          node.part(octant).state_of(child, box.point_of(position)) is not :excluded
+        }
+      } by {
+        cells.only_one_child_owns(cell, octant, box.point_of(position))
+      }
+
+      remaining_parts_cover(
+        given,
+        between,
+        node.part(octant),
+        child,
+        levels - 1,
+        views,
+        allowance,
+        box,
+      )
+    }
+  }
+}
+
+internal proof fn a_layer_brackets_the_carved_volume(
+  layer: Layer,
+  hull: Hull,
+  views: [View],
+  allowance: Allowance,
+  box: Bounds,
+  axis: Axis,
+  cuts: [F64],
+  i: Int,
+) {
+  spec given = slabs.of_layer(box, Int(axis), cuts, i)
+  spec slab = slabs.between_cuts(box, Int(axis), cuts, i)
+  spec inside = share_inside(slab, views, allowance, box, root, hull.depth)
+  spec cover = share_to_cover(slab, views, allowance, box, root, hull.depth)
+
+  require hull.is_true_to(views, allowance, box), layers.are_rising(cuts)
+  require layer.has_volumes_of(given, hull.tree, hull.depth)
+
+  claim floats.is_at_most(
+    layer.lower_volume,
+    inside * slab.step * slab.step,
+    volume_scale(max_depth),
+  )
+  claim floats.is_at_least(
+    layer.upper_volume,
+    cover * slab.step * slab.step,
+    volume_scale(max_depth),
+  )
+
+  prove every cube: Cell {
+    slab.share_of(cube) <= given.share_of(cube)
+      and (if all_stay(cube, views, allowance, box) { given.share_of(cube) <= slab.share_of(cube) })
+  } by {
+    slabs.a_layer_has_what_is_between_its_cuts(box, Int(axis), cuts, i, cube)
+    if all_stay(cube, views, allowance, box) {
+      a_cube_that_stays_is_in_the_box(cube, views, allowance, box, axis)
+    }
+  }
+
+  certain_parts_are_inside(given, slab, hull.tree, root, hull.depth, views, allowance, box)
+  remaining_parts_cover(given, slab, hull.tree, root, hull.depth, views, allowance, box)
+  area = given.step * given.step
+  prove given.share_in(hull.tree, root, hull.depth, :certain) * area
+    <= inside * slab.step * slab.step
+  prove given.remaining_in(hull.tree, root, hull.depth) * area >= cover * slab.step * slab.step
 }

@@ -195,3 +195,86 @@ internal proof fn nothing_is_outside_the_box(
     }
   }
 }
+
+// Says whether the layer's volumes are the differences of these, rounded outward.
+spec fn Layer.is_between(self, less: Volumes, more: Volumes) -> Bool {
+  (unit, scale) = (3 * (floats.tick - max_depth), volume_scale(max_depth))
+  if [less.certain, less.remaining, more.certain, more.remaining].all(x => x.is_whole_in(unit)) {
+    is_rounded_down(@lower_volume, more.certain.count(unit) - less.certain.count(unit), scale)
+      and is_rounded_up(
+        @upper_volume,
+        more.remaining.count(unit) - less.remaining.count(unit),
+        scale,
+      )
+  }
+}
+
+proof fn a_layer_is_between_its_ends(
+  layer: Layer,
+  less: Volumes,
+  more: Volumes,
+  tree: Node,
+  box: Bounds,
+  depth: Level,
+  axis: Axis,
+  cuts: [F64],
+  i: Int,
+) {
+  spec along = Int(axis)
+  spec from = if 0 < i <= cuts.size { cuts[i - 1] } else { box.low.component(along) }
+  spec to = if 0 <= i < cuts.size { cuts[i] } else { box.high.component(along) }
+
+  require box.has_volume(), box.longest_side() > 0, are_rising(cuts), 0 <= i <= cuts.size
+  require less.are_in(slabs.under(from, box, along), tree, depth),
+    more.are_in(slabs.under(to, box, along), tree, depth)
+  require layer.is_between(less, more)
+
+  claim layer.has_volumes_of(slabs.of_layer(box, along, cuts, i), tree, depth)
+
+  (lower, slab, both) = (
+    slabs.under(from, box, along),
+    slabs.of_layer(box, along, cuts, i),
+    slabs.under(to, box, along),
+  )
+  floats.ticks_keep_the_order(from, to)
+  floats.ticks_keep_the_order(from, box.high.component(along))
+  floats.ticks_keep_the_order(to, box.high.component(along))
+  prove 0 <= lower.top <= both.top and slab.bottom == lower.top and slab.top == both.top
+  slabs.slabs_add_up(lower, slab, both, tree, root, depth, :certain)
+  slabs.slabs_add_up(lower, slab, both, tree, root, depth, :undecided)
+  (unit, area) = (3 * (floats.tick - max_depth), slab.step * slab.step)
+  prove more.certain.count(unit) - less.certain.count(unit)
+    == slab.share_in(tree, root, depth, :certain) * area
+  prove both.remaining_in(tree, root, depth)
+    == lower.remaining_in(tree, root, depth) + slab.remaining_in(tree, root, depth)
+  prove more.remaining.count(unit) - less.remaining.count(unit)
+    == slab.remaining_in(tree, root, depth) * area
+}
+
+internal proof fn no_volume_is_outside_the_box(
+  layer: Layer,
+  tree: Node,
+  box: Bounds,
+  depth: Level,
+  axis: Axis,
+  cuts: [F64],
+  i: Int,
+) {
+  spec slab = slabs.of_layer(box, Int(axis), cuts, i)
+
+  require box.has_volume(), box.longest_side() > 0, are_rising(cuts), is_outside(box, axis, cuts, i)
+  require layer.has_volumes_of(slab, tree, depth)
+
+  claim layer.lower_volume == 0.0 and layer.upper_volume == 0.0
+
+  if i < cuts.size {
+    floats.ticks_keep_the_order(box.low.component(Int(axis)), cuts[i])
+  }
+
+  slabs.a_flat_slab_has_nothing(slab, tree, root, depth, :certain)
+  slabs.a_flat_slab_has_nothing(slab, tree, root, depth, :undecided)
+  floats.zero_rounds_to_itself()
+  floats.ticks_keep_the_order(layer.upper_volume, 0.0)
+  prove floats.is_at_most(0.0, 0, volume_scale(max_depth))
+    and floats.is_at_least(0.0, 0, volume_scale(max_depth))
+}
