@@ -204,11 +204,12 @@ proved.stet, and they cover every point with rational coordinates.
 
 - The layers' certain and undecided counts add up exactly to the carving's, and none is negative.
 - Each smallest cube is counted in the layer that holds its middle, or in the lower one if its middle
-  is on a cut. But a layer that's outside the box has no cubes: any that stick out into it go to the
-  highest layer that reaches into the box.
-- A layer's volumes are those of its certain cubes and of all its cubes, rounded outward to the nearest
-  float. **They aren't bounds on the volume between the cuts,** which can be outside them when a cut
-  goes through cubes.
+  is on a cut. But a layer that's outside the box has 0 for everything: what sticks out into it goes to
+  the highest layer that reaches into the box.
+- A layer's volumes are those of its parts of the certain cubes and of all the cubes, rounded outward
+  to the nearest float.
+- The carved volume between a layer's cuts is between its two volumes, wherever the cuts are.
+- Adding a view or a level, forgiving fewer or narrowing a margin never raises a layer's upper volume.
 
 **Pixels**
 

@@ -226,7 +226,7 @@ internal fn Hull.new(views: [View], box: Bounds, depth: Int, allowance: Allowanc
 
   claim if succeeds {
     sights_of(views, allowance, result.grid) returns _
-      and result.upper_count == octree.survivors(
+      and result.tree.is_left_by(
         sights_of(views, allowance, result.grid),
         allowance.forgiven,
         result.grid.extent,

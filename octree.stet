@@ -125,21 +125,32 @@ internal spec fn Node.remaining(self, levels: Int) -> Int {
   @tally(:certain, levels) + @tally(:undecided, levels)
 }
 
-// The smallest cubes of `cell` that a carving leaves, worked out with no tree.
-internal spec fn survivors(
+// Says whether the node has just the smallest cubes of `cell` that a carving leaves.
+internal spec fn Node.is_left_by(
+  self,
   sights: [Sight],
   forgiven: Int,
   extent: Extent,
   cell: Cell,
   levels: Int,
-) -> Int {
+) -> Bool {
   decreases levels
 
-  if extent.judge(cell) is :excluded { return 0 }
+  if extent.judge(cell) is :excluded { return @is_all(:excluded) }
   (undecided, spare) = (undecided_on(cell, sights), forgiven - objections_to(cell, sights))
-  if levels <= 0 or cell.level == max_depth { return Int(spare >= 0) }
-  range_list(0, 8)
-    .sum(octant => survivors(undecided, spare, extent, cell.child(octant), levels - 1))
+  if levels <= 0 or cell.level == max_depth { return @is_all(:excluded) == (spare < 0) }
+  every octant in 0..8 {
+    @part(octant).is_left_by(undecided, spare, extent, cell.child(octant), levels - 1)
+  }
+}
+
+// Says whether each smallest cube that remains of this node remains of the other too.
+internal spec fn Node.is_part_of(self, other: Node, levels: Int) -> Bool {
+  decreases levels
+
+  if @is_all(:excluded) { return true }
+  if levels <= 0 { return not other.is_all(:excluded) }
+  every octant in 0..8 { @part(octant).is_part_of(other.part(octant), levels - 1) }
 }
 
 // Subdivides `cell` wherever the box or a picture is undecided, down to the level `depth`. A point
@@ -157,8 +168,7 @@ internal fn build(
   claim result.is_sound(cell, sights, forgiven, extent)
   claim result.is_sure(cell, sights, forgiven, extent)
   claim result.fits(depth - cell.level)
-  claim result.remaining(depth - cell.level)
-    == survivors(sights, forgiven, extent, cell, depth - cell.level)
+  claim result.is_left_by(sights, forgiven, extent, cell, depth - cell.level)
 
   in_box = extent.judge(cell)
   if in_box is :excluded { return :leaf(:excluded) }
@@ -212,7 +222,7 @@ internal fn build(
 
   proof children_make_it_sound(children, cell, sights, forgiven, extent)
   proof children_make_it_sure(children, cell, sights, forgiven, extent)
-  proof children_add_up(children, cell, sights, forgiven, extent, depth)
+  proof children_leave_the_same(children, cell, sights, forgiven, extent, depth)
   joined(children)
 }
 

@@ -100,7 +100,7 @@ pub proof fn more_views_never_raise_the_upper_bound(
   places = few.map(view => many.find_where(other => identical(view, other)) else 0)
   hulls.a_stricter_carving_leaves_less(few, Allowance {}, many, Allowance {}, places, box, depth)
   if carve(few, box, depth) returns before and carve(many, box, depth) returns after {
-    hulls.the_volume_follows_the_count(before, after, 0)
+    hulls.a_part_has_less_volume(before, after, 0)
   }
 }
 
@@ -130,7 +130,7 @@ pub proof fn a_stricter_carving_never_raises_the_upper_bound(
   if carve_flawed(few, box, depth, kind) returns before
       and carve_flawed(many, box, depth, strict) returns after {
     hulls.a_stricter_carving_leaves_less(few, kind, many, strict, places, box, depth)
-    hulls.the_volume_follows_the_count(before, after, 0)
+    hulls.a_part_has_less_volume(before, after, 0)
   }
 }
 
@@ -154,7 +154,7 @@ pub proof fn another_level_never_raises_the_upper_bound(
   if carve_flawed(views, box, depth, allowance) returns before
       and carve_flawed(views, box, depth + 1, allowance) returns after {
     hulls.another_level_leaves_less(views, box, depth, allowance)
-    hulls.the_volume_follows_the_count(before, after, 1)
+    hulls.a_part_has_less_volume(before, after, 1)
   }
 }
 
@@ -349,5 +349,81 @@ pub proof fn a_layers_volumes_bracket_the_carved_volume(
   if carve_flawed(views, box, depth, allowance) returns hull
       and hull.layers(axis, cuts) returns layers {
     hulls.a_layer_brackets_the_carved_volume(layers[i], hull, views, allowance, box, axis, cuts, i)
+  }
+}
+
+// Rule 10. As in rule 3, the new views can go anywhere in the list.
+pub proof fn more_views_never_raise_a_layer(
+  few: [View],
+  many: [View],
+  box: Bounds,
+  depth: Int,
+  axis: Axis,
+  cuts: [F64],
+) {
+  require every view in few {
+    any other in many { identical(view, other) }
+  }
+
+  claim if carve(few, box, depth) returns before and carve(many, box, depth) returns after {
+    after.has_no_more_in_any_layer_than(before, axis, cuts)
+  }
+
+  places = few.map(view => many.find_where(other => identical(view, other)) else 0)
+  hulls.a_stricter_carving_leaves_less(few, Allowance {}, many, Allowance {}, places, box, depth)
+  if carve(few, box, depth) returns before and carve(many, box, depth) returns after {
+    hulls.a_part_has_less_in_each_layer(before, after, axis, cuts)
+  }
+}
+
+// Rule 10, for adding views, forgiving less and narrowing margins, alone or together.
+pub proof fn a_stricter_carving_never_raises_a_layer(
+  few: [View],
+  kind: Allowance,
+  many: [View],
+  strict: Allowance,
+  places: [Int],
+  box: Bounds,
+  depth: Int,
+  axis: Axis,
+  cuts: [F64],
+) {
+  require strict.forgiven <= kind.forgiven, places.size == few.size, hulls.are_distinct(places)
+  require every i, place in places {
+    0 <= place < many.size
+      and identical(many[place], few[i])
+      and strict.margin(place) <= kind.margin(i)
+  }
+
+  claim if carve_flawed(few, box, depth, kind) returns before
+      and carve_flawed(many, box, depth, strict) returns after {
+    after.has_no_more_in_any_layer_than(before, axis, cuts)
+  }
+
+  if carve_flawed(few, box, depth, kind) returns before
+      and carve_flawed(many, box, depth, strict) returns after {
+    hulls.a_stricter_carving_leaves_less(few, kind, many, strict, places, box, depth)
+    hulls.a_part_has_less_in_each_layer(before, after, axis, cuts)
+  }
+}
+
+// Rule 10.
+pub proof fn another_level_never_raises_a_layer(
+  views: [View],
+  box: Bounds,
+  depth: Level,
+  allowance: Allowance,
+  axis: Axis,
+  cuts: [F64],
+) {
+  claim if carve_flawed(views, box, depth, allowance) returns before
+      and carve_flawed(views, box, depth + 1, allowance) returns after {
+    after.has_no_more_in_any_layer_than(before, axis, cuts)
+  }
+
+  if carve_flawed(views, box, depth, allowance) returns before
+      and carve_flawed(views, box, depth + 1, allowance) returns after {
+    hulls.another_level_leaves_less(views, box, depth, allowance)
+    hulls.a_part_has_less_in_each_layer(before, after, axis, cuts)
   }
 }

@@ -198,6 +198,13 @@ proof fn more_sights_reject_more(
   }
 }
 
+// Says whether all that remains of this carving remains of another, which may have a level less.
+internal spec fn Hull.is_part_of(self, other: Hull) -> Bool {
+  identical(@grid.box, other.grid.box)
+    and 0 <= @depth - other.depth <= 1
+    and @tree.is_part_of(other.tree, @depth)
+}
+
 internal proof fn a_stricter_carving_leaves_less(
   few: [View],
   kind: Allowance,
@@ -217,7 +224,7 @@ internal proof fn a_stricter_carving_leaves_less(
 
   claim if Hull.new(few, box, depth, kind) returns before
       and Hull.new(many, box, depth, strict) returns after {
-    after.upper_count <= before.upper_count
+    after.is_part_of(before)
   }
 
   if Hull.new(few, box, depth, kind) returns before
@@ -244,7 +251,8 @@ internal proof fn a_stricter_carving_leaves_less(
       }
 
       octree.stricter_sights_leave_less(
-        of_few, kind.forgiven, of_many, strict.forgiven, grid.extent, root, depth,
+        before.tree, after.tree, of_few, kind.forgiven, of_many, strict.forgiven, grid.extent, root,
+        depth,
       )
     }
   }
@@ -260,11 +268,16 @@ internal proof fn another_level_leaves_less(
 
   claim if Hull.new(views, box, depth, allowance) returns before
       and Hull.new(views, box, depth + 1, allowance) returns after {
-    after.upper_count <= 8 * before.upper_count
+    after.is_part_of(before)
   }
 
-  if Grid.over(box) is some(grid) and depth < max_depth {
+  if Hull.new(views, box, depth, allowance) returns before
+      and Hull.new(views, box, depth + 1, allowance) returns after {
+    grid = before.grid
+    prove identical(after.grid, grid)
     octree.another_level_leaves_less(
+      before.tree,
+      after.tree,
       sights_of(views, allowance, grid),
       allowance.forgiven,
       grid.extent,
@@ -459,13 +472,14 @@ internal spec fn Hull.has_no_more_volume_than(self, other: Hull) -> Bool {
 }
 
 // The carving `after` has this many more levels than `before`.
-internal proof fn the_volume_follows_the_count(before: Hull, after: Hull, levels: Int) {
-  require 0 <= levels <= 1, after.depth == before.depth + levels
-  require identical(after.grid.box, before.grid.box)
-  require after.upper_count <= before.upper_count * octree.cubes_in(levels)
+internal proof fn a_part_has_less_volume(before: Hull, after: Hull, levels: Int) {
+  require after.is_part_of(before), after.depth == before.depth + levels
 
+  claim after.upper_count <= before.upper_count * octree.cubes_in(levels)
   claim after.has_no_more_volume_than(before)
 
+  octree.a_part_has_fewer_cubes(before.tree, after.tree, before.depth, levels)
+  prove after.upper_count <= before.upper_count * octree.cubes_in(levels)
   (cubed, scale) = (before.grid.box.cubed(), volume_scale(before.depth))
   big.exponents_add(2, -2 * floats.tick + 3 * before.depth, 3 * levels)
   if after.upper_volume() returns less and before.upper_volume() returns more {
@@ -671,4 +685,49 @@ internal proof fn a_layer_brackets_the_carved_volume(
   prove given.share_in(hull.tree, root, hull.depth, :certain) * area
     <= inside * slab.step * slab.step
   prove given.remaining_in(hull.tree, root, hull.depth) * area >= cover * slab.step * slab.step
+}
+
+internal spec fn Hull.has_no_more_in_any_layer_than(
+  self,
+  other: Hull,
+  axis: Axis,
+  cuts: [F64],
+) -> Bool {
+  if @layers(axis, cuts) returns less and other.layers(axis, cuts) returns more {
+    less.size == more.size and every i, layer in less { layer.upper_volume <= more[i].upper_volume }
+  }
+}
+
+internal proof fn a_part_has_less_in_each_layer(
+  before: Hull,
+  after: Hull,
+  axis: Axis,
+  cuts: [F64],
+) {
+  require after.is_part_of(before)
+
+  claim after.has_no_more_in_any_layer_than(before, axis, cuts)
+
+  if after.layers(axis, cuts) returns less and before.layers(axis, cuts) returns more {
+    prove every i, layer in less { layer.upper_volume <= more[i].upper_volume } by {
+      slab = slabs.of_layer(before.grid.box, Int(axis), cuts, i)
+      slabs.a_part_has_a_smaller_share(
+        slab,
+        before.tree,
+        after.tree,
+        root,
+        before.depth,
+        after.depth - before.depth,
+      )
+      area = slab.step * slab.step
+      floats.rounding_up_keeps_the_order(
+        layer.upper_volume,
+        slab.remaining_in(after.tree, root, after.depth) * area,
+        more[i].upper_volume,
+        slab.remaining_in(before.tree, root, before.depth) * area,
+        volume_scale(max_depth),
+        1,
+      )
+    }
+  }
 }

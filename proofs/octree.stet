@@ -143,19 +143,10 @@ spec fn is_built(
   node.is_sound(cell, sights, forgiven, extent)
     and node.is_sure(cell, sights, forgiven, extent)
     and node.fits(levels)
-    and node.remaining(levels) == survivors(sights, forgiven, extent, cell, levels)
+    and node.is_left_by(sights, forgiven, extent, cell, levels)
 }
 
-proof fn a_join_keeps_the_count(node: Node, children: [Node; 8], levels: Int) {
-  require is_join_of(node, children), 0 < levels <= max_depth
-
-  claim node.remaining(levels)
-    == range_list(0, 8).sum(octant => children[octant].remaining(levels - 1))
-
-  prove cubes_in(levels) == 8 * cubes_in(levels - 1)
-}
-
-proof fn children_add_up(
+proof fn children_leave_the_same(
   children: [Node; 8],
   cell: Cell,
   sights: [Sight],
@@ -177,21 +168,9 @@ proof fn children_add_up(
 
   spec levels = depth - cell.level
   claim every node: Node {
-    if is_join_of(node, children) {
-      node.remaining(levels) == survivors(sights, forgiven, extent, cell, levels)
-    }
+    if is_join_of(node, children) { node.is_left_by(sights, forgiven, extent, cell, levels) }
   } by {
-    a_join_keeps_the_count(node, children, levels)
-  }
-
-  prove every octant in 0..8 {
-    children[octant].remaining(levels - 1) == survivors(
-      undecided_on(cell, sights),
-      forgiven - objections_to(cell, sights),
-      extent,
-      cell.child(octant),
-      levels - 1,
-    )
+    prove every octant in 0..8 { node.part(octant) == children[octant] }
   }
 }
 
@@ -199,12 +178,12 @@ proof fn none_survive(sights: [Sight], forgiven: Int, extent: Extent, cell: Cell
   require 0 <= levels <= max_depth - cell.level, objections_to(cell, sights) > forgiven
   decreases levels
 
-  claim survivors(sights, forgiven, extent, cell, levels) == 0
+  claim Node.leaf(:excluded).is_left_by(sights, forgiven, extent, cell, levels)
 
   if levels > 0 {
     (undecided, spare) = (undecided_on(cell, sights), forgiven - objections_to(cell, sights))
     prove every octant in 0..8 {
-      survivors(undecided, spare, extent, cell.child(octant), levels - 1) == 0
+      Node.leaf(:excluded).is_left_by(undecided, spare, extent, cell.child(octant), levels - 1)
     } by {
       none_survive(undecided, spare, extent, cell.child(octant), levels - 1)
     }
@@ -216,18 +195,16 @@ proof fn all_survive(sights: [Sight], forgiven: Int, extent: Extent, cell: Cell,
   require objections_to(cell, sights) + undecided_on(cell, sights).size <= forgiven
   decreases levels
 
-  claim survivors(sights, forgiven, extent, cell, levels) == cubes_in(levels)
+  claim Node.leaf(:certain).is_left_by(sights, forgiven, extent, cell, levels)
 
   if levels > 0 {
     (undecided, spare) = (undecided_on(cell, sights), forgiven - objections_to(cell, sights))
     prove every octant in 0..8 {
-      survivors(undecided, spare, extent, cell.child(octant), levels - 1) == cubes_in(levels - 1)
+      Node.leaf(:certain).is_left_by(undecided, spare, extent, cell.child(octant), levels - 1)
     } by {
       no_sight_counts_twice(undecided, cell.child(octant))
       all_survive(undecided, spare, extent, cell.child(octant), levels - 1)
     }
-
-    prove cubes_in(levels) == 8 * cubes_in(levels - 1)
   }
 }
 
@@ -273,6 +250,8 @@ proof fn rejections_add_up(sights: [Sight], cell: Cell, levels: Int, octant: Oct
 
 // The carving with `few` forgives `kind` objections, and the one with `many` forgives `strict`.
 internal proof fn stricter_sights_leave_less(
+  before: Node,
+  after: Node,
   few: [Sight],
   kind: Int,
   many: [Sight],
@@ -282,6 +261,8 @@ internal proof fn stricter_sights_leave_less(
   levels: Int,
 ) {
   require 0 <= levels <= max_depth - cell.level
+  require before.is_left_by(few, kind, extent, cell, levels),
+    after.is_left_by(many, strict, extent, cell, levels)
   require every route: Route {
     if rejections(many, cell, levels, route.path) <= strict {
       rejections(few, cell, levels, route.path) <= kind
@@ -290,7 +271,7 @@ internal proof fn stricter_sights_leave_less(
 
   decreases levels
 
-  claim survivors(many, strict, extent, cell, levels) <= survivors(few, kind, extent, cell, levels)
+  claim after.is_part_of(before, levels)
 
   (of_few, few_spare) = (undecided_on(cell, few), kind - objections_to(cell, few))
   (of_many, many_spare) = (undecided_on(cell, many), strict - objections_to(cell, many))
@@ -299,10 +280,9 @@ internal proof fn stricter_sights_leave_less(
     prove if rejections(many, cell, levels, first.path) <= strict {
       rejections(few, cell, levels, first.path) <= kind
     }
-  } else {
+  } else if extent.judge(cell) is not :excluded {
     prove every octant in 0..8 {
-      survivors(of_many, many_spare, extent, cell.child(octant), levels - 1)
-        <= survivors(of_few, few_spare, extent, cell.child(octant), levels - 1)
+      after.part(octant).is_part_of(before.part(octant), levels - 1)
     } by {
       child = cell.child(octant)
       prove every route: Route {
@@ -320,7 +300,17 @@ internal proof fn stricter_sights_leave_less(
         rejections_add_up(many, cell, levels, octant, route.path)
       }
 
-      stricter_sights_leave_less(of_few, few_spare, of_many, many_spare, extent, child, levels - 1)
+      stricter_sights_leave_less(
+        before.part(octant),
+        after.part(octant),
+        of_few,
+        few_spare,
+        of_many,
+        many_spare,
+        extent,
+        child,
+        levels - 1,
+      )
     }
   }
 }
@@ -369,26 +359,100 @@ internal proof fn a_smaller_mask_rejects_more(
 }
 
 internal proof fn another_level_leaves_less(
+  before: Node,
+  after: Node,
   sights: [Sight],
   forgiven: Int,
   extent: Extent,
   cell: Cell,
   levels: Int,
 ) {
-  require 0 <= levels < max_depth - cell.level
+  require 0 <= levels < max_depth - cell.level, before.fits(levels)
+  require before.is_left_by(sights, forgiven, extent, cell, levels)
+  require after.is_left_by(sights, forgiven, extent, cell, levels + 1)
   decreases levels
 
-  claim survivors(sights, forgiven, extent, cell, levels + 1)
-    <= 8 * survivors(sights, forgiven, extent, cell, levels)
+  claim after.is_part_of(before, levels + 1)
+
+  if extent.judge(cell) is not :excluded {
+    (undecided, spare) = (undecided_on(cell, sights), forgiven - objections_to(cell, sights))
+    prove every octant in 0..8 { after.part(octant).is_part_of(before.part(octant), levels) } by {
+      prove after.part(octant).is_left_by(undecided, spare, extent, cell.child(octant), levels)
+      if levels > 0 {
+        another_level_leaves_less(
+          before.part(octant),
+          after.part(octant),
+          undecided,
+          spare,
+          extent,
+          cell.child(octant),
+          levels - 1,
+        )
+      }
+    }
+  }
+}
+
+proof fn the_parts_remain(node: Node, levels: Int) {
+  require 0 < levels <= max_depth, node.fits(levels)
+
+  claim node.remaining(levels)
+    == range_list(0, 8).sum(octant => node.part(octant).remaining(levels - 1))
+  claim every octant in 0..8 { node.part(octant).fits(levels - 1) }
+
+  the_parts_add_up(node, :certain, levels)
+  the_parts_add_up(node, :undecided, levels)
+}
+
+// The node `after` has `more` levels than `before`.
+internal proof fn a_part_has_fewer_cubes(before: Node, after: Node, levels: Int, more: Int) {
+  require 0 <= more <= 1,
+    0 <= levels <= max_depth - more,
+    before.fits(levels),
+    after.fits(levels + more)
+  require after.is_part_of(before, levels + more)
+  decreases levels
+
+  claim if more == 0 { after.remaining(levels) <= before.remaining(levels) }
+  claim if more == 1 { after.remaining(levels + 1) <= 8 * before.remaining(levels) }
+
+  if levels + more > 0 {
+    the_parts_remain(after, levels + more)
+    prove every octant in 0..8 {
+      after.part(octant).is_part_of(before.part(octant), levels + more - 1)
+    }
+  }
 
   if levels > 0 {
-    (undecided, spare) = (undecided_on(cell, sights), forgiven - objections_to(cell, sights))
+    the_parts_remain(before, levels)
     prove every octant in 0..8 {
-      survivors(undecided, spare, extent, cell.child(octant), levels)
-        <= 8 * survivors(undecided, spare, extent, cell.child(octant), levels - 1)
+      (if more == 0 {
+        after.part(octant).remaining(levels - 1) <= before.part(octant).remaining(levels - 1)
+      })
+        and (if more == 1 {
+          after.part(octant).remaining(levels) <= 8 * before.part(octant).remaining(levels - 1)
+        })
     } by {
-      another_level_leaves_less(undecided, spare, extent, cell.child(octant), levels - 1)
+      a_part_has_fewer_cubes(before.part(octant), after.part(octant), levels - 1, more)
     }
+
+    if more == 0 {
+      prove every octant in 0..8 {
+        after.part(octant).remaining(levels - 1) <= before.part(octant).remaining(levels - 1)
+      }
+
+      prove range_list(0, 8).sum(octant => after.part(octant).remaining(levels - 1))
+        <= range_list(0, 8).sum(octant => before.part(octant).remaining(levels - 1))
+    } else {
+      prove every octant in 0..8 {
+        after.part(octant).remaining(levels) <= 8 * before.part(octant).remaining(levels - 1)
+      }
+
+      prove range_list(0, 8).sum(octant => after.part(octant).remaining(levels))
+        <= 8 * range_list(0, 8).sum(octant => before.part(octant).remaining(levels - 1))
+    }
+  } else if more == 1 {
+    prove every octant in 0..8 { after.part(octant).remaining(0) <= before.remaining(0) }
   }
 }
 

@@ -297,3 +297,76 @@ internal proof fn a_flat_slab_has_nothing(
     }
   }
 }
+
+proof fn the_children_share_it(slab: Slab, cell: Cell) {
+  require cell.level < max_depth, slab.step > 0
+
+  claim slab.share_of(cell) == range_list(0, 8).sum(octant => slab.share_of(cell.child(octant)))
+
+  (low, half) = (cell.low(slab.axis), side_at(cell.level + 1))
+  (a, b, c) = (low * slab.step, (low + half) * slab.step, (low + 2 * half) * slab.step)
+  lower = max(min(slab.top, b) - max(slab.bottom, a), 0)
+  upper = max(min(slab.top, c) - max(slab.bottom, b), 0)
+  prove cell.side() == 2 * half and a <= b <= c
+  prove max(min(slab.top, c) - max(slab.bottom, a), 0) == lower + upper
+  prove slab.share_of(cell) == 4 * (half * half * lower) + 4 * (half * half * upper)
+  prove every octant in 0..8 {
+    slab.share_of(cell.child(octant))
+      == if (octant >> slab.axis) % 2 == 0 { half * half * lower } else { half * half * upper }
+  } by {
+    prove cell.child(octant).side() == half
+    prove cell.child(octant).low(slab.axis)
+      == if (octant >> slab.axis) % 2 == 0 { low } else { low + half }
+  }
+
+  prove range_list(0, 8).sum(octant => slab.share_of(cell.child(octant)))
+      == 4 * (half * half * lower) + 4 * (half * half * upper) by {
+    cases slab.axis
+  }
+}
+
+// The node `after` has `more` levels than `before`.
+internal proof fn a_part_has_a_smaller_share(
+  slab: Slab,
+  before: Node,
+  after: Node,
+  cell: Cell,
+  levels: Int,
+  more: Int,
+) {
+  require slab.step > 0, 0 <= more <= 1, 0 <= levels <= max_depth - cell.level - more
+  require before.fits(levels), after.is_part_of(before, levels + more)
+  decreases levels
+
+  claim slab.remaining_in(after, cell, levels + more) <= slab.remaining_in(before, cell, levels)
+
+  if levels + more > 0 {
+    the_parts_remain(slab, after, cell, levels + more)
+    prove every octant in 0..8 {
+      after.part(octant).is_part_of(before.part(octant), levels + more - 1)
+    }
+  }
+
+  if levels > 0 {
+    the_parts_remain(slab, before, cell, levels)
+    prove every octant in 0..8 {
+      slab.remaining_in(after.part(octant), cell.child(octant), levels + more - 1)
+        <= slab.remaining_in(before.part(octant), cell.child(octant), levels - 1)
+    } by {
+      a_part_has_a_smaller_share(
+        slab,
+        before.part(octant),
+        after.part(octant),
+        cell.child(octant),
+        levels - 1,
+        more,
+      )
+    }
+  } else if more == 1 {
+    the_children_share_it(slab, cell)
+    prove every octant in 0..8 {
+      slab.remaining_in(after.part(octant), cell.child(octant), 0)
+        <= if before.is_all(:excluded) { 0 } else { slab.share_of(cell.child(octant)) }
+    }
+  }
+}
