@@ -63,6 +63,38 @@ test "a cube beside the camera only explains its own side, among thousands of ot
   expect carve([view, stripes], unit_box, 5).unexplained[0].text() == "##..."
 }
 
+// Squares of 20 by 20 pixels, each given by its top left one.
+fn squares(corners: [(Int, Int)]) -> Mask {
+  Mask.filled_by(
+    400,
+    400,
+    (x, y) => corners.any(((left, top)) => 0 <= x - left < 20 and 0 <= y - top < 20),
+  )
+}
+
+// Says whether just the bird is unexplained, in a picture that shows it and an object.
+fn finds_the_bird(rows: [[F64; 4]; 3], object: (Int, Int), box: Bounds, depth: Int) -> Bool {
+  bird = (100, 50)
+  view = View { mask: squares([bird, object]), projection: Projection.from_rows(rows) }
+  carve([view], box, depth).unexplained == [squares([bird])]
+}
+
+test "a picture that's mapped onto the floor keeps its unexplained pixels" {
+  // The camera is at (0, 0, 1), and sees the floor from x = 40 to 80, or from 400 to 800.
+  scale = each(10.0, 1.0)
+  rows = [[scale, 0.0, 400.0, -400.0], [0.0, scale, -200.0, 200.0], [0.0, 0.0, -1.0, 1.0]]
+  box = Bounds { low: vec3(1.0, 1.0, 0.0), high: vec3(33.0, 33.0, 32.0) }
+  expect finds_the_bird(rows, (100, 300), box, each(0..=10))
+}
+
+test "a wide lens keeps its unexplained pixels" {
+  // The camera is at (0, 0, 0), and sees 174 degrees, or nearly 179.
+  focal_length = each(10.0, 2.0)
+  rows = [[focal_length, 0.0, 200.0, 0.0], [0.0, focal_length, 200.0, 0.0], [0.0, 0.0, 1.0, 0.0]]
+  box = Bounds { low: vec3(-16.0, 1.0, -16.0), high: vec3(16.0, 33.0, 16.0) }
+  expect finds_the_bird(rows, (190, 210), box, each(0..=8))
+}
+
 test "in the widest frame, what's explained is right to a twentieth of a pixel" {
   // The box reaches from just inside column 2 to just inside the last column but one, or the last.
   (end, expected) = each((65_533.95, 3), (65_534.05, 2))
