@@ -1,5 +1,6 @@
 // Views and boxes for the tests.
 
+import arrays
 import random { Rng }
 import vectors { Vec3, vec3 }
 import ./silhouettes { Allowance, Bounds, Hull, Mask, Pose, Projection, View }
@@ -79,6 +80,42 @@ pub fn random_view(edit rng: Rng, box: Bounds) -> View {
   })
 
   View { mask, projection }
+}
+
+// A view in which what's beside the camera is nearly in the frame. It's through a lens of up to 179
+// degrees, or mapped onto a floor up to a thousand times the camera's height away. The camera is
+// clear of the box, which often reaches beside and behind it, and the frame may be large.
+pub fn grazing_view(edit rng: Rng, box: Bounds) -> View {
+  (width, height) = [(40, 30), (400, 400), (4096, 24), (24, 4096)][rng.below(4)]
+  mask = Mask.filled_by(width, height, (x, y) => x > width / 8 or y > height / 8)
+  var eye = point_in(edit rng, box)
+  gap = F64(10.0).pow(-2.0 * rng.float())
+  eye = [
+    vec3(box.low.x - gap, eye.y, eye.z),
+    vec3(eye.x, box.high.y + gap, eye.z),
+    vec3(box.low.x - gap, box.low.y - gap * rng.float(), eye.z),
+  ][rng.below(3)]
+
+  size = F64(max(width, height))
+  if rng.below(2) == 0 {
+    angle = 180.0 - F64(60.0).pow(rng.float())
+    target = eye + point_in(edit rng, unit_box) - 0.5
+    pose = Pose { eye, target, up: point_in(edit rng, unit_box) - 0.5 }
+    focal_length = size / 2.0 / (angle / 2.0).to_radians().tan()
+    return View { mask, projection: Projection.perspective(pose, focal_length, width, height) }
+  }
+
+  // The floor is 1 below the camera, and the picture ends at `far` along x.
+  far = F64(1000.0).pow(0.4 + 0.6 * rng.float())
+  scale = size / (far * (0.02 + rng.float()))
+  slopes = [
+    vec3(scale, 0.0, scale * far - F64(width)),
+    vec3(0.0, scale, -F64(height) * rng.float()),
+    vec3(0.0, 0.0, -1.0),
+  ]
+
+  rows = arrays.map(slopes, slope => [slope.x, slope.y, slope.z, -slope.dot(eye)])
+  View { mask, projection: Projection.from_rows(rows) }
 }
 
 pub fn random_allowance(edit rng: Rng, view_count: Int) -> Allowance {

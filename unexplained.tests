@@ -1,6 +1,6 @@
 import random
 import vectors { Vec3, vec3 }
-import ./scenes { falls_on, flat_view, random_scene, unit_box }
+import ./scenes { Scene, falls_on, flat_view, grazing_view, random_scene, unit_box }
 import ./silhouettes { Bounds, Pose, Projection, View, carve }
 
 test "what one view shows and another denies is unexplained" {
@@ -133,6 +133,39 @@ test "a pixel of a silhouette is unexplained just when no cube falls on it" (see
       } else if view.mask.has(x, y) {
         expect cubes.any(cube => falls_on(view, cube.bounds, x, y, 0.01))
       }
+    }
+  }
+}
+
+// A shadow that's a little too large or small only shows along its outline, so this also looks on
+// each side of every change in a few rows and columns.
+test "wide lenses and floor pictures have just the pixels that no cube falls on" (seed: u64) {
+  var rng = random.new(seed)
+  Scene { views, box } = random_scene(edit rng)
+  view = grazing_view(edit rng, box)
+  hull = carve([view] + views[..rng.below(2)], box, rng.below(4))
+  (gaps, cubes) = (hull.unexplained[0], hull.cubes())
+
+  var pixels = List<(Int, Int)>()
+  for _ in 0..8 {
+    (column, row) = (rng.below(gaps.width), rng.below(gaps.height))
+    pixels.push((column, row))
+    for x in 1..gaps.width {
+      if gaps.has(x - 1, row) != gaps.has(x, row) { pixels.extend([(x - 1, row), (x, row)]) }
+    }
+
+    for y in 1..gaps.height {
+      if gaps.has(column, y - 1) != gaps.has(column, y) {
+        pixels.extend([(column, y - 1), (column, y)])
+      }
+    }
+  }
+
+  for (x, y) in pixels {
+    if gaps.has(x, y) {
+      expect not cubes.any(cube => falls_on(view, cube.bounds, x, y, 0.0))
+    } else if view.mask.has(x, y) {
+      expect cubes.any(cube => falls_on(view, cube.bounds, x, y, 0.01))
     }
   }
 }
