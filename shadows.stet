@@ -10,6 +10,8 @@ import ./masks { Mask, Rect, max_side }
 // within `margin` pixels of their convex hull.
 internal type Shadow { corners: [(F64, F64); 8], margin: F64 }
 
+const everywhere = Shadow { corners: [(0.0, 0.0); 8], margin: F64.infinity() }
+
 // Pairs of octants.
 const edges: [(Int, Int); 12] = [
   (0, 1),
@@ -55,25 +57,27 @@ internal spec fn are_sound(camera: Camera, width: Size, height: Size) -> Bool {
 
 // The cube must have a footprint. The width and height are the frame's.
 internal fn Shadow.new(camera: Camera, cell: Cell, width: Size, height: Size) -> Shadow {
-  Shadow.between(images_of(camera, cell), width, height)
+  Images.new(camera, cell).shadow(width, height)
 }
 
-// Returns (u, v, w) for each of the cube's corners.
-fn images_of(camera: Camera, cell: Cell) -> [Vec3<F64>; 8] {
-  var images = [vec3(0.0, 0.0, 0.0); 8]
+// The (u, v, w) of each of a cube's corners, and how far each of those three may be from the truth.
+internal data Images { corners: [Vec3<F64>; 8], error: Vec3<F64> }
+
+internal fn Images.new(camera: Camera, cell: Cell) -> Images {
+  var corners = [vec3(0.0, 0.0, 0.0); 8]
   for octant in 0..8 {
     corner = cell.corner(octant)
-    images[octant] =
+    corners[octant] =
       vec3(F64(camera.u.at(corner)), F64(camera.v.at(corner)), F64(camera.w.at(corner)))
   }
 
-  images
+  Images { corners, error: vec3(1.0, 1.0, 1.0) * F64(max_error) }
 }
 
 // The corners must all be in front of the camera.
-fn Shadow.between(images: [Vec3<F64>; 8], width: Size, height: Size) -> Shadow {
+fn Images.shadow(self, width: Size, height: Size) -> Shadow {
   var corners = [(0.0, 0.0); 8], nearest = F64.infinity(), reach = 0.0
-  for octant, image in images {
+  for octant, image in @corners {
     w = image.z
     (x, y) = (image.x / w, image.y / w)
     corners[octant] = (x, y)
@@ -81,9 +85,9 @@ fn Shadow.between(images: [Vec3<F64>; 8], width: Size, height: Size) -> Shadow {
     reach = max(reach, max(x.abs(), y.abs()))
   }
 
-  // The camera's rounding moves a point at x by at most max_error * (1 + x) / w. The floats here
-  // add a few roundings of the largest coordinate. Both are doubled, to be safe.
-  camera_error = F64(max_error) * F64(1 + max(width, height)) / nearest
+  // The camera's rounding moves a point at x by at most (error.x + x * error.z) / w. The floats
+  // here add a few roundings of the largest coordinate. Both are doubled, to be safe.
+  camera_error = (max(@error.x, @error.y) + F64(max(width, height)) * @error.z) / nearest
   Shadow { corners, margin: 2.0 * (camera_error + 16.0 * F64.epsilon() * reach) }
 }
 
@@ -110,37 +114,46 @@ internal fn Shadow.erase_from(self, edit mask: Mask, within: Rect) {
   }
 }
 
-// Clears the pixels of `within` that a cube falls on or touches, even if it has no footprint, as
-// when it's beside the camera or around it. This is slower, since it cuts each face down to what's
-// in view.
+// Clears the pixels of `within` that a cube falls on or touches, even if it has no footprint.
 internal fn erase_faces(camera: Camera, cell: Cell, edit mask: Mask, within: Rect) {
   require mask.encloses(within)
 
   claim mask.width == old mask.width and mask.height == old mask.height
 
-  (width, height) = (mask.width, mask.height)
-  images = images_of(camera, cell)
+  for shadow in Images.new(camera, cell).face_shadows(mask.width, mask.height) {
+    shadow.erase_from(edit mask, within)
+  }
+}
+
+// Returns shadows that make up the cube's, even if it's beside the camera or around it. This is
+// slower than one shadow, since it cuts each face down to what's in view.
+internal fn Images.face_shadows(self, width: Size, height: Size) -> List<Shadow> {
+  var found = List<Shadow>()
   for face in faces {
-    polygon = in_view(face.map(octant => images[octant]), width, height)
+    polygon = in_view(face.map(octant => @corners[octant]), @error, width, height)
 
     // The camera may be on this face, or just inside it.
-    if polygon.any(image => image.z <= F64(max_error)) {
-      mask.erase(within)
-      return
-    }
+    if polygon.any(image => image.z <= @error.z) { return [everywhere] }
 
     for last in 2..polygon.size {
       // A triangle is a cube with six of its corners in one place.
       var triangle = [polygon[last]; 8]
       triangle[0] = polygon[0]
       triangle[1] = polygon[last - 1]
-      Shadow.between(triangle, width, height).erase_from(edit mask, within)
+      found.push(Images { corners: triangle, error: @error }.shadow(width, height))
     }
   }
+
+  found
 }
 
 // Returns the part of a polygon that may truly be in front of the camera and in the frame.
-fn in_view(take polygon: List<Vec3<F64>>, width: Size, height: Size) -> List<Vec3<F64>> {
+fn in_view(
+  take polygon: List<Vec3<F64>>,
+  error: Vec3<F64>,
+  width: Size,
+  height: Size,
+) -> List<Vec3<F64>> {
   var part = polygon
   for wall in [
     vec3(1.0, 0.0, 0.0),
@@ -149,7 +162,7 @@ fn in_view(take polygon: List<Vec3<F64>>, width: Size, height: Size) -> List<Vec
     vec3(0.0, -1.0, F64(height)),
   ] {
     // The camera's rounding is doubled, to cover that of the floats.
-    slack = 2.0 * F64(max_error) * (1.0 + wall.z)
+    slack = 2.0 * wall.abs().dot(error)
     var kept = List<Vec3<F64>>()
     for at, from in part {
       to = part[(at + 1) % part.size]
