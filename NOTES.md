@@ -16,7 +16,9 @@ pixel. The *carved volume* is the points of the box to which no more views objec
 4. No point of a certain cube is outside the box, or has more objections than are forgiven.
 5. The carved volume lies between the two bounds.
 6. A pixel is only called unexplained if no remaining cube falls on it, and it's in the silhouette as
-   the caller drew it, without its margin.
+   the caller drew it, without its margin. Each such pixel is reported, at every depth, even where the
+   box reaches beside or behind the camera. That goes for lenses of up to 179 degrees, and for floor
+   pictures that reach a thousand times the camera's height away, with the allowances given below.
 7. A pixel is only called overruled if its view objects at it, and never if nothing is forgiven.
 8. A program that was written before margins, forgiving or layers works unedited, with the same answers
    and speed. So `View` gets no new field, and no error type a new case: patterns list them all.
@@ -45,10 +47,8 @@ pixel. The *carved volume* is the points of the box to which no more views objec
   pixel when the box fills the widest frame. A cube around a camera explains all of that camera's
   picture.
 - That rounding grows for cubes very near a camera, and hides unexplained pixels. In a frame 4,096
-  wide, it's about 4 pixels at 1/200,000 of the box's side, and ten times that at a tenth as far.
-- For a camera that sees nearly half of space, remaining cubes on its plane may be taken to explain
-  its whole picture. That happens at a field of view of about 175 degrees. Neither this nor the
-  rounding is an error: the hidden pixels are just left out.
+  wide, it may be about 4 pixels at 1/200,000 of the box's side, and ten times that at a tenth as far.
+  It isn't an error: the hidden pixels are just left out.
 - A pixel is overruled if its view objects at it and a certain cube falls on it. One that such a cube
   only touches, or misses by the camera's rounding, may go either way. A certain cube that holds or
   touches a camera may overrule all of that camera's objections. A 175-degree lens doesn't do that,

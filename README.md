@@ -156,16 +156,21 @@ On four cores, 36 views of 2048 by 2048 pixels take 1.5 s and 330 MB at depth 10
 million cubes (bench/main.stet). Each extra level takes about four times as much of each, or up to
 eight times while a mask has specks or holes that are finer than the cubes. A margin of any
 width adds about 25 ms of one core for each such picture, and forgiving a few views can double the time.
-A thousand layers of that carving take about 60 ms.
+A thousand layers of that carving take about 50 ms.
 
 - **Memory.** Nothing limits it. Depths up to 20 are accepted, but few scenes fit beyond about 13.
-- **Very wide lenses.** From a field of view of about 175 degrees, cubes beside the camera may be taken
-  to explain its whole picture, so its unexplained pixels go unreported. Overruled pixels are only
-  affected beyond 179.9 degrees, where there may be too many.
+- **Very wide lenses, and pictures that are mapped onto the floor.** Unexplained pixels are reported
+  through lenses of up to 179 degrees, and for floors that reach a thousand times the camera's height
+  away, even where the box reaches beside or behind the camera. Beyond that, rounding slowly hides more
+  of them. Take a frame 4,096 wide, and a camera that's clear of the box by a hundredth of its side.
+  Then shadows are too large by up to a hundredth of a pixel at 179.999 degrees, and a pixel at
+  179.99999. With 100 pixels to the camera's height, that's a tenth of a pixel for a floor at 10,000
+  heights, and 4 pixels at 100,000. Overruled pixels are rounded more coarsely, so there may be too many
+  beyond 179.9 degrees, or in a large picture of a distant floor.
 - **Very near cameras.** Rounding makes a near cube's shadow too large, which hides unexplained pixels
-  and adds overruled ones. In a frame 4,096 wide, that's about 4 pixels for a cube at 1/200,000 of the
-  box's side, and ten times that at a tenth as far. A cube that touches a camera may cover all of its
-  picture.
+  and adds overruled ones. In a frame 4,096 wide, that may be about 4 pixels for a cube at 1/200,000 of
+  the box's side, and ten times that at a tenth as far. A cube that touches a camera may cover all of
+  its picture.
 - **A matrix of the wrong sign.** A pinhole matrix that's negated isn't refused. It's a camera that
   faces away, so it carves nothing and its whole silhouette is unexplained.
 - **A box that isn't a cube.** The cubes are still true cubes, and one that crosses a face of the box
@@ -242,11 +247,11 @@ no pixels at all, would satisfy them. So these are only tested:
   about how the lower bound moves with another view, level or allowance.
 - That each silhouette pixel on which nothing falls is reported as unexplained, and that the overruled
   pixels are just the objections on which a certain cube falls. Both are compared with a model that
-  clips each cube to each pixel's rays.
+  clips each cube to each pixel's rays. For unexplained pixels, that includes wide lenses and floors.
 
 So are these:
 
-- That none of the pixels under a single cube is missed (`shadows.are_sound`). It's compared with exact
+- That none of the pixels under a single cube is missed (`Lens.is_sound`). It's compared with exact
   arithmetic, at points that are within a rounding error of a pixel's corner.
 - The matrices that `Projection.perspective` and `Projection.orthographic` make, and which poses they
   refuse. The proofs start from a matrix.

@@ -110,13 +110,7 @@ internal fn Camera.new(projection: Projection, grid: Grid) -> Camera {
   claim result.stands_for(projection, grid.box)
 
   rows = projection.rows.map(row => on_grid(row, grid))
-  var largest = Exact.of_int(0)
-  for row in rows {
-    for slope in row[..3] { largest = largest.max(slope.abs().scaled(max_depth)) }
-    largest = largest.max(row[3].abs())
-  }
-
-  power = term_bits - largest.bit_length()
+  power = power_to_fit(rows)
   camera = Camera {
     u: rounded(rows[0], power),
     v: rounded(rows[1], power),
@@ -125,6 +119,29 @@ internal fn Camera.new(projection: Projection, grid: Grid) -> Camera {
 
   proof floors_stand_for_the_matrix(camera, projection, grid.box, entry_unit + power)
   camera
+}
+
+// Returns the numbers that `Camera.new` rounds to whole ones, each rounded down to a float instead.
+internal fn in_floats(projection: Projection, grid: Grid) -> [[F64; 4]; 3] {
+  rows = projection.rows.map(row => on_grid(row, grid))
+  power = power_to_fit(rows)
+  var matrix = [[0.0; 4]; 3]
+  for i, edit row in matrix {
+    for j, edit entry in row { entry = rows[i][j].scaled(power).round_down() }
+  }
+
+  matrix
+}
+
+// Returns the power of two that gives the largest term `term_bits` bits.
+fn power_to_fit(rows: [[Exact; 4]]) -> Int {
+  var largest = Exact.of_int(0)
+  for row in rows {
+    for slope in row[..3] { largest = largest.max(slope.abs().scaled(max_depth)) }
+    largest = largest.max(row[3].abs())
+  }
+
+  term_bits - largest.bit_length()
 }
 
 // Rewrites a row of the caller's matrix to take grid coordinates.

@@ -11,11 +11,11 @@ import ./cells { Cell, Level, Point, State, max_depth, root }
 import ./floats { is_rounded_down, is_rounded_up }
 import ./grids { Bounds, Grid, Planes, Position, volume_scale }
 import ./layers { Axis, CutError, Layer }
+import ./lenses { Lens }
 import ./masks { Mask }
 import ./octree { Leaf, Node }
 import ./overruled
 import ./projections { Projection }
-import ./shadows
 import ./sights { Sight, is_on_background }
 import ./slabs { Slab }
 import ./unexplained
@@ -250,12 +250,12 @@ internal fn Hull.new(views: [View], box: Bounds, depth: Int, allowance: Allowanc
   }
 
   claim if succeeds {
+    every view in views { Lens.new(view.projection, result.grid) returns _ }
+  }
+
+  claim if succeeds {
     every i, view in views {
-      if shadows.are_sound(
-        Camera.new(view.projection, result.grid),
-        view.mask.width,
-        view.mask.height,
-      ) {
+      if Lens.new(view.projection, result.grid).is_sound(view.mask.width, view.mask.height) {
         result.misses(result.unexplained[i], view.projection)
       }
     }
@@ -264,7 +264,7 @@ internal fn Hull.new(views: [View], box: Bounds, depth: Int, allowance: Allowanc
       result,
       result.unexplained[i],
       view.projection,
-      Camera.new(view.projection, result.grid),
+      Lens.new(view.projection, result.grid),
     )
   }
 
@@ -303,7 +303,7 @@ internal fn Hull.new(views: [View], box: Bounds, depth: Int, allowance: Allowanc
   upper_count = lower_count + tree.count(:undecided, depth)
   gaps = parallel.filled_by(
     views.size,
-    i => unexplained.find(sights[i].camera, views[i].mask, tree, depth),
+    i => unexplained.find(Lens.new(views[i].projection, grid), views[i].mask, tree),
   )
   outvoted = parallel.map(sights, sight => overruled.find(sight, tree, allowance.forgiven))
   prove every position: Position { is_true_at(position, tree, views, allowance, box) } by {

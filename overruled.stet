@@ -7,7 +7,11 @@ import ./masks { Mask }
 import ./octree { Node }
 import ./shadows { Shadow }
 import ./sights { Sight }
-import ./unexplained { is_beside, reach_in }
+import ./unexplained { reach_in }
+
+// A cube has no useful shadow if its far side is more than this many times as far away as its near
+// side, as when it's beside the camera. It's drawn face by face.
+const max_depth_ratio = 16
 
 // Starts from the objections, erases each certain cube's shadow, and returns what was erased.
 internal fn find(sight: Sight, tree: Node, forgiven: Int) -> Mask {
@@ -31,7 +35,7 @@ fn erase_certain(node: Node, cell: Cell, camera: Camera, edit left: Mask) {
   claim left.width == old left.width and left.height == old left.height
 
   if node is :leaf(:excluded) | :leaf(:undecided) { return }
-  reach = reach_in(left, camera, cell, camera.footprint(cell)) else return
+  reach = reach_in(left, camera, cell) else return
   if left.is_all(reach, false) { return }
 
   if node is :split(children) {
@@ -41,4 +45,15 @@ fn erase_certain(node: Node, cell: Cell, camera: Camera, edit left: Mask) {
   } else {
     Shadow.new(camera, cell, left.width, left.height).erase_from(edit left, reach)
   }
+}
+
+fn is_beside(camera: Camera, cell: Cell) -> Bool {
+  var nearest = Int.max_value(), farthest = Int.min_value()
+  for octant in 0..8 {
+    w = camera.w.at(cell.corner(octant))
+    nearest = min(nearest, w)
+    farthest = max(farthest, w)
+  }
+
+  nearest <= max(farthest / max_depth_ratio, cameras.max_error)
 }

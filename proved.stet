@@ -2,12 +2,12 @@
 // rational coordinates, and `hulls.stays` says whether it's in the carved volume.
 
 import vectors { Vec3 }
-import ./cameras { Camera, image_of }
+import ./cameras { image_of }
 import ./cells { Level, max_depth, root }
 import ./floats { is_at_least, is_at_most }
 import ./grids { Grid, Position, is_finite, position_of, volume_scale }
 import ./hulls { count_in, count_inside, count_to_cover, share_inside, share_to_cover, stays }
-import ./shadows
+import ./lenses { Lens }
 import ./silhouettes { Allowance, Axis, Bounds, Hull, View, carve, carve_flawed }
 import ./slabs
 import ./unexplained
@@ -246,7 +246,7 @@ pub proof fn nothing_falls_on_an_unexplained_pixel(
 
   spec view = views[i]
   spec has_sound_shadows = Grid.over(box) is some(grid)
-    and shadows.are_sound(Camera.new(view.projection, grid), view.mask.width, view.mask.height)
+    and Lens.new(view.projection, grid).is_sound(view.mask.width, view.mask.height)
 
   claim if carve_flawed(views, box, depth, allowance) returns hull
       and has_sound_shadows

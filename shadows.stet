@@ -2,13 +2,13 @@
 // cube's shadow is a hexagon that may fill half of it.
 
 import vectors { Vec3, vec3 }
-import ./cameras { Camera, Image, max_error }
-import ./cells { Cell, Point }
+import ./cameras { Camera, max_error }
+import ./cells { Cell }
 import ./masks { Mask, Rect, max_side }
 
 // Where a cube's corners fall, by octant. A point of the cube that truly falls in the frame is
 // within `margin` pixels of their convex hull.
-internal type Shadow { corners: [(F64, F64); 8], margin: F64 }
+internal type Shadow { corners: [(F64, F64); 8], internal readonly margin: F64 }
 
 const everywhere = Shadow { corners: [(0.0, 0.0); 8], margin: F64.infinity() }
 
@@ -39,20 +39,7 @@ const faces: [[Int; 4]; 6] = [
 ]
 
 internal spec fn Shadow.has(self, x: Int, y: Int) -> Bool {
-  0 <= y < max_side and @columns(y).0 <= x <= @columns(y).1
-}
-
-// Says whether each cube's shadow has every pixel of this frame that the cube falls on. That rests
-// on float geometry, so it's only tested, and it's all that the proof of rule 6 supposes.
-internal spec fn are_sound(camera: Camera, width: Size, height: Size) -> Bool {
-  every cell: Cell, point: Point, image: Image {
-    if camera.footprint(cell) is not none
-        and cell.holds(point)
-        and camera.may_take(point, image)
-        and image.is_in_frame(width, height) {
-      Shadow.new(camera, cell, width, height).has(image.column(), image.row())
-    }
-  }
+  0 <= y < max_side and @block().has(x, y) and @columns(y).0 <= x <= @columns(y).1
 }
 
 // The cube must have a footprint. The width and height are the frame's.
@@ -75,7 +62,7 @@ internal fn Images.new(camera: Camera, cell: Cell) -> Images {
 }
 
 // The corners must all be in front of the camera.
-fn Images.shadow(self, width: Size, height: Size) -> Shadow {
+internal fn Images.shadow(self, width: Size, height: Size) -> Shadow {
   var corners = [(0.0, 0.0); 8], nearest = F64.infinity(), reach = 0.0
   for octant, image in @corners {
     w = image.z
@@ -100,18 +87,41 @@ internal fn Shadow.erase_from(self, edit mask: Mask, within: Rect) {
     mask.has(x, y) == ((old mask).has(x, y) and not (within.has(x, y) and @has(x, y)))
   }
 
-  for y in within.top..within.bottom + 1 {
+  block = @block()
+  near = Rect {
+    left: max(within.left, block.left),
+    top: max(within.top, block.top),
+    right: min(within.right, block.right),
+    bottom: min(within.bottom, block.bottom),
+  }
+
+  if not mask.encloses(near) { return }
+
+  for y in near.top..near.bottom + 1 {
     invariant every x: Int, row: Int {
       mask.has(x, row)
         == ((old mask).has(x, row) and not (row < y and within.has(x, row) and @has(x, row)))
     }
 
-    if mask.is_all(Rect { ..within, top: y, bottom: y }, false) { continue }
+    if mask.is_all(Rect { ..near, top: y, bottom: y }, false) { continue }
 
     (first, last) = @columns(y)
-    (left, right) = (max(first, within.left), min(last, within.right))
+    (left, right) = (max(first, near.left), min(last, near.right))
     if left <= right { mask.erase(Rect { left, top: y, right, bottom: y }) }
   }
+}
+
+internal fn erase_all(shadows: [Shadow], edit mask: Mask, within: Rect) {
+  require mask.encloses(within)
+
+  claim mask.width == old mask.width and mask.height == old mask.height
+  claim every x: Int, y: Int {
+    mask.has(x, y)
+      == ((old mask).has(x, y)
+        and not (within.has(x, y) and any shadow in shadows { shadow.has(x, y) }))
+  }
+
+  for shadow in shadows { shadow.erase_from(edit mask, within) }
 }
 
 // Clears the pixels of `within` that a cube falls on or touches, even if it has no footprint.
@@ -120,9 +130,7 @@ internal fn erase_faces(camera: Camera, cell: Cell, edit mask: Mask, within: Rec
 
   claim mask.width == old mask.width and mask.height == old mask.height
 
-  for shadow in Images.new(camera, cell).face_shadows(mask.width, mask.height) {
-    shadow.erase_from(edit mask, within)
-  }
+  erase_all(Images.new(camera, cell).face_shadows(mask.width, mask.height), edit mask, within)
 }
 
 // Returns shadows that make up the cube's, even if it's beside the camera or around it. This is
@@ -177,15 +185,31 @@ fn in_view(
   part
 }
 
-// Returns the first and last columns that the shadow touches in a row. One that's outside of every
-// frame is moved to just outside.
+// Returns a block around the shadow and its margin, with a pixel to spare.
+fn Shadow.block(self) -> Rect {
+  var low = @corners[0], high = @corners[0]
+  for (x, y) in @corners {
+    low = (min(low.0, x), min(low.1, y))
+    high = (max(high.0, x), max(high.1, y))
+  }
+
+  spare = @margin + 1.0
+  Rect {
+    left: pixel_at(low.0 - spare),
+    top: pixel_at(low.1 - spare),
+    right: pixel_at(high.0 + spare),
+    bottom: pixel_at(high.1 + spare),
+  }
+}
+
+// Returns the first and last columns that the shadow touches in a row.
 fn Shadow.columns(self, y: Int) -> (Int, Int) {
   (low, high) = @across(F64(y) - @margin, F64(y + 1) + @margin)
-  (
-    (low - @margin).floor().to_int_clamped(-1, max_side),
-    (high + @margin).floor().to_int_clamped(-1, max_side),
-  )
+  (pixel_at(low - @margin), pixel_at(high + @margin))
 }
+
+// A column or a row that's outside of every frame is moved to just outside.
+fn pixel_at(place: F64) -> Int { place.floor().to_int_clamped(-1, max_side) }
 
 // Returns the least and greatest x between two heights, which are infinite and in the wrong order
 // if the shadow isn't there. Its outline is made of the cube's edges, so only those matter.

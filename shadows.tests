@@ -160,7 +160,7 @@ fn row_through(edit rng: Rng, corner: Corner, value: Int, bits: Int) -> Row {
   Row { x, y, z, offset: value - x * corner.x - y * corner.y - z * corner.z }
 }
 
-// This is `are_sound`, which the proof of rule 6 supposes, for a camera that's off by all that it
+// The proof of rule 6 supposes this, in `Lens.is_sound`. Here the camera is off by all that it
 // may be. The point is any whole one in the cube, and is often on a face, an edge or a corner.
 test "a shadow has every pixel that a rounded camera could stand for" (seed: u64) {
   var rng = random.new(seed)

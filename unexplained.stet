@@ -3,18 +3,11 @@
 part proofs/unexplained
 
 import ./cameras { Camera, Image }
-import ./cells { Cell, Level, Point, max_depth, root }
+import ./cells { Cell, Point, max_depth, root }
+import ./lenses { Lens }
 import ./masks { Mask, Rect }
 import ./octree { Node, Piece }
-import ./shadows { Shadow }
-
-// A leaf has no useful shadow if its far side is more than this many times as far away as its near
-// side, as when it's beside the camera. It's cut into pieces, even below the smallest cubes.
-const max_depth_ratio = 16
-
-// That takes a few pieces at each level. But it would take four times as many at each for a camera
-// that sees nearly half of space, so the cutting stops here, and the pieces explain all they might.
-const max_pieces = 4096
+import ./shadows
 
 // Says whether a mask has the other's size, and only some of its pixels.
 internal spec fn is_part_of(part: Mask, whole: Mask) -> Bool {
@@ -24,18 +17,18 @@ internal spec fn is_part_of(part: Mask, whole: Mask) -> Bool {
 }
 
 // Says whether the point may fall on one of the mask's pixels.
-internal spec fn may_fall_on(mask: Mask, camera: Camera, point: Point) -> Bool {
-  any image: Image { camera.may_take(point, image) and image.is_on(mask) }
+internal spec fn may_fall_on(mask: Mask, lens: Lens, point: Point) -> Bool {
+  any image: Image { lens.takes(point, image) and image.is_on(mask) }
 }
 
 // Starts from the silhouette, and erases each remaining cube's shadow. Larger cubes go first, since
 // most of the smaller ones can then be skipped.
-internal fn find(camera: Camera, silhouette: Mask, tree: Node, depth: Level) -> Mask {
-  spec is_sound = shadows.are_sound(camera, silhouette.width, silhouette.height)
+internal fn find(lens: Lens, silhouette: Mask, tree: Node) -> Mask {
+  spec is_sound = lens.is_sound(silhouette.width, silhouette.height)
   claim is_part_of(result, silhouette)
   claim if is_sound {
     every point: Point {
-      if tree.keeps(root, point) { not may_fall_on(result, camera, point) }
+      if tree.keeps(root, point) { not may_fall_on(result, lens, point) }
     }
   }
 
@@ -48,22 +41,21 @@ internal fn find(camera: Camera, silhouette: Mask, tree: Node, depth: Level) -> 
     // A point whose pixel hasn't been erased yet is still in some piece.
     invariant if is_sound {
       every point: Point {
-        if tree.keeps(root, point) and may_fall_on(left, camera, point) { one_keeps(pieces, point) }
+        if tree.keeps(root, point) and may_fall_on(left, lens, point) { one_keeps(pieces, point) }
       }
     }
 
-    may_cut = level < max_depth and (level <= depth or pieces.size <= max_pieces)
     var next = List<Piece>()
     for at, piece in pieces {
       invariant if is_sound {
         every point: Point {
-          if tree.keeps(root, point) and may_fall_on(left, camera, point) {
+          if tree.keeps(root, point) and may_fall_on(left, lens, point) {
             one_keeps(pieces[at..], point) or one_keeps(next, point)
           }
         }
       }
 
-      erase_or_split(piece, camera, may_cut, edit left, edit next)
+      erase_or_split(piece, lens, edit left, edit next)
     }
 
     pieces = next
@@ -73,13 +65,7 @@ internal fn find(camera: Camera, silhouette: Mask, tree: Node, depth: Level) -> 
 }
 
 // Erases the piece's shadow from `left`, or else adds its parts to `next`.
-fn erase_or_split(
-  piece: Piece,
-  camera: Camera,
-  may_cut: Bool,
-  edit left: Mask,
-  edit next: List<Piece>,
-) {
+fn erase_or_split(piece: Piece, lens: Lens, edit left: Mask, edit next: List<Piece>) {
   from piece
 
   claim is_part_of(left, old left)
@@ -88,9 +74,9 @@ fn erase_or_split(
     if one_keeps(old next, point) { one_keeps(next, point) }
   }
 
-  claim if shadows.are_sound(camera, left.width, left.height) {
+  claim if lens.is_sound(left.width, left.height) {
     every point: Point {
-      if piece.node.keeps(piece.cell, point) and may_fall_on(left, camera, point) {
+      if piece.node.keeps(piece.cell, point) and may_fall_on(left, lens, point) {
         one_keeps(next, point)
       }
     }
@@ -105,16 +91,14 @@ fn erase_or_split(
     octree.a_leaf_is_in_its_cube(node, cell, point, :undecided)
   }
 
-  footprint = camera.footprint(cell)
-  reach = reach_in(left, camera, cell, footprint) else return
+  reach = reach_in(left, lens.camera, cell) else return
   if left.is_all(reach, false) { return }
 
-  if node is :split(_) or may_cut and is_beside(camera, cell) {
+  if node is :split(_) {
     split(piece, edit next)
-  } else if footprint is none {
-    left.erase(reach)
   } else {
-    Shadow.new(camera, cell, left.width, left.height).erase_from(edit left, reach)
+    found = lens.shadows_of(cell, left.width, left.height)
+    shadows.erase_all(found, edit left, reach)
   }
 }
 
@@ -145,9 +129,7 @@ fn split(piece: Piece, edit next: List<Piece>) {
 }
 
 // Returns a block of the frame that has every pixel on which the cube might fall, if there are any.
-internal fn reach_in(frame: Mask, camera: Camera, cell: Cell, footprint: Rect?) -> Rect? {
-  proved require footprint == camera.footprint(cell)
-
+internal fn reach_in(frame: Mask, camera: Camera, cell: Cell) -> Rect? {
   claim every point: Point, image: Image {
     if cell.holds(point)
         and camera.may_take(point, image)
@@ -156,18 +138,7 @@ internal fn reach_in(frame: Mask, camera: Camera, cell: Cell, footprint: Rect?) 
     }
   }
 
-  if footprint is some(rect) { return frame.clip(rect) }
+  if camera.footprint(cell) is some(rect) { return frame.clip(rect) }
   if camera.misses(cell, frame.width, frame.height) { return none }
   Rect { left: 0, top: 0, right: frame.width - 1, bottom: frame.height - 1 }
-}
-
-internal fn is_beside(camera: Camera, cell: Cell) -> Bool {
-  var nearest = Int.max_value(), farthest = Int.min_value()
-  for octant in 0..8 {
-    w = camera.w.at(cell.corner(octant))
-    nearest = min(nearest, w)
-    farthest = max(farthest, w)
-  }
-
-  nearest <= max(farthest / max_depth_ratio, cameras.max_error)
 }

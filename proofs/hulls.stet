@@ -389,11 +389,11 @@ internal proof fn the_cubes_add_up(hull: Hull, cubes: [Cube]) {
   octree.the_leaves_add_up(hull.tree, root, :undecided, hull.depth)
 }
 
-proof fn the_true_image_misses(hull: Hull, pixels: Mask, projection: Projection, camera: Camera) {
-  require camera.stands_for(projection, hull.grid.box)
+proof fn the_true_image_misses(hull: Hull, pixels: Mask, projection: Projection, lens: Lens) {
+  require lens.is_for(projection, hull.grid.box), lens.camera.stands_for(projection, hull.grid.box)
 
   claim if every point: Point {
-    if hull.tree.keeps(root, point) { not unexplained.may_fall_on(pixels, camera, point) }
+    if hull.tree.keeps(root, point) { not unexplained.may_fall_on(pixels, lens, point) }
   } {
     hull.misses(pixels, projection)
   } by {
@@ -407,6 +407,7 @@ proof fn the_true_image_misses(hull: Hull, pixels: Mask, projection: Projection,
       // What's kept is in a leaf of either state.
       octree.a_leaf_is_in_its_cube(hull.tree, root, point, :certain)
       octree.a_leaf_is_in_its_cube(hull.tree, root, point, :undecided)
+      prove lens.takes(point, cameras.image_of(position, projection))
     }
   }
 }

@@ -1,0 +1,102 @@
+// Draws a cube's shadow to a small part of a pixel, wherever the cube is. A camera can't always do
+// that, since it rounds all three rows by the same amount. Through a wide lens, or in a picture
+// that's mapped onto the floor, w is so much less than u and v that it keeps few of its digits.
+
+import arrays
+import vectors { Vec3, vec3 }
+import ./cameras { Camera, Image, image_of }
+import ./cells { Cell, Point, span }
+import ./grids { Bounds, Grid, Position }
+import ./projections { Projection }
+import ./shadows { Images, Shadow }
+
+// A shadow is good enough if its margin is no more than this many pixels.
+const max_margin = 1.0 / 256.0
+
+// Rounding a row, working it out at a corner and cutting a face down take under half this many
+// epsilons of the row's largest value.
+const roundings = 64.0
+
+// A camera, and the same multiple of the caller's matrix in floats.
+internal type Lens {
+  internal readonly camera: Camera,
+  rows: [[F64; 4]; 3],
+  // How far each row may be from the truth, anywhere in the grid.
+  error: Vec3<F64>,
+  projection: ProofOnly<Projection>,
+  box: ProofOnly<Bounds>,
+}
+
+internal spec fn Lens.is_for(self, projection: Projection, box: Bounds) -> Bool {
+  identical(@projection, projection) and identical(@box, box)
+}
+
+// Says whether the caller's unrounded matrix takes this point of the grid to this image.
+internal spec fn Lens.takes(self, point: Point, image: Image) -> Bool {
+  @camera.may_take(point, image) and any position: Position {
+    point == @box.point_of(position) and image == image_of(position, @projection)
+  }
+}
+
+// Says whether each cube's shadows have every pixel of this frame that the cube falls on. That
+// rests on float geometry, so it's only tested, and it's all that the proof of rule 6 supposes.
+internal spec fn Lens.is_sound(self, width: Size, height: Size) -> Bool {
+  every cell: Cell, point: Point, image: Image {
+    if cell.holds(point)
+        and @takes(point, image)
+        and image.is_in_frame(width, height)
+        and @shadows_of(cell, width, height) returns found {
+      any shadow in found { shadow.has(image.column(), image.row()) }
+    }
+  }
+}
+
+internal fn Lens.new(projection: Projection, grid: Grid) -> Lens {
+  claim result.camera.stands_for(projection, grid.box) and result.is_for(projection, grid.box)
+
+  rows = cameras.in_floats(projection, grid)
+
+  // The 1 covers numbers that are too small for a float.
+  errors = rows.map(row => {
+    largest = (row[0].abs() + row[1].abs() + row[2].abs()) * F64(span) + row[3].abs()
+    roundings * F64.epsilon() * (largest + 1.0)
+  })
+
+  Lens {
+    camera: Camera.new(projection, grid),
+    rows,
+    error: vec3(errors[0], errors[1], errors[2]),
+    projection: proof_only(projection),
+    box: proof_only(grid.box),
+  }
+}
+
+// Returns shadows that make up the cube's, in the quickest way that's good enough. The width and
+// height are the frame's.
+internal fn Lens.shadows_of(self, cell: Cell, width: Size, height: Size) -> List<Shadow> {
+  if sharp_shadow(Images.new(@camera, cell), width, height) is some(shadow) { return [shadow] }
+
+  images = @images_of(cell)
+  if sharp_shadow(images, width, height) is some(shadow) { return [shadow] }
+  images.face_shadows(width, height)
+}
+
+fn Lens.images_of(self, cell: Cell) -> Images {
+  var corners = [vec3(0.0, 0.0, 0.0); 8]
+  for octant in 0..8 {
+    at = cell.corner(octant)
+    values = arrays.map(
+      @rows,
+      row => row[0] * F64(at.x) + row[1] * F64(at.y) + row[2] * F64(at.z) + row[3],
+    )
+    corners[octant] = vec3(values[0], values[1], values[2])
+  }
+
+  Images { corners, error: @error }
+}
+
+fn sharp_shadow(images: Images, width: Size, height: Size) -> Shadow? {
+  if images.corners.any(image => image.z <= images.error.z) { return none }
+  shadow = images.shadow(width, height)
+  if shadow.margin <= max_margin { shadow } else { none }
+}
