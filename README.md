@@ -262,6 +262,7 @@ So are these:
 - Which error a bad allowance gets, and which cut a `CutError` names.
 - `Projection.project`, and a mask's `count` and text.
 
-test/large.stet checks one carving of real size and its layers, from twelve pictures of 2048 by 2048.
+test/large.stet checks one carving of real size and its layers, from twelve pictures of 2048 by 2048,
+and the unexplained pixels of a picture of that size that's mapped onto a distant floor.
 test/flawed.stet rescues a ball from a shadow, from highlights and from a bad calibration, and
 test/unedited.stet stands for the programs that were written before `carve_flawed`.

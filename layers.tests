@@ -71,6 +71,14 @@ test "the deepest level is measured without visiting its cubes" {
     == [solid(1 << 58, 128.0), solid(3 << 58, 384.0)]
 }
 
+test "cubes that many cuts go through aren't visited for each" {
+  sheet = Bounds { ..block_box, high: vec3(8.0, 8.0, 1.0 / 128.0) }
+  cuts = List.filled_by(16_383, i => F64(i + 1) / 16_384.0 / 128.0)
+  layers = carve([], sheet, 9).layers(:z, cuts)
+  expect layers[..16_383].all(layer => layer == Layer { ..empty, upper_volume: 0.5 / 16_384.0 })
+  expect layers[16_383].counts() == (0, 512 * 512)
+}
+
 test "the first cut that's out of order or not finite is refused" {
   hull = carve([], block_box, 3)
   expect hull.layers(:z, [1.0, 5.0, 2.0]) fails :out_of_order(2)
