@@ -36,7 +36,6 @@ internal fn Profile.new(tree: Node, depth: Level, axis: Axis, wanted: [Int]) -> 
   edges.sort()
   edges.dedup()
   prove edges.has(0) and every edge in edges { edge >= 0 }
-  prove edges[0] == 0
 
   var runs = List.filled(edges.size - 1, Counts {})
   add(tree, depth, axis, 0, edges, edit runs)
@@ -45,9 +44,6 @@ internal fn Profile.new(tree: Node, depth: Level, axis: Axis, wanted: [Int]) -> 
   proof octree.slices_add_up(tree, :certain, depth, axis, 0, 0, 0)
   proof octree.slices_add_up(tree, :undecided, depth, axis, 0, 0, 0)
   for at, run in runs {
-    invariant totals.size == at + 1
-    invariant every done, total in totals { total.are_below(edges[done], tree, depth, axis) }
-
     proof octree.slices_add_up(tree, :certain, depth, axis, 0, edges[at], edges[at + 1])
     proof octree.slices_add_up(tree, :undecided, depth, axis, 0, edges[at], edges[at + 1])
     Counts { certain, undecided } = totals[at]

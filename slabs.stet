@@ -93,7 +93,6 @@ internal fn Height.new(cut: F64, grid: Grid, axis: Axis, depth: Level) -> Height
   claim result.is_at(height_on_grid(cut, grid.box, axis), grid.box, depth)
 
   proof floats.ticks_keep_the_order(grid.box.low.component(axis), cut)
-  proof exact.in_a_finer_unit(Exact.of_int(0), 0, fine_unit)
   if cut <= grid.box.low.component(axis) { return Height { slices: 0, rest: Exact.of_int(0) } }
   if cut >= grid.box.high.component(axis) {
     return Height { slices: 1 << depth, rest: Exact.of_int(0) }

@@ -274,7 +274,6 @@ internal proof fn another_level_leaves_less(
   if Hull.new(views, box, depth, allowance) returns before
       and Hull.new(views, box, depth + 1, allowance) returns after {
     grid = before.grid
-    prove identical(after.grid, grid)
     octree.another_level_leaves_less(
       before.tree,
       after.tree,
@@ -407,7 +406,6 @@ proof fn the_true_image_misses(hull: Hull, pixels: Mask, projection: Projection,
       // What's kept is in a leaf of either state.
       octree.a_leaf_is_in_its_cube(hull.tree, root, point, :certain)
       octree.a_leaf_is_in_its_cube(hull.tree, root, point, :undecided)
-      prove lens.takes(point, cameras.image_of(position, projection))
     }
   }
 }
@@ -534,7 +532,6 @@ proof fn a_cube_that_stays_is_in_the_box(
     scale: cells.span,
   }
 
-  prove cell.holds(box.point_of(corner))
   prove box.holds(corner)
 }
 
@@ -682,10 +679,6 @@ internal proof fn a_layer_brackets_the_carved_volume(
 
   certain_parts_are_inside(given, slab, hull.tree, root, hull.depth, views, allowance, box)
   remaining_parts_cover(given, slab, hull.tree, root, hull.depth, views, allowance, box)
-  area = given.step * given.step
-  prove given.share_in(hull.tree, root, hull.depth, :certain) * area
-    <= inside * slab.step * slab.step
-  prove given.remaining_in(hull.tree, root, hull.depth) * area >= cover * slab.step * slab.step
 }
 
 internal spec fn Hull.has_no_more_in_any_layer_than(

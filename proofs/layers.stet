@@ -238,8 +238,6 @@ proof fn a_layer_is_between_its_ends(
   )
   floats.ticks_keep_the_order(from, to)
   floats.ticks_keep_the_order(from, box.high.component(along))
-  floats.ticks_keep_the_order(to, box.high.component(along))
-  prove 0 <= lower.top <= both.top and slab.bottom == lower.top and slab.top == both.top
   slabs.slabs_add_up(lower, slab, both, tree, root, depth, :certain)
   slabs.slabs_add_up(lower, slab, both, tree, root, depth, :undecided)
   (unit, area) = (3 * (floats.tick - max_depth), slab.step * slab.step)

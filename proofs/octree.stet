@@ -169,8 +169,6 @@ proof fn children_leave_the_same(
   spec levels = depth - cell.level
   claim every node: Node {
     if is_join_of(node, children) { node.is_left_by(sights, forgiven, extent, cell, levels) }
-  } by {
-    prove every octant in 0..8 { node.part(octant) == children[octant] }
   }
 }
 
@@ -377,7 +375,6 @@ internal proof fn another_level_leaves_less(
   if extent.judge(cell) is not :excluded {
     (undecided, spare) = (undecided_on(cell, sights), forgiven - objections_to(cell, sights))
     prove every octant in 0..8 { after.part(octant).is_part_of(before.part(octant), levels) } by {
-      prove after.part(octant).is_left_by(undecided, spare, extent, cell.child(octant), levels)
       if levels > 0 {
         another_level_leaves_less(
           before.part(octant),

@@ -106,7 +106,6 @@ proof fn a_node_is_shared_by_slices(
     prove first >= 0 and cell.side() == side
     thick = side * slab.step
     prove cell.low(slab.axis) * slab.step == first * thick
-    prove (cell.low(slab.axis) + side) * slab.step == first * thick + thick
     prove if first < slices { first * thick + thick <= slices * thick }
     prove if first > slices { first * thick >= slices * thick + thick }
     prove slab.share_of(cell)
@@ -154,9 +153,6 @@ proof fn a_node_is_shared_by_slices(
     })
 
     prove shares.sum() == slab.share_in(node, cell, levels, state)
-    prove wholes.sum() == node.tally_slices(state, levels, slab.axis, -first, slices - first)
-    prove crossed.sum()
-      == node.tally_slices(state, levels, slab.axis, slices - first, slices + 1 - first)
     weighted_sums_add_up(shares, wholes, crossed, full, partial)
   }
 }
@@ -255,13 +251,6 @@ internal proof fn a_layer_has_what_is_between_its_cuts(
   high = box.high.component(axis)
   if 0 < i <= cuts.size { floats.ticks_keep_the_order(cuts[i - 1], high) }
   if 0 <= i < cuts.size { floats.ticks_keep_the_order(cuts[i], high) }
-  (a, b) = (cell.low(axis) * given.step, (cell.low(axis) + cell.side()) * given.step)
-  prove 0 <= a <= b <= given.step * span
-  prove height_of(high, box, axis) <= given.step * span
-  thin = max(min(between.top, b) - max(between.bottom, a), 0)
-  thick = max(min(given.top, b) - max(given.bottom, a), 0)
-  prove thin <= thick
-  prove if is_below_the_top(cell, box, axis) { thin == thick }
 }
 
 // Says whether a cube doesn't stick out of the box along an axis.
@@ -313,10 +302,6 @@ proof fn the_children_share_it(slab: Slab, cell: Cell) {
   prove every octant in 0..8 {
     slab.share_of(cell.child(octant))
       == if (octant >> slab.axis) % 2 == 0 { half * half * lower } else { half * half * upper }
-  } by {
-    prove cell.child(octant).side() == half
-    prove cell.child(octant).low(slab.axis)
-      == if (octant >> slab.axis) % 2 == 0 { low } else { low + half }
   }
 
   prove range_list(0, 8).sum(octant => slab.share_of(cell.child(octant)))
