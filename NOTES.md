@@ -20,8 +20,9 @@ pixel. The *carved volume* is the points of the box to which no more views objec
    box reaches beside or behind the camera. That goes for lenses of up to 179 degrees, and for floor
    pictures that reach a thousand times the camera's height away, with the allowances given below.
 7. A pixel is only called overruled if its view objects at it, and never if nothing is forgiven.
-8. A program that was written before margins, forgiving or layers works unedited, with the same answers
-   and speed. So `View` gets no new field, and no error type a new case: patterns list them all.
+8. A program that was written before margins, forgiving or layers works unedited, and those change
+   neither its answers nor its speed. So `View` gets no new field, and no error type a new case:
+   patterns list them all.
 9. No cube is lost or counted twice: the layers' counts add up exactly to the carving's.
 10. The carved volume between a layer's cuts lies between that layer's two volumes, wherever the cuts
     are. Adding a view or a level never raises a layer's upper volume.
@@ -52,7 +53,8 @@ pixel. The *carved volume* is the points of the box to which no more views objec
 - A pixel is overruled if its view objects at it and a certain cube falls on it. One that such a cube
   only touches, or misses by the camera's rounding, may go either way. A certain cube that holds or
   touches a camera may overrule all of that camera's objections. A 175-degree lens doesn't do that,
-  though the rounding grows to many pixels beyond 179.9 degrees.
+  though the rounding grows to many pixels beyond 179.9 degrees, and grows in a large picture of a
+  distant floor.
 - Objections are counted point by point, and a view that's given twice counts twice. The views' order
   doesn't change the solid. Forgiving as many as there are views, or more, carves nothing.
 - A margin may be wider than its picture, and a wide one takes no longer to apply than a narrow one.

@@ -2,10 +2,9 @@
 // that, since it rounds all three rows by the same amount. Through a wide lens, or in a picture
 // that's mapped onto the floor, w is so much less than u and v that it keeps few of its digits.
 
-import arrays
 import vectors { Vec3, vec3 }
 import ./cameras { Camera, Image, image_of }
-import ./cells { Cell, Point, span }
+import ./cells { Cell, Corner, Point, span }
 import ./grids { Bounds, Grid, Position }
 import ./projections { Projection }
 import ./shadows { Images, Shadow }
@@ -85,14 +84,14 @@ fn Lens.images_of(self, cell: Cell) -> Images {
   var corners = [vec3(0.0, 0.0, 0.0); 8]
   for octant in 0..8 {
     at = cell.corner(octant)
-    values = arrays.map(
-      @rows,
-      row => row[0] * F64(at.x) + row[1] * F64(at.y) + row[2] * F64(at.z) + row[3],
-    )
-    corners[octant] = vec3(values[0], values[1], values[2])
+    corners[octant] = vec3(value_at(at, @rows[0]), value_at(at, @rows[1]), value_at(at, @rows[2]))
   }
 
   Images { corners, error: @error }
+}
+
+fn value_at(corner: Corner, row: [F64; 4]) -> F64 {
+  row[0] * F64(corner.x) + row[1] * F64(corner.y) + row[2] * F64(corner.z) + row[3]
 }
 
 fn sharp_shadow(images: Images, width: Size, height: Size) -> Shadow? {

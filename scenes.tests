@@ -1,6 +1,5 @@
 // Views and boxes for the tests.
 
-import arrays
 import random { Rng }
 import vectors { Vec3, vec3 }
 import ./silhouettes { Allowance, Bounds, Hull, Mask, Pose, Projection, View }
@@ -114,7 +113,8 @@ pub fn grazing_view(edit rng: Rng, box: Bounds) -> View {
     vec3(0.0, 0.0, -1.0),
   ]
 
-  rows = arrays.map(slopes, slope => [slope.x, slope.y, slope.z, -slope.dot(eye)])
+  var rows = [[0.0; 4]; 3]
+  for i, slope in slopes { rows[i] = [slope.x, slope.y, slope.z, -slope.dot(eye)] }
   View { mask, projection: Projection.from_rows(rows) }
 }
 
