@@ -4,7 +4,7 @@ import ./scenes {
   Scene, block_box, block_view, block_views, has_volume, objects_at, point_in, random_allowance,
   random_scene, random_view, square,
 }
-import ./silhouettes { Hull, Mask, View, carve, carve_flawed }
+import ./silhouettes { Bounds, Hull, Mask, View, carve, carve_flawed }
 
 test "a margin on one view of three changes nothing that the others carve" {
   expect has_volume(
@@ -82,6 +82,26 @@ test "a negative number to forgive is refused" {
   expect forgiving(block_views(), -1) fails :negative_forgiven(-1)
   expect AllowanceError.negative_forgiven(-1).text()
     == "the number of objections to forgive must be 0 or more, but it's -1"
+}
+
+// Returns the error for carving a box that has no volume from two views.
+fn refusal_of(margins: [Int], forgiven: Int, depth: Int) -> Text {
+  flat = Bounds { low: vec3(0.0, 0.0, 0.0), high: vec3(1.0, 1.0, 0.0) }
+  _ = carve_flawed(block_views()[..2], flat, depth, Allowance { margins, forgiven }) catch e {
+    return "{e}"
+  }
+
+  "it wasn't refused"
+}
+
+test "a call with several mistakes is refused for one at a time" {
+  expect refusal_of([-2], -1, 21) == "the 2 views need a margin each, or none at all, but got 1"
+  expect refusal_of([-2, -3], -1, 21) == "a margin must be 0 or more, but that of view 0 is -2"
+  expect refusal_of([0, 0], -1, 21)
+    == "the number of objections to forgive must be 0 or more, but it's -1"
+  expect refusal_of([0, 0], 0, 21) == "the depth must be from 0 to 20, but it's 21"
+  expect refusal_of([0, 0], 0, 3)
+    == "the box must be finite, with `low` less than `high` on every axis"
 }
 
 test "a blank picture is outvoted" {

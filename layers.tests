@@ -137,6 +137,16 @@ test "a thin box's layers have their parts, and the highest has what sticks out"
     == [(0.0, 9_990.0), (0.0, F64(52_510.0).nextafter(F64.infinity()))]
 }
 
+test "a layer's counts go by middles, and its volumes by parts, where cubes stick out of the box" {
+  hull = carve([], Bounds { low: vec3(-4.0, 10.0, 0.0), high: vec3(4.0, 13.5, 8.0) }, 3)
+  expect hull.layers(:y, [12.5, 13.25, 13.5]) == [
+    solid(192, 160.0),
+    Layer { ..empty, lower_volume: 32.0, upper_volume: 48.0 },
+    Layer { ..empty, undecided_count: 64, upper_volume: 48.0 },
+    empty,
+  ]
+}
+
 test "a layer may be an eighth of a cube thick, at the deepest level" {
   part = F64(2.0).powi(-14)
   expect carve([], block_box, 20).layers(:x, [F64(2.0).powi(-20)])

@@ -4,7 +4,7 @@ import ./scenes {
   block_box, block_view, block_views, falls_on, objects_at, random_allowance, random_scene, square,
   unit_box,
 }
-import ./silhouettes { Allowance, Pose, Projection, View, carve, carve_flawed }
+import ./silhouettes { Allowance, Bounds, Pose, Projection, View, carve, carve_flawed }
 
 fn overruled_in(views: [View], forgiven: Int, margins: [Int] = []) -> List<Mask> {
   carve_flawed(views, block_box, 8, Allowance { margins, forgiven }).overruled
@@ -62,6 +62,45 @@ test "a cube around the camera overrules everything, and one beside it only its 
 
 test "a camera that sees nearly half of space is only overruled on the cube's side" {
   expect overruled_from(vec3(-0.2, 0.5, 0.5), each(0.1, 1e-3, 1e-6)) == "..###"
+}
+
+// Returns the overruled pixels of a blank picture of 400 by 400, which is forgiven.
+fn overruled_in_blank(rows: [[F64; 4]; 3], box: Bounds, depth: Int) -> Mask {
+  view = View {
+    mask: Mask.filled_by(400, 400, (_, _) => false),
+    projection: Projection.from_rows(rows),
+  }
+
+  carve_flawed([view], box, depth, Allowance { forgiven: 1 }).overruled[0]
+}
+
+// Says whether a row of the mask has just the columns from `first` to `last`.
+fn has_columns(mask: Mask, y: Int, first: Int, last: Int) -> Bool {
+  every x in 0..mask.width { mask.has(x, y) == (first <= x <= last) }
+}
+
+// This fails if such a cube is drawn as one shadow, and not face by face.
+test "a box that's only just in front of the camera only overrules where it falls" {
+  rows = [[10.0, 0.0, 200.0, 0.0], [0.0, 10.0, 200.0, 0.0], [0.0, 0.0, 1.0, 0.0]]
+  gap = F64(2.0).powi(-20)
+  box = Bounds { low: vec3(-16.0, 1.0625, gap), high: vec3(16.0, 33.0625, 32.0 + gap) }
+  pixels = overruled_in_blank(rows, box, each(0, 3, 6))
+  expect pixels.count() == 77_556
+  for y in 0..200 {
+    expect every x in 0..400 { not pixels.has(x, y) }
+  }
+
+  expect has_columns(pixels, 200, 184, 215) and has_columns(pixels, 201, 169, 230)
+  for y in 213..400 { expect has_columns(pixels, y, 0, 399) }
+}
+
+test "a picture that's mapped onto the floor is overruled where the box falls" {
+  rows = [[10.0, 0.0, 399.5, -399.5], [0.0, 10.0, -200.0, 200.0], [0.0, 0.0, -1.0, 1.0]]
+  box = Bounds { low: vec3(1.0, 1.03125, 0.0), high: vec3(33.0, 33.03125, 32.0) }
+  pixels = overruled_in_blank(rows, box, each(0, 3, 6))
+  expect pixels.count() == 72_716
+  expect pixels
+    == Mask.filled_by(400, 400, (x, y) => y >= 224 or y >= 212 and x <= 16 + 32 * (y - 212))
 }
 
 test "a pixel is overruled just when its view objects and a certain cube falls on it" (seed: u64) {

@@ -85,6 +85,20 @@ test "cubes come back in the caller's units, as large as they can be" {
   expect carve([], unit_box, 9).cubes() == [Cube { bounds: unit_box, level: 0, state: :certain }]
 }
 
+test "a cube's children come back with x changing fastest, and z slowest" {
+  cubes = carve([], Bounds { ..unit_box, high: vec3(2.0, 1.5, 1.5) }, 1).cubes()
+  expect cubes.map(cube => (cube.bounds.low, cube.state)) == [
+    (vec3(0.0, 0.0, 0.0), :certain),
+    (vec3(1.0, 0.0, 0.0), :certain),
+    (vec3(0.0, 1.0, 0.0), :undecided),
+    (vec3(1.0, 1.0, 0.0), :undecided),
+    (vec3(0.0, 0.0, 1.0), :undecided),
+    (vec3(1.0, 0.0, 1.0), :undecided),
+    (vec3(0.0, 1.0, 1.0), :undecided),
+    (vec3(1.0, 1.0, 1.0), :undecided),
+  ]
+}
+
 test "the box's faces belong to it, and nothing beyond them does" {
   box = Bounds { low: vec3(0.1, 0.0, 0.0), high: vec3(0.7, 4.0, 2.0) }
   hull = carve([], box, 4)

@@ -87,6 +87,20 @@ test "a picture that's mapped onto the floor keeps its unexplained pixels" {
   expect finds_the_bird(rows, (100, 300), box, each(0..=10))
 }
 
+// This fails if `lenses.max_margin` lets the camera's own rounding through.
+test "a distant floor keeps its unexplained pixels when the box stops just under the camera" {
+  // The camera is at (0, 0, 1), and sees the floor from x = 980 to 984.
+  rows = [[100.0, 0.0, 98_000.0, -98_000.0], [0.0, 100.0, -200.05, 200.05], [0.0, 0.0, -1.0, 1.0]]
+  view = View {
+    mask: Mask.filled_by(400, 400, (_, _) => true),
+    projection: Projection.from_rows(rows),
+  }
+
+  box = Bounds { low: vec3(1.0, 0.0, -31.03125), high: vec3(33.0, 32.0, 0.96875) }
+  gaps = carve([view], box, each(0, 3, 6)).unexplained[0]
+  expect gaps == Mask.filled_by(400, 400, (_, y) => y < 200) and gaps.count() == 80_000
+}
+
 test "a wide lens keeps its unexplained pixels" {
   // The camera is at (0, 0, 0), and sees 174 degrees, or nearly 179.
   focal_length = each(10.0, 2.0)
