@@ -30,7 +30,7 @@ pub proof fn carve_allows_for_nothing(views: [View], box: Bounds, depth: Int) {
   }
 }
 
-// Rules 1 and 2.
+// Rule 1.
 pub proof fn a_point_that_stays_is_in_a_cube(
   views: [View],
   box: Bounds,
@@ -56,7 +56,7 @@ pub proof fn a_point_that_stays_is_in_a_cube(
   }
 }
 
-// Rules 1, 2 and 4.
+// Rules 1 and 2.
 pub proof fn a_points_state_is_right(
   views: [View],
   box: Bounds,
@@ -78,7 +78,7 @@ pub proof fn a_points_state_is_right(
   }
 }
 
-// Rule 3. The new views can go anywhere in the list, and the old ones can be in another order.
+// Rule 4. The new views can go anywhere in the list, and the old ones can be in another order.
 pub proof fn more_views_never_raise_the_upper_bound(
   few: [View],
   many: [View],
@@ -104,7 +104,7 @@ pub proof fn more_views_never_raise_the_upper_bound(
   }
 }
 
-// Rule 3, for adding views, forgiving less and narrowing margins, alone or together. Each of the
+// Rule 4, for adding views, forgiving less and narrowing margins, alone or together. Each of the
 // few views has a place of its own among the many, so one that's given twice is there twice.
 pub proof fn a_stricter_carving_never_raises_the_upper_bound(
   few: [View],
@@ -134,7 +134,7 @@ pub proof fn a_stricter_carving_never_raises_the_upper_bound(
   }
 }
 
-// Rule 3. Eight of the finer carving's smallest cubes make one of the coarser's.
+// Rule 4. Eight of the finer carving's smallest cubes make one of the coarser's.
 pub proof fn another_level_never_raises_the_upper_bound(
   views: [View],
   box: Bounds,
@@ -158,7 +158,7 @@ pub proof fn another_level_never_raises_the_upper_bound(
   }
 }
 
-// Rule 4.
+// Rule 2.
 pub proof fn all_of_a_certain_cube_stays(
   views: [View],
   box: Bounds,
@@ -176,7 +176,7 @@ pub proof fn all_of_a_certain_cube_stays(
   }
 }
 
-// Rule 5. The carved volume holds the smallest cubes that are wholly inside it, and is held by
+// Rule 3. The carved volume holds the smallest cubes that are wholly inside it, and is held by
 // those that it takes to cover it.
 pub proof fn the_bounds_bracket_the_carved_volume(
   views: [View],
@@ -284,7 +284,7 @@ pub proof fn overruled_pixels_are_objections(
   }
 }
 
-// Rule 9. No count is negative, so one layer can't make up for another that has too many.
+// Rule 5. No count is negative, so one layer can't make up for another that has too many.
 pub proof fn the_layers_add_up_to_the_counts(hull: Hull, axis: Axis, cuts: [F64]) {
   claim if hull.layers(axis, cuts) returns layers {
     layers.sum(layer => layer.certain_count) == hull.lower_count
@@ -320,7 +320,7 @@ pub proof fn a_layer_outside_the_box_is_empty(
   }
 }
 
-// Rule 10. Between two cuts, the carved volume holds the parts of the smallest cubes that are
+// Rule 3. Between two cuts, the carved volume holds the parts of the smallest cubes that are
 // wholly inside it, and is held by the parts of those that it takes to cover it.
 pub proof fn a_layers_volumes_bracket_the_carved_volume(
   views: [View],
@@ -352,7 +352,7 @@ pub proof fn a_layers_volumes_bracket_the_carved_volume(
   }
 }
 
-// Rule 10. As in rule 3, the new views can go anywhere in the list.
+// Rule 4, for layers. Here too, the new views can go anywhere in the list.
 pub proof fn more_views_never_raise_a_layer(
   few: [View],
   many: [View],
@@ -376,7 +376,7 @@ pub proof fn more_views_never_raise_a_layer(
   }
 }
 
-// Rule 10, for adding views, forgiving less and narrowing margins, alone or together.
+// Rule 4, for layers, on adding views, forgiving less and narrowing margins, alone or together.
 pub proof fn a_stricter_carving_never_raises_a_layer(
   few: [View],
   kind: Allowance,
@@ -407,7 +407,7 @@ pub proof fn a_stricter_carving_never_raises_a_layer(
   }
 }
 
-// Rule 10.
+// Rule 4, for layers.
 pub proof fn another_level_never_raises_a_layer(
   views: [View],
   box: Bounds,
