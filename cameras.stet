@@ -180,6 +180,21 @@ internal fn Row.at(self, corner: Corner) -> Value {
   @x * corner.x + @y * corner.y + @z * corner.z + @offset
 }
 
+// Returns a block of the frame that has every pixel on which the cube might fall, if there are any.
+internal fn Camera.reach_in(self, frame: Mask, cell: Cell) -> Rect? {
+  claim every point: Point, image: Image {
+    if cell.holds(point)
+        and @may_take(point, image)
+        and image.is_in_frame(frame.width, frame.height) {
+      result is some(rect) and rect.has(image.column(), image.row())
+    }
+  }
+
+  if @footprint(cell) is some(rect) { return frame.clip(rect) }
+  if @misses(cell, frame.width, frame.height) { return none }
+  Rect { left: 0, top: 0, right: frame.width - 1, bottom: frame.height - 1 }
+}
+
 // Returns a block that has every pixel on which the cube falls, or none if the cube isn't wholly in
 // front. Column -1 stands for all of those left of the frame, and row -1 for all of those above it.
 internal fn Camera.footprint(self, cell: Cell) -> Rect? {

@@ -7,7 +7,6 @@ import ./masks { Mask }
 import ./octree { Node }
 import ./shadows { Shadow }
 import ./sights { Sight }
-import ./unexplained { reach_in }
 
 // A cube has no useful shadow if its far side is more than this many times as far away as its near
 // side, as when it's beside the camera. It's drawn face by face.
@@ -35,7 +34,7 @@ fn erase_certain(node: Node, cell: Cell, camera: Camera, edit left: Mask) {
   claim left.width == old left.width and left.height == old left.height
 
   if node is :leaf(:excluded) | :leaf(:undecided) { return }
-  reach = reach_in(left, camera, cell) else return
+  reach = camera.reach_in(left, cell) else return
   if left.is_all(reach, false) { return }
 
   if node is :split(children) {

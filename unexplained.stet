@@ -2,10 +2,10 @@
 
 part proofs/unexplained
 
-import ./cameras { Camera, Image }
+import ./cameras { Image }
 import ./cells { Cell, Point, max_depth, root }
 import ./lenses { Lens }
-import ./masks { Mask, Rect }
+import ./masks { Mask }
 import ./octree { Node, Piece }
 import ./shadows
 
@@ -91,7 +91,7 @@ fn erase_or_split(piece: Piece, lens: Lens, edit left: Mask, edit next: List<Pie
     octree.a_leaf_is_in_its_cube(node, cell, point, :undecided)
   }
 
-  reach = reach_in(left, lens.camera, cell) else return
+  reach = lens.camera.reach_in(left, cell) else return
   if left.is_all(reach, false) { return }
 
   if node is :split(_) {
@@ -126,19 +126,4 @@ fn split(piece: Piece, edit next: List<Piece>) {
     node = piece.node.part(octant)
     if node is not :leaf(:excluded) { next.push(Piece { node, cell }) }
   }
-}
-
-// Returns a block of the frame that has every pixel on which the cube might fall, if there are any.
-internal fn reach_in(frame: Mask, camera: Camera, cell: Cell) -> Rect? {
-  claim every point: Point, image: Image {
-    if cell.holds(point)
-        and camera.may_take(point, image)
-        and image.is_in_frame(frame.width, frame.height) {
-      result is some(rect) and rect.has(image.column(), image.row())
-    }
-  }
-
-  if camera.footprint(cell) is some(rect) { return frame.clip(rect) }
-  if camera.misses(cell, frame.width, frame.height) { return none }
-  Rect { left: 0, top: 0, right: frame.width - 1, bottom: frame.height - 1 }
 }
