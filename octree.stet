@@ -294,17 +294,17 @@ spec fn leaves_from(children: [Node; 8], cell: Cell, first: Int) -> [Leaf] {
   children[first].leaves(cell.child(first)) + leaves_from(children, cell, first + 1)
 }
 
-// A cube, and the node that it is or that it's a piece of.
-internal data Piece { node: read Node, cell: Cell }
+// A node, with its cube.
+internal data Subtree { node: read Node, cell: Cell }
 
 // Goes through a tree's leaves. It's an iterator because a proof can't follow a closure into a
 // recursion.
-internal type Walk { pending: List<Piece> }
+internal type Walk { pending: List<Subtree> }
 
 internal fn Node.walk(self) -> Walk {
   claim result.remaining() == @leaves(root)
 
-  Walk { pending: [Piece { node: self, cell: root }] }
+  Walk { pending: [Subtree { node: self, cell: root }] }
 }
 
 internal spec fn Walk.remaining(self) -> [Leaf] { leaves_under(@pending) }
@@ -317,18 +317,18 @@ pub Walk is Iterator {
       (old self).remaining().size == 0 and @remaining().size == 0
     }
 
-    while @pending.pop() is some(piece) {
+    while @pending.pop() is some(subtree) {
       invariant @remaining() == (old self).remaining()
 
-      match piece.node {
+      match subtree.node {
         :leaf(:excluded) => {}
-        :leaf(state) => return Leaf { cell: piece.cell, state }
+        :leaf(state) => return Leaf { cell: subtree.cell, state }
         :split(children) => {
           spec before = @remaining()
           for octant in reverse 0..8 {
-            invariant @remaining() == leaves_from(children, piece.cell, octant) + before
+            invariant @remaining() == leaves_from(children, subtree.cell, octant) + before
 
-            @pending.push(Piece { node: children[octant], cell: piece.cell.child(octant) })
+            @pending.push(Subtree { node: children[octant], cell: subtree.cell.child(octant) })
           }
         }
       }

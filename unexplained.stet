@@ -6,7 +6,7 @@ import ./cameras { Image }
 import ./cells { Cell, Point, max_depth, root }
 import ./lenses { Lens }
 import ./masks { Mask }
-import ./octree { Node, Piece }
+import ./octree { Node, Subtree }
 import ./shadows
 
 // Says whether a mask has the other's size, and only some of its pixels.
@@ -32,57 +32,57 @@ internal fn find(lens: Lens, silhouette: Mask, tree: Node) -> Mask {
     }
   }
 
-  var left = copy silhouette, pieces = List<Piece>()
-  if tree is not :leaf(:excluded) { pieces.push(Piece { node: tree, cell: root }) }
+  var left = copy silhouette, subtrees = List<Subtree>()
+  if tree is not :leaf(:excluded) { subtrees.push(Subtree { node: tree, cell: root }) }
 
   for level in 0..max_depth + 1 {
-    invariant is_part_of(left, silhouette) and are_at(level, pieces)
+    invariant is_part_of(left, silhouette) and are_at(level, subtrees)
 
-    // A point whose pixel hasn't been erased yet is still in some piece.
+    // A point whose pixel hasn't been erased yet is still in some subtree.
     invariant if is_sound {
       every point: Point {
-        if tree.keeps(root, point) and may_fall_on(left, lens, point) { one_keeps(pieces, point) }
+        if tree.keeps(root, point) and may_fall_on(left, lens, point) { one_keeps(subtrees, point) }
       }
     }
 
-    var next = List<Piece>()
-    for at, piece in pieces {
+    var next = List<Subtree>()
+    for at, subtree in subtrees {
       invariant if is_sound {
         every point: Point {
           if tree.keeps(root, point) and may_fall_on(left, lens, point) {
-            one_keeps(pieces[at..], point) or one_keeps(next, point)
+            one_keeps(subtrees[at..], point) or one_keeps(next, point)
           }
         }
       }
 
-      erase_or_split(piece, lens, edit left, edit next)
+      erase_or_descend(subtree, lens, edit left, edit next)
     }
 
-    pieces = next
+    subtrees = next
   }
 
   left
 }
 
-// Erases the piece's shadow from `left`, or else adds its parts to `next`.
-fn erase_or_split(piece: Piece, lens: Lens, edit left: Mask, edit next: List<Piece>) {
-  from piece
+// Erases a leaf's shadow from `left`, or adds a split cube's children to `next`.
+fn erase_or_descend(subtree: Subtree, lens: Lens, edit left: Mask, edit next: List<Subtree>) {
+  from subtree
 
   claim is_part_of(left, old left)
-  claim if are_at(piece.cell.level + 1, old next) { are_at(piece.cell.level + 1, next) }
+  claim if are_at(subtree.cell.level + 1, old next) { are_at(subtree.cell.level + 1, next) }
   claim every point: Point {
     if one_keeps(old next, point) { one_keeps(next, point) }
   }
 
   claim if lens.is_sound(left.width, left.height) {
     every point: Point {
-      if piece.node.keeps(piece.cell, point) and may_fall_on(left, lens, point) {
+      if subtree.node.keeps(subtree.cell, point) and may_fall_on(left, lens, point) {
         one_keeps(next, point)
       }
     }
   }
 
-  Piece { node, cell } = piece
+  Subtree { node, cell } = subtree
   prove every point: Point {
     if node.keeps(cell, point) { cell.holds(point) }
   } by {
@@ -94,36 +94,34 @@ fn erase_or_split(piece: Piece, lens: Lens, edit left: Mask, edit next: List<Pie
   reach = lens.camera.reach_in(left, cell) else return
   if left.is_all(reach, false) { return }
 
-  if node is :split(_) {
-    split(piece, edit next)
+  if node is :split(children) {
+    add_children(children, cell, edit next)
   } else {
     found = lens.shadows_of(cell, left.width, left.height)
     shadows.erase_all(found, edit left, reach)
   }
 }
 
-// Adds the parts of a piece that aren't excluded.
-fn split(piece: Piece, edit next: List<Piece>) {
-  from piece
+// Adds the children of a split cube that aren't excluded.
+fn add_children(children: [Node; 8], cell: Cell, edit next: List<Subtree>) {
+  from children
 
-  claim if are_at(piece.cell.level + 1, old next) { are_at(piece.cell.level + 1, next) }
+  claim if are_at(cell.level + 1, old next) { are_at(cell.level + 1, next) }
   claim every point: Point {
-    if one_keeps(old next, point) or piece.node.keeps(piece.cell, point) { one_keeps(next, point) }
-  } by {
-    octree.a_part_keeps_it(piece.node, piece.cell, point)
+    if one_keeps(old next, point) or a_child_keeps(children, 8, cell, point) {
+      one_keeps(next, point)
+    }
   }
 
-  for octant in 0..8 {
-    invariant piece.cell.level < max_depth or octant == 0
+  for octant, child in children {
     invariant every point: Point {
-      if one_keeps(old next, point)
-          or any done in 0..octant { piece.node.part(done).keeps(piece.cell.child(done), point) } {
+      if one_keeps(old next, point) or a_child_keeps(children, octant, cell, point) {
         one_keeps(next, point)
       }
     }
 
-    cell = piece.cell.child(octant)
-    node = piece.node.part(octant)
-    if node is not :leaf(:excluded) { next.push(Piece { node, cell }) }
+    if child is not :leaf(:excluded) {
+      next.push(Subtree { node: child, cell: cell.child(octant) })
+    }
   }
 }

@@ -453,10 +453,10 @@ internal proof fn a_part_has_fewer_cubes(before: Node, after: Node, levels: Int,
   }
 }
 
-// The leaves under a stack of pieces, whose top is its last.
-spec fn leaves_under(pieces: [Piece]) -> [Leaf] {
-  top = pieces.last() else return []
-  top.node.leaves(top.cell) + leaves_under(pieces[..pieces.size - 1])
+// The leaves under a stack of subtrees, whose top is its last.
+spec fn leaves_under(subtrees: [Subtree]) -> [Leaf] {
+  top = subtrees.last() else return []
+  top.node.leaves(top.cell) + leaves_under(subtrees[..subtrees.size - 1])
 }
 
 internal proof fn the_owner_has_it(node: Node, cell: Cell, levels: Int, point: Point) {
@@ -545,16 +545,6 @@ proof fn later_leaves_add_up(
     the_leaves_add_up(children[first], cell.child(first), state, depth)
     later_leaves_add_up(children, cell, first + 1, state, depth)
   }
-}
-
-internal proof fn a_part_keeps_it(node: Node, cell: Cell, point: Point) {
-  require cell.level < max_depth
-
-  claim if node.keeps(cell, point) {
-    any octant in 0..8 { node.part(octant).keeps(cell.child(octant), point) }
-  }
-
-  cells.children_fill_the_cube(cell, point)
 }
 
 internal proof fn the_parts_add_up(node: Node, state: State, levels: Int) {
