@@ -2,12 +2,11 @@
 // that, since it rounds all three rows by the same amount. Through a wide lens, or in a picture
 // that's mapped onto the floor, w is so much less than u and v that it keeps few of its digits.
 
-import vectors { Vec3, vec3 }
 import ./cameras { Camera, Image, image_of }
 import ./cells { Cell, Corner, Point, span }
 import ./grids { Bounds, Grid, Position }
 import ./projections { Projection }
-import ./shadows { Images, Shadow }
+import ./shadows { ProjectedCube, Shadow, Uvw }
 
 // A shadow is good enough if its margin is no more than this many pixels.
 const max_margin = 1.0 / 256.0
@@ -21,7 +20,7 @@ internal type Lens {
   internal readonly camera: Camera,
   rows: [[F64; 4]; 3],
   // How far each row may be from the truth, anywhere in the grid.
-  error: Vec3<F64>,
+  error: Uvw,
   projection: ProofOnly<Projection>,
   box: ProofOnly<Bounds>,
 }
@@ -64,7 +63,7 @@ internal fn Lens.new(projection: Projection, grid: Grid) -> Lens {
   Lens {
     camera: Camera.new(projection, grid),
     rows,
-    error: vec3(errors[0], errors[1], errors[2]),
+    error: Uvw { u: errors[0], v: errors[1], w: errors[2] },
     projection: proof_only(projection),
     box: proof_only(grid.box),
   }
@@ -73,29 +72,35 @@ internal fn Lens.new(projection: Projection, grid: Grid) -> Lens {
 // Returns shadows that make up the cube's, in the quickest way that's good enough. The width and
 // height are the frame's.
 internal fn Lens.shadows_of(self, cell: Cell, width: Size, height: Size) -> List<Shadow> {
-  if sharp_shadow(Images.new(@camera, cell), width, height) is some(shadow) { return [shadow] }
-
-  images = @images_of(cell)
-  if sharp_shadow(images, width, height) is some(shadow) { return [shadow] }
-  images.face_shadows(width, height)
-}
-
-fn Lens.images_of(self, cell: Cell) -> Images {
-  var corners = [vec3(0.0, 0.0, 0.0); 8]
-  for octant in 0..8 {
-    at = cell.corner(octant)
-    corners[octant] = vec3(value_at(at, @rows[0]), value_at(at, @rows[1]), value_at(at, @rows[2]))
+  if sharp_shadow(ProjectedCube.new(@camera, cell), width, height) is some(shadow) {
+    return [shadow]
   }
 
-  Images { corners, error: @error }
+  cube = @project(cell)
+  if sharp_shadow(cube, width, height) is some(shadow) { return [shadow] }
+  cube.face_shadows(width, height)
+}
+
+fn Lens.project(self, cell: Cell) -> ProjectedCube {
+  var corners = [Uvw {}; 8]
+  for octant in 0..8 {
+    at = cell.corner(octant)
+    corners[octant] = Uvw {
+      u: value_at(at, @rows[0]),
+      v: value_at(at, @rows[1]),
+      w: value_at(at, @rows[2]),
+    }
+  }
+
+  ProjectedCube { corners, error: @error }
 }
 
 fn value_at(corner: Corner, row: [F64; 4]) -> F64 {
   row[0] * F64(corner.x) + row[1] * F64(corner.y) + row[2] * F64(corner.z) + row[3]
 }
 
-fn sharp_shadow(images: Images, width: Size, height: Size) -> Shadow? {
-  if images.corners.any(image => image.z <= images.error.z) { return none }
-  shadow = images.shadow(width, height)
+fn sharp_shadow(cube: ProjectedCube, width: Size, height: Size) -> Shadow? {
+  if cube.corners.any(image => image.w <= cube.error.w) { return none }
+  shadow = cube.shadow(width, height)
   if shadow.margin <= max_margin { shadow } else { none }
 }

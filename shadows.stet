@@ -1,7 +1,6 @@
 // The pixels that one cube falls on. A footprint's block would be too generous, since a large
 // cube's shadow is a hexagon that may fill half of it.
 
-import vectors { Vec3, vec3 }
 import ./cameras { Camera, max_error }
 import ./cells { Cell }
 import ./masks { Mask, Rect, max_side }
@@ -44,37 +43,56 @@ internal spec fn Shadow.has(self, x: Int, y: Int) -> Bool {
 
 // The cube must have a footprint. The width and height are the frame's.
 internal fn Shadow.new(camera: Camera, cell: Cell, width: Size, height: Size) -> Shadow {
-  Images.new(camera, cell).shadow(width, height)
+  ProjectedCube.new(camera, cell).shadow(width, height)
 }
 
-// The (u, v, w) of each of a cube's corners, and how far each of those three may be from the truth.
-internal data Images { corners: [Vec3<F64>; 8], error: Vec3<F64> }
+// Three floats, one for each row of a projection. A point's image falls at (u / w, v / w).
+internal data Uvw { u: F64 = 0.0, v: F64 = 0.0, w: F64 = 0.0 }
 
-internal fn Images.new(camera: Camera, cell: Cell) -> Images {
-  var corners = [vec3(0.0, 0.0, 0.0); 8]
+fn Uvw.dot(self, other: Uvw) -> F64 { @u * other.u + @v * other.v + @w * other.w }
+
+fn Uvw.abs(self) -> Uvw { Uvw { u: @u.abs(), v: @v.abs(), w: @w.abs() } }
+
+// Returns the point that's this fraction of the way to another.
+fn Uvw.toward(self, to: Uvw, fraction: F64) -> Uvw {
+  Uvw {
+    u: @u + (to.u - @u) * fraction,
+    v: @v + (to.v - @v) * fraction,
+    w: @w + (to.w - @w) * fraction,
+  }
+}
+
+// The images of a cube's corners, by octant, and how far each one's numbers may be from the truth.
+internal data ProjectedCube { corners: [Uvw; 8], error: Uvw }
+
+internal fn ProjectedCube.new(camera: Camera, cell: Cell) -> ProjectedCube {
+  var corners = [Uvw {}; 8]
   for octant in 0..8 {
     corner = cell.corner(octant)
-    corners[octant] =
-      vec3(F64(camera.u.at(corner)), F64(camera.v.at(corner)), F64(camera.w.at(corner)))
+    corners[octant] = Uvw {
+      u: F64(camera.u.at(corner)),
+      v: F64(camera.v.at(corner)),
+      w: F64(camera.w.at(corner)),
+    }
   }
 
-  Images { corners, error: vec3(1.0, 1.0, 1.0) * F64(max_error) }
+  error = F64(max_error)
+  ProjectedCube { corners, error: Uvw { u: error, v: error, w: error } }
 }
 
 // The corners must all be in front of the camera.
-internal fn Images.shadow(self, width: Size, height: Size) -> Shadow {
+internal fn ProjectedCube.shadow(self, width: Size, height: Size) -> Shadow {
   var corners = [(0.0, 0.0); 8], nearest = F64.infinity(), reach = 0.0
   for octant, image in @corners {
-    w = image.z
-    (x, y) = (image.x / w, image.y / w)
+    (x, y) = (image.u / image.w, image.v / image.w)
     corners[octant] = (x, y)
-    nearest = min(nearest, w)
+    nearest = min(nearest, image.w)
     reach = max(reach, max(x.abs(), y.abs()))
   }
 
-  // The camera's rounding moves a point at x by at most (error.x + x * error.z) / w. The floats
+  // The camera's rounding moves a point at x by at most (error.u + x * error.w) / w. The floats
   // here add a few roundings of the largest coordinate. Both are doubled, to be safe.
-  camera_error = (max(@error.x, @error.y) + F64(max(width, height)) * @error.z) / nearest
+  camera_error = (max(@error.u, @error.v) + F64(max(width, height)) * @error.w) / nearest
   Shadow { corners, margin: 2.0 * (camera_error + 16.0 * F64.epsilon() * reach) }
 }
 
@@ -130,25 +148,29 @@ internal fn erase_faces(camera: Camera, cell: Cell, edit mask: Mask, within: Rec
 
   claim mask.width == old mask.width and mask.height == old mask.height
 
-  erase_all(Images.new(camera, cell).face_shadows(mask.width, mask.height), edit mask, within)
+  erase_all(
+    ProjectedCube.new(camera, cell).face_shadows(mask.width, mask.height),
+    edit mask,
+    within,
+  )
 }
 
 // Returns shadows that make up the cube's, even if it's beside the camera or around it. This is
 // slower than one shadow, since it cuts each face down to what's in view.
-internal fn Images.face_shadows(self, width: Size, height: Size) -> List<Shadow> {
+internal fn ProjectedCube.face_shadows(self, width: Size, height: Size) -> List<Shadow> {
   var found = List<Shadow>()
   for face in faces {
     polygon = in_view(face.map(octant => @corners[octant]), @error, width, height)
 
     // The camera may be on this face, or just inside it.
-    if polygon.any(image => image.z <= @error.z) { return [everywhere] }
+    if polygon.any(image => image.w <= @error.w) { return [everywhere] }
 
     for last in 2..polygon.size {
       // A triangle is a cube with six of its corners in one place.
       var triangle = [polygon[last]; 8]
       triangle[0] = polygon[0]
       triangle[1] = polygon[last - 1]
-      found.push(Images { corners: triangle, error: @error }.shadow(width, height))
+      found.push(ProjectedCube { corners: triangle, error: @error }.shadow(width, height))
     }
   }
 
@@ -156,27 +178,26 @@ internal fn Images.face_shadows(self, width: Size, height: Size) -> List<Shadow>
 }
 
 // Returns the part of a polygon that may truly be in front of the camera and in the frame.
-fn in_view(
-  take polygon: List<Vec3<F64>>,
-  error: Vec3<F64>,
-  width: Size,
-  height: Size,
-) -> List<Vec3<F64>> {
+fn in_view(take polygon: List<Uvw>, error: Uvw, width: Size, height: Size) -> List<Uvw> {
   var part = polygon
-  for wall in [
-    vec3(1.0, 0.0, 0.0),
-    vec3(-1.0, 0.0, F64(width)),
-    vec3(0.0, 1.0, 0.0),
-    vec3(0.0, -1.0, F64(height)),
-  ] {
+
+  // An image is in the frame if its dot product with each of these is positive.
+  walls = [
+    Uvw { u: 1.0 },
+    Uvw { u: -1.0, w: F64(width) },
+    Uvw { v: 1.0 },
+    Uvw { v: -1.0, w: F64(height) },
+  ]
+
+  for wall in walls {
     // The camera's rounding is doubled, to cover that of the floats.
     slack = 2.0 * wall.abs().dot(error)
-    var kept = List<Vec3<F64>>()
+    var kept = List<Uvw>()
     for at, from in part {
       to = part[(at + 1) % part.size]
       (start, end) = (wall.dot(from) + slack, wall.dot(to) + slack)
       if start >= 0.0 { kept.push(from) }
-      if (start >= 0.0) != (end >= 0.0) { kept.push(from + (to - from) * (start / (start - end))) }
+      if (start >= 0.0) != (end >= 0.0) { kept.push(from.toward(to, start / (start - end))) }
     }
 
     part = kept
