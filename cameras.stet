@@ -106,8 +106,10 @@ spec fn Row.value(self, point: Point) -> Int {
   @x * point.x + @y * point.y + @z * point.z + @offset * point.scale
 }
 
-internal fn Camera.new(projection: Projection, grid: Grid) -> Camera {
-  claim result.stands_for(projection, grid.box)
+// Puts the caller's matrix on the grid, and scales it to fit a camera. Returns those numbers
+// rounded down in two ways: to the camera's whole numbers, and to floats.
+internal fn round_matrix(projection: Projection, grid: Grid) -> (Camera, [[F64; 4]; 3]) {
+  claim result.0.stands_for(projection, grid.box)
 
   rows = projection.rows.map(row => on_grid(row, grid))
   power = power_to_fit(rows)
@@ -118,19 +120,13 @@ internal fn Camera.new(projection: Projection, grid: Grid) -> Camera {
   }
 
   proof floors_stand_for_the_matrix(camera, projection, grid.box, entry_unit + power)
-  camera
-}
 
-// Returns the numbers that `Camera.new` rounds to whole ones, each rounded down to a float instead.
-internal fn in_floats(projection: Projection, grid: Grid) -> [[F64; 4]; 3] {
-  rows = projection.rows.map(row => on_grid(row, grid))
-  power = power_to_fit(rows)
-  var matrix = [[0.0; 4]; 3]
-  for i, edit row in matrix {
+  var in_floats = [[0.0; 4]; 3]
+  for i, edit row in in_floats {
     for j, edit entry in row { entry = rows[i][j].scaled(power).round_down() }
   }
 
-  matrix
+  (camera, in_floats)
 }
 
 // Returns the power of two that gives the largest term `term_bits` bits.

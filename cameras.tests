@@ -2,12 +2,9 @@ import random
 import vectors { vec3 }
 import ./cells { root }
 import ./grids { Bounds }
+import ./scenes { unit_camera }
 
-const unit_box = Bounds { low: vec3(0.0, 0.0, 0.0), high: vec3(1.0, 1.0, 1.0) }
-
-fn camera_of(rows: [[F64; 4]; 3]) -> Camera {
-  Camera.new(Projection.from_rows(rows), Grid.over(unit_box) else panic("it has volume"))
-}
+fn camera_of(rows: [[F64; 4]; 3]) -> Camera { unit_camera(Projection.from_rows(rows)) }
 
 test "a footprint has the pixels that a cube covers or touches" {
   camera = camera_of([[7.0, 0.0, 0.0, 2.25], [0.0, 0.0, -8.0, 6.0], [0.0, 0.0, 0.0, 1.0]])
@@ -29,7 +26,7 @@ type Rows = [[F64; 4]; 3] where it.all(row => row.all(entry => entry.is_finite()
 // Checks the bound that all the carving rests on. An error is greatest at a corner of the grid.
 fn is_within_error(rows: [[F64; 4]; 3], box: Bounds) -> Bool {
   grid = Grid.over(box) else return true
-  camera = Camera.new(Projection.from_rows(rows) catch _ { return true }, grid)
+  (camera, _) = round_matrix(Projection.from_rows(rows) catch _ { return true }, grid)
 
   var pairs = List<(Exact, Int)>()
   for octant in 0..8 {

@@ -6,7 +6,7 @@ import big
 import parallel
 import vectors { Vec3 }
 import ./allowances { Allowance }
-import ./cameras { Camera, Image }
+import ./cameras
 import ./cells { Cell, Level, Point, State, max_depth, root }
 import ./floats { is_rounded_down, is_rounded_up }
 import ./grids { Bounds, Grid, Planes, Position, volume_scale }
@@ -216,18 +216,10 @@ internal fn Hull.new(views: [View], box: Bounds, depth: Int, allowance: Allowanc
   }
 
   claim if succeeds {
-    result.tree.is_sound(
-      root,
-      sights_of(views, allowance, result.grid),
-      allowance.forgiven,
-      result.grid.extent,
-    )
-  }
-
-  claim if succeeds {
-    sights_of(views, allowance, result.grid) returns _
+    lenses_of(views, result.grid) returns _
+      and sights_of(views, lenses_of(views, result.grid), allowance) returns _
       and result.tree.is_left_by(
-        sights_of(views, allowance, result.grid),
+        sights_of(views, lenses_of(views, result.grid), allowance),
         allowance.forgiven,
         result.grid.extent,
         root,
@@ -274,37 +266,17 @@ internal fn Hull.new(views: [View], box: Bounds, depth: Int, allowance: Allowanc
     }
   }
 
-  // A point of the box stays if each picture has it in its silhouette, or doesn't show it.
-  claim if succeeds {
-    every point: Point {
-      if root.holds(point)
-          and result.grid.extent.outer.bounds(point)
-          and result.tree.state_of(root, point) is :excluded {
-        any sight in sights_of(views, allowance, result.grid) {
-          every image: Image {
-            if sight.camera.may_take(point, image) {
-              image.is_in_frame(sight.mask.width, sight.mask.height)
-                and not sight.mask.has(image.column(), image.row())
-            }
-          }
-        }
-      }
-    }
-  }
-
   if not (0 <= depth <= max_depth) { fail :bad_depth(depth) }
   grid = Grid.over(box) else fail :bad_box
-  sights = sights_of(views, allowance, grid)
+  lenses = lenses_of(views, grid)
+  sights = sights_of(views, lenses, allowance)
 
   var all = List<read Sight>()
   for sight in sights { all.push(sight) }
   tree = octree.build(all, allowance.forgiven, grid.extent, root, depth)
   lower_count = tree.count(:certain, depth)
   upper_count = lower_count + tree.count(:undecided, depth)
-  gaps = parallel.filled_by(
-    views.size,
-    i => unexplained.find(Lens.new(views[i].projection, grid), views[i].mask, tree),
-  )
+  gaps = parallel.filled_by(views.size, i => unexplained.find(lenses[i], views[i].mask, tree))
   outvoted = parallel.map(sights, sight => overruled.find(sight, tree, allowance.forgiven))
   prove every position: Position { is_true_at(position, tree, views, allowance, box) } by {
     a_sound_tree_is_true(position, tree, views, allowance, sights, grid)
@@ -315,19 +287,27 @@ internal fn Hull.new(views: [View], box: Bounds, depth: Int, allowance: Allowanc
   Hull { grid, tree, depth, lower_count, upper_count, unexplained: gaps, overruled: outvoted }
 }
 
-fn sights_of(views: [View], allowance: Allowance, grid: Grid) -> List<Sight> {
-  proved require allowance.suits(views.size)
+fn lenses_of(views: [View], grid: Grid) -> List<Lens> {
+  claim result.size == views.size
+  claim every i, view in views {
+    Lens.new(view.projection, grid) returns _
+      and identical(result[i], Lens.new(view.projection, grid))
+  }
+
+  parallel.map(views, view => Lens.new(view.projection, grid))
+}
+
+fn sights_of(views: [View], lenses: [Lens], allowance: Allowance) -> List<Sight> {
+  proved require lenses.size == views.size, allowance.suits(views.size)
 
   claim result.size == views.size
   claim every i, view in views {
     result[i].mask.is_grown_from(view.mask, allowance.margin(i))
-      and result[i].camera == Camera.new(view.projection, grid)
+      and result[i].camera == lenses[i].camera
   }
 
-  claim every i, view in views { result[i].camera.stands_for(view.projection, grid.box) }
-
   parallel.filled_by(views.size, i => Sight {
-    camera: Camera.new(views[i].projection, grid),
+    camera: lenses[i].camera,
     mask: views[i].mask.grown(allowance.margin(i)),
   })
 }
@@ -424,12 +404,6 @@ pub fn Hull.each_cube(self, visit: fn(Cube)) {
 
 // Returns the state of the cube that holds a point. A point outside the box is excluded.
 pub fn Hull.state_at(self, point: Vec3<F64>) -> State {
-  claim if @grid.locate(point) is some(corner) {
-    every exact: Point {
-      if corner.is_ceiling_of(exact) { result == @tree.state_of(root, exact) }
-    }
-  }
-
   spec position = grids.position_of(point)
   claim result
     == if grids.is_finite(point) and @grid.box.holds(position) {

@@ -52,7 +52,7 @@ internal spec fn Lens.is_sound(self, width: Size, height: Size) -> Bool {
 internal fn Lens.new(projection: Projection, grid: Grid) -> Lens {
   claim result.camera.stands_for(projection, grid.box) and result.is_for(projection, grid.box)
 
-  rows = cameras.in_floats(projection, grid)
+  (camera, rows) = cameras.round_matrix(projection, grid)
 
   // The 1 covers numbers that are too small for a float.
   errors = rows.map(row => {
@@ -61,7 +61,7 @@ internal fn Lens.new(projection: Projection, grid: Grid) -> Lens {
   })
 
   Lens {
-    camera: Camera.new(projection, grid),
+    camera,
     rows,
     error: Uvw { u: errors[0], v: errors[1], w: errors[2] },
     projection: proof_only(projection),

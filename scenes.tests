@@ -2,9 +2,18 @@
 
 import random { Rng }
 import vectors { Vec3, vec3 }
+import ./cameras { Camera }
+import ./grids { Grid }
 import ./silhouettes { Allowance, Bounds, Hull, Mask, Pose, Projection, View }
 
 pub const unit_box = Bounds { low: vec3(0.0, 0.0, 0.0), high: vec3(1.0, 1.0, 1.0) }
+
+pub fn unit_grid() -> Grid { Grid.over(unit_box) else panic("it has volume") }
+
+// The camera that a carving of the unit box would use.
+pub fn unit_camera(projection: Projection) -> Camera {
+  cameras.round_matrix(projection, unit_grid()).0
+}
 
 // A view with parallel rays, in which `across` and `down` name the axes that the picture shows. The
 // unit box falls on all of the frame but a border of a quarter of a pixel.

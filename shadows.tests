@@ -3,13 +3,11 @@ import vectors { vec3 }
 import ./cameras { Row }
 import ./cells { Corner, root, span }
 import ./exact { Exact }
-import ./grids { Grid }
 import ./projections { Pose, Projection }
-import ./scenes { unit_box }
+import ./scenes { unit_camera }
 
 fn erased(u: [F64; 4], v: [F64; 4]) -> Text {
-  grid = Grid.over(unit_box) else panic("it has volume")
-  camera = Camera.new(Projection.from_rows([u, v, [0.0, 0.0, 0.0, 1.0]]), grid)
+  camera = unit_camera(Projection.from_rows([u, v, [0.0, 0.0, 0.0, 1.0]]))
   var mask = Mask.filled_by(8, 6, (_, _) => true)
   Shadow.new(camera, root, 8, 6)
     .erase_from(edit mask, Rect { left: 0, top: 0, right: 7, bottom: 5 })
@@ -69,8 +67,7 @@ test "a shadow leaves the pixels that it only just misses" {
 // The camera is at (x, y, z), and looks along the y axis.
 fn erased_from(x: F64, y: F64, z: F64, focal_length: F64) -> Text {
   pose = Pose { eye: vec3(x, y, z), target: vec3(x, y + 1.0, z), up: vec3(0.0, 0.0, 1.0) }
-  grid = Grid.over(unit_box) else panic("it has volume")
-  camera = Camera.new(Projection.perspective(pose, focal_length, 9, 7), grid)
+  camera = unit_camera(Projection.perspective(pose, focal_length, 9, 7))
   var mask = Mask.filled_by(9, 7, (_, _) => true)
   erase_faces(camera, root, edit mask, Rect { left: 0, top: 0, right: 8, bottom: 6 })
   mask.text()
@@ -110,7 +107,6 @@ fn slope_part(row: [F64; 4], point: [F64; 3]) -> F64 {
 // pixel's corner. Only the margin then keeps that point's true pixel in the shadow.
 test "a shadow has the pixel that a point truly falls on, however close the call" (seed: u64) {
   var rng = random.new(seed)
-  grid = Grid.over(unit_box) else panic("it has volume")
   (width, height) = [(8, 6), (max_side, 2), (2, 1000)][rng.below(3)]
   full = Mask.filled_by(width, height, (_, _) => true)
   for _ in 0..20 {
@@ -138,7 +134,7 @@ test "a shadow has the pixel that a point truly falls on, however close the call
       rows[i][3] = F64(pixel) * distance - slope_part(rows[i], point)
     }
 
-    camera = Camera.new(Projection.from_rows(rows), grid)
+    camera = unit_camera(Projection.from_rows(rows))
     w = exactly(rows[2], point)
     (x, y) = (exactly(rows[0], point).floor_div(w), exactly(rows[1], point).floor_div(w))
     row = Rect { left: 0, top: y, right: width - 1, bottom: y }

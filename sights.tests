@@ -1,11 +1,9 @@
-import vectors { vec3 }
 import ./cells { root }
-import ./grids { Bounds, Grid }
 import ./projections { Projection }
+import ./scenes { unit_camera }
 
 fn judge_unit_cube(rows: [[F64; 4]; 3], drawing: Str) -> State {
-  box = Bounds { low: vec3(0.0, 0.0, 0.0), high: vec3(1.0, 1.0, 1.0) }
-  camera = Camera.new(Projection.from_rows(rows), Grid.over(box) else panic("it has volume"))
+  camera = unit_camera(Projection.from_rows(rows))
   Sight { camera, mask: Mask.parse(drawing) }.judge(root)
 }
 

@@ -13,10 +13,6 @@ proof fn more_bits_are_more(a: Int, b: Int) {
   if 0 <= a < b and low < high { big.power_of_two_is_monotonic(low, high - 1) }
 }
 
-internal proof fn negating_negates_ticks(x: F64) {
-  claim if x.is_finite() { ticks(0.0 - x) == -ticks(x) }
-}
-
 internal proof fn ticks_keep_the_order(a: F64, b: F64) {
   claim if a.is_finite() and b.is_finite() { (a < b) == (ticks(a) < ticks(b)) }
 

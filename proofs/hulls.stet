@@ -231,7 +231,8 @@ internal proof fn a_stricter_carving_leaves_less(
       and Hull.new(many, box, depth, strict) returns after {
     grid = before.grid
     prove identical(after.grid, grid)
-    if sights_of(few, kind, grid) returns of_few and sights_of(many, strict, grid) returns of_many {
+    if sights_of(few, lenses_of(few, grid), kind) returns of_few
+        and sights_of(many, lenses_of(many, grid), strict) returns of_many {
       prove every i, place in places { octree.is_within(of_many[place], of_few[i]) } by {
         a_wider_margin_has_more(
           few[i].mask,
@@ -277,7 +278,7 @@ internal proof fn another_level_leaves_less(
     octree.another_level_leaves_less(
       before.tree,
       after.tree,
-      sights_of(views, allowance, grid),
+      sights_of(views, lenses_of(views, grid), allowance),
       allowance.forgiven,
       grid.extent,
       root,
