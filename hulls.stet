@@ -277,7 +277,10 @@ internal fn Hull.new(views: [View], box: Bounds, depth: Int, allowance: Allowanc
   lower_count = tree.count(:certain, depth)
   upper_count = lower_count + tree.count(:undecided, depth)
   gaps = parallel.filled_by(views.size, i => unexplained.find(lenses[i], views[i].mask, tree))
-  outvoted = parallel.map(sights, sight => overruled.find(sight, tree, allowance.forgiven))
+  outvoted = parallel.filled_by(
+    views.size,
+    i => overruled.find(lenses[i], sights[i].mask, tree, allowance.forgiven),
+  )
   prove every position: Position { is_true_at(position, tree, views, allowance, box) } by {
     a_sound_tree_is_true(position, tree, views, allowance, sights, grid)
   }

@@ -1,7 +1,7 @@
 import random
 import ./cells { root }
 import ./exact { Exact }
-import ./masks { Mask, Rect, max_side }
+import ./masks { max_side }
 import ./scenes { point_in, unit_box }
 import ./shadows
 
@@ -49,7 +49,7 @@ test "a cube's shadows have the pixel that a point truly falls on, however close
     if not (0 <= x < width and 0 <= y < height) { continue }
 
     var mask = copy full
-    found = Lens.new(Projection.from_rows(rows), grid).shadows_of(cell, width, height)
+    found = Lens.new(Projection.from_rows(rows), grid).fine_shadows(cell, width, height)
     shadows.erase_all(found, edit mask, Rect { left: 0, top: y, right: width - 1, bottom: y })
     expect not mask.has(x, y)
   }

@@ -79,7 +79,7 @@ fn has_columns(mask: Mask, y: Int, first: Int, last: Int) -> Bool {
   every x in 0..mask.width { mask.has(x, y) == (first <= x <= last) }
 }
 
-// This fails if such a cube is drawn as one shadow, and not face by face.
+// This fails if `lenses.max_distance_ratio` lets such a cube be drawn as one shadow.
 test "a box that's only just in front of the camera only overrules where it falls" {
   rows = [[10.0, 0.0, 200.0, 0.0], [0.0, 10.0, 200.0, 0.0], [0.0, 0.0, 1.0, 0.0]]
   gap = F64(2.0).powi(-20)

@@ -1,8 +1,7 @@
-// The pixels that one cube falls on. A footprint's block would be too generous, since a large
-// cube's shadow is a hexagon that may fill half of it.
+// Turns the images of a cube's corners into the pixels that it falls on. A footprint's block would
+// be too generous, since a large cube's shadow is a hexagon that may fill half of it. lenses.stet
+// works out those images, and chooses between one shadow and a shadow for each face.
 
-import ./cameras { Camera, max_error }
-import ./cells { Cell }
 import ./masks { Mask, Rect, max_side }
 
 // Where a cube's corners fall, by octant. A point of the cube that truly falls in the frame is
@@ -41,11 +40,6 @@ internal spec fn Shadow.has(self, x: Int, y: Int) -> Bool {
   0 <= y < max_side and @block().has(x, y) and @columns(y).0 <= x <= @columns(y).1
 }
 
-// The cube must have a footprint. The width and height are the frame's.
-internal fn Shadow.new(camera: Camera, cell: Cell, width: Size, height: Size) -> Shadow {
-  ProjectedCube.new(camera, cell).shadow(width, height)
-}
-
 // Three floats, one for each row of a projection. A point's image falls at (u / w, v / w).
 internal data Uvw { u: F64 = 0.0, v: F64 = 0.0, w: F64 = 0.0 }
 
@@ -65,22 +59,7 @@ fn Uvw.toward(self, to: Uvw, fraction: F64) -> Uvw {
 // The images of a cube's corners, by octant, and how far each one's numbers may be from the truth.
 internal data ProjectedCube { corners: [Uvw; 8], error: Uvw }
 
-internal fn ProjectedCube.new(camera: Camera, cell: Cell) -> ProjectedCube {
-  var corners = [Uvw {}; 8]
-  for octant in 0..8 {
-    corner = cell.corner(octant)
-    corners[octant] = Uvw {
-      u: F64(camera.u.at(corner)),
-      v: F64(camera.v.at(corner)),
-      w: F64(camera.w.at(corner)),
-    }
-  }
-
-  error = F64(max_error)
-  ProjectedCube { corners, error: Uvw { u: error, v: error, w: error } }
-}
-
-// The corners must all be in front of the camera.
+// The corners must all be in front of the camera. The width and height are the frame's.
 internal fn ProjectedCube.shadow(self, width: Size, height: Size) -> Shadow {
   var corners = [(0.0, 0.0); 8], nearest = F64.infinity(), reach = 0.0
   for octant, image in @corners {
@@ -140,19 +119,6 @@ internal fn erase_all(shadows: [Shadow], edit mask: Mask, within: Rect) {
   }
 
   for shadow in shadows { shadow.erase_from(edit mask, within) }
-}
-
-// Clears the pixels of `within` that a cube falls on or touches, even if it has no footprint.
-internal fn erase_faces(camera: Camera, cell: Cell, edit mask: Mask, within: Rect) {
-  require mask.encloses(within)
-
-  claim mask.width == old mask.width and mask.height == old mask.height
-
-  erase_all(
-    ProjectedCube.new(camera, cell).face_shadows(mask.width, mask.height),
-    edit mask,
-    within,
-  )
 }
 
 // Returns shadows that make up the cube's, even if it's beside the camera or around it. This is

@@ -1,15 +1,17 @@
 import random { Rng }
 import vectors { vec3 }
-import ./cameras { Row }
+import ./cameras { Camera, Row, max_error }
 import ./cells { Corner, root, span }
 import ./exact { Exact }
+import ./lenses { project_coarsely }
 import ./projections { Pose, Projection }
 import ./scenes { unit_camera }
 
 fn erased(u: [F64; 4], v: [F64; 4]) -> Text {
   camera = unit_camera(Projection.from_rows([u, v, [0.0, 0.0, 0.0, 1.0]]))
   var mask = Mask.filled_by(8, 6, (_, _) => true)
-  Shadow.new(camera, root, 8, 6)
+  project_coarsely(camera, root)
+    .shadow(8, 6)
     .erase_from(edit mask, Rect { left: 0, top: 0, right: 7, bottom: 5 })
   mask.text()
 }
@@ -69,7 +71,13 @@ fn erased_from(x: F64, y: F64, z: F64, focal_length: F64) -> Text {
   pose = Pose { eye: vec3(x, y, z), target: vec3(x, y + 1.0, z), up: vec3(0.0, 0.0, 1.0) }
   camera = unit_camera(Projection.perspective(pose, focal_length, 9, 7))
   var mask = Mask.filled_by(9, 7, (_, _) => true)
-  erase_faces(camera, root, edit mask, Rect { left: 0, top: 0, right: 8, bottom: 6 })
+  erase_all(project_coarsely(camera, root).face_shadows(9, 7), edit mask, Rect {
+    left: 0,
+    top: 0,
+    right: 8,
+    bottom: 6,
+  })
+
   mask.text()
 }
 
@@ -139,12 +147,12 @@ test "a shadow has the pixel that a point truly falls on, however close the call
     (x, y) = (exactly(rows[0], point).floor_div(w), exactly(rows[1], point).floor_div(w))
     row = Rect { left: 0, top: y, right: width - 1, bottom: y }
     var by_faces = copy full
-    erase_faces(camera, cell, edit by_faces, row)
+    erase_all(project_coarsely(camera, cell).face_shadows(width, height), edit by_faces, row)
     expect full.has(x, y) and not by_faces.has(x, y)
     if camera.footprint(cell) is none { continue }
 
     var mask = copy full
-    Shadow.new(camera, cell, width, height).erase_from(edit mask, row)
+    project_coarsely(camera, cell).shadow(width, height).erase_from(edit mask, row)
     expect full.has(x, y) and not mask.has(x, y)
   }
 }
@@ -178,7 +186,7 @@ test "a shadow has every pixel that a rounded camera could stand for" (seed: u64
 
     if camera.footprint(cell) is none { continue }
 
-    shadow = Shadow.new(camera, cell, width, height)
+    shadow = project_coarsely(camera, cell).shadow(width, height)
     for signs in 0..8 {
       w = depth + (signs % 2 * 2 - 1) * max_error
       x = (camera.u.at(point) + (signs / 2 % 2 * 2 - 1) * max_error).floor_div(w)

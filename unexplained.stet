@@ -97,7 +97,7 @@ fn erase_or_descend(subtree: Subtree, lens: Lens, edit left: Mask, edit next: Li
   if node is :split(children) {
     add_children(children, cell, edit next)
   } else {
-    found = lens.shadows_of(cell, left.width, left.height)
+    found = lens.fine_shadows(cell, left.width, left.height)
     shadows.erase_all(found, edit left, reach)
   }
 }
