@@ -1,6 +1,6 @@
 // The octree's cubes, in whole-number coordinates.
 
-import vectors { Axis }
+import vectors
 
 // At one more level, the count of smallest cubes wouldn't fit in an Int.
 pub const max_depth = 20
@@ -10,6 +10,9 @@ internal const span = 1 << max_depth
 
 internal type Level = Int where 0 <= it <= max_depth
 internal type Coordinate = Int where 0 <= it <= span
+
+// 0, 1 or 2 for x, y or z. Callers name an axis by a `layers.Axis`, and `Int(axis)` gives this.
+internal type AxisIndex = vectors.Axis
 
 // A point with whole coordinates.
 internal data Corner { x: Coordinate, y: Coordinate, z: Coordinate }
@@ -94,7 +97,7 @@ internal fn side_at(level: Level) -> Int { 1 << (max_depth - level) }
 
 internal fn Cell.side(self) -> Int { side_at(@level) }
 
-internal spec fn Cell.low(self, axis: Axis) -> Int {
+internal spec fn Cell.low(self, axis: AxisIndex) -> Int {
   if axis == 0 { @x } else if axis == 1 { @y } else { @z }
 }
 

@@ -3,8 +3,8 @@
 part proofs/grids
 
 import big
-import vectors { Axis, Vec3, vec3 }
-import ./cells { Cell, Corner, Extent, Level, Point, max_depth, root, side_at, span }
+import vectors { Vec3, vec3 }
+import ./cells { AxisIndex, Cell, Corner, Extent, Level, Point, max_depth, root, side_at, span }
 import ./exact { Exact }
 import ./floats { is_at_least, is_at_most, is_rounded_down, is_rounded_up, tick, ticks, two_to }
 
@@ -149,7 +149,7 @@ internal fn Grid.locate(self, point: Vec3<F64>) -> Corner? {
 
 // Says whether a cube that reaches from `low` to `low + side` along an axis is below a cut. It is
 // if its middle is no higher than the cut, or if all of the box is below the cut.
-internal spec fn Bounds.has_below(self, cut: F64, axis: Axis, low: Int, side: Int) -> Bool {
+internal spec fn Bounds.has_below(self, cut: F64, axis: AxisIndex, low: Int, side: Int) -> Bool {
   opaque
 
   @plane(axis, low) + @plane(axis, low + side) <= 2 * ticks(cut) * span
@@ -157,7 +157,13 @@ internal spec fn Bounds.has_below(self, cut: F64, axis: Axis, low: Int, side: In
 }
 
 // Says whether the slices that are below a cut are just the first `count`.
-internal spec fn Bounds.are_below(self, count: Int, cut: F64, axis: Axis, level: Level) -> Bool {
+internal spec fn Bounds.are_below(
+  self,
+  count: Int,
+  cut: F64,
+  axis: AxisIndex,
+  level: Level,
+) -> Bool {
   0 <= count <= 1 << level and every slice in 0..1 << level {
     (slice < count) == @has_below(cut, axis, slice * side_at(level), side_at(level))
   }
@@ -165,7 +171,7 @@ internal spec fn Bounds.are_below(self, count: Int, cut: F64, axis: Axis, level:
 
 // A slice is the cubes at one level that share a place along an axis. Returns how many slices are
 // below a cut, going by their middles. One whose middle is on the cut is below it.
-internal fn Grid.slices_below(self, axis: Axis, cut: F64, level: Level) -> Int {
+internal fn Grid.slices_below(self, axis: AxisIndex, cut: F64, level: Level) -> Int {
   require cut.is_finite()
 
   claim @box.are_below(result, cut, axis, level)
@@ -193,11 +199,11 @@ internal spec fn Planes.are_of(self, box: Bounds) -> Bool {
 }
 
 // Where the plane at a grid coordinate is, in ticks / span.
-spec fn Bounds.plane(self, axis: Axis, coordinate: Int) -> Int {
+spec fn Bounds.plane(self, axis: AxisIndex, coordinate: Int) -> Int {
   ticks(@low.component(axis)) * span + @longest_side() * coordinate
 }
 
-spec fn is_around(around: (F64, F64), box: Bounds, axis: Axis, coordinate: Int) -> Bool {
+spec fn is_around(around: (F64, F64), box: Bounds, axis: AxisIndex, coordinate: Int) -> Bool {
   is_rounded_down(around.0, box.plane(axis, coordinate), span)
     and is_rounded_up(around.1, box.plane(axis, coordinate), span)
 }
@@ -210,7 +216,14 @@ internal spec fn Bounds.are_of(self, cell: Cell, box: Bounds) -> Bool {
     and are_faces(@low.z, @high.z, box, 2, cell.z, cell.side())
 }
 
-spec fn are_faces(below: F64, above: F64, box: Bounds, axis: Axis, low: Int, side: Int) -> Bool {
+spec fn are_faces(
+  below: F64,
+  above: F64,
+  box: Bounds,
+  axis: AxisIndex,
+  low: Int,
+  side: Int,
+) -> Bool {
   is_rounded_down(below, box.plane(axis, low), span)
     and is_rounded_up(above, box.plane(axis, low + side), span)
 }
@@ -248,7 +261,7 @@ internal fn Grid.bounds_of(self, cell: Cell, edit planes: Planes) -> Bounds {
   bounds
 }
 
-fn Grid.plane(self, axis: Axis, coordinate: Int, edit planes: Planes) -> (F64, F64) {
+fn Grid.plane(self, axis: AxisIndex, coordinate: Int, edit planes: Planes) -> (F64, F64) {
   proved require planes.are_of(@box)
 
   claim planes.are_of(@box) and is_around(result, @box, axis, coordinate)
@@ -275,6 +288,6 @@ fn length(low: F64, high: F64) -> Exact? {
   }
 }
 
-fn corner_by(coordinate: fn(Axis) -> Int) -> Corner {
+fn corner_by(coordinate: fn(AxisIndex) -> Int) -> Corner {
   Corner { x: coordinate(0), y: coordinate(1), z: coordinate(2) }
 }

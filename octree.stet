@@ -2,8 +2,7 @@
 
 part proofs/octree
 
-import vectors { Axis }
-import ./cells { Cell, Corner, Extent, Level, Octant, Point, State, max_depth, root }
+import ./cells { AxisIndex, Cell, Corner, Extent, Level, Octant, Point, State, max_depth, root }
 import ./sights { Sight }
 
 // A cube with this many levels below it is enough work to share among the cores.
@@ -104,7 +103,7 @@ internal spec fn Node.tally_slices(
   self,
   state: State,
   levels: Int,
-  axis: Axis,
+  axis: AxisIndex,
   from: Int,
   to: Int,
 ) -> Int {
@@ -246,7 +245,7 @@ internal fn Node.count(self, state: State, levels: Level) -> Int {
 }
 
 // Returns which of its parent's slices a child starts at, if the child has `levels` below it.
-internal fn first_slice(octant: Octant, axis: Axis, levels: Level) -> Int {
+internal fn first_slice(octant: Octant, axis: AxisIndex, levels: Level) -> Int {
   if (octant >> axis) % 2 == 1 { 1 << levels } else { 0 }
 }
 

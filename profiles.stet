@@ -3,15 +3,20 @@
 
 part proofs/profiles
 
-import vectors { Axis }
-import ./cells { Level, State }
+import ./cells { AxisIndex, Level, State }
 import ./octree { Node, first_slice }
 
 // Smallest cubes, by their state.
 internal data Counts { certain: Int = 0, undecided: Int = 0 }
 
 // Says whether these are the tree's cubes below an edge.
-internal spec fn Counts.are_below(self, edge: Int, tree: Node, depth: Level, axis: Axis) -> Bool {
+internal spec fn Counts.are_below(
+  self,
+  edge: Int,
+  tree: Node,
+  depth: Level,
+  axis: AxisIndex,
+) -> Bool {
   @certain == tree.tally_slices(:certain, depth, axis, 0, edge)
     and @undecided == tree.tally_slices(:undecided, depth, axis, 0, edge)
 }
@@ -22,12 +27,12 @@ internal type Profile { edges: List<Int>, totals: List<Counts> }
 
 internal spec fn Profile.has(self, edge: Int) -> Bool { @edges.has(edge) }
 
-internal spec fn Profile.is_of(self, tree: Node, depth: Level, axis: Axis) -> Bool {
+internal spec fn Profile.is_of(self, tree: Node, depth: Level, axis: AxisIndex) -> Bool {
   every at, total in @totals { total.are_below(@edges[at], tree, depth, axis) }
 }
 
 // The edges that are wanted may be in any order, and it costs little to repeat one.
-internal fn Profile.new(tree: Node, depth: Level, axis: Axis, wanted: [Int]) -> Profile {
+internal fn Profile.new(tree: Node, depth: Level, axis: AxisIndex, wanted: [Int]) -> Profile {
   proved require tree.fits(depth), every edge in wanted { edge >= 0 }
 
   claim result.is_of(tree, depth, axis) and every edge in wanted { result.has(edge) }
@@ -67,7 +72,7 @@ internal fn Profile.below(self, edge: Int) -> Counts {
 inline fn add(
   node: Node,
   levels: Level,
-  axis: Axis,
+  axis: AxisIndex,
   first: Int,
   edges: [Int],
   edit runs: [Counts],
@@ -98,7 +103,7 @@ inline fn add(
 fn add_children(
   children: [Node; 8],
   levels: Level,
-  axis: Axis,
+  axis: AxisIndex,
   first: Int,
   edges: [Int],
   edit runs: [Counts],

@@ -2,8 +2,7 @@
 
 part proofs/slabs
 
-import vectors { Axis }
-import ./cells { Cell, Level, Octant, State, max_depth, root, side_at, span }
+import ./cells { AxisIndex, Cell, Level, Octant, State, max_depth, root, side_at, span }
 import ./exact { Exact }
 import ./floats { tick, ticks }
 import ./grids { Bounds, Grid }
@@ -15,7 +14,7 @@ const fine_unit = tick - max_depth
 
 // The space between two planes across an axis. Their heights above the box's low face are in
 // ticks / span, and so is `step`, the length of the grid's unit.
-internal spec data Slab { axis: Axis, step: Int, bottom: Int, top: Int }
+internal spec data Slab { axis: AxisIndex, step: Int, bottom: Int, top: Int }
 
 // A cube's cross-section in the grid's units, times the thickness of its part that's in the slab.
 // That part's volume is share * step * step / volume_scale(max_depth) ticks.
@@ -44,12 +43,12 @@ internal spec fn Slab.remaining_in(self, node: Node, cell: Cell, levels: Int) ->
   @share_in(node, cell, levels, :certain) + @share_in(node, cell, levels, :undecided)
 }
 
-spec fn height_of(cut: F64, box: Bounds, axis: Axis) -> Int {
+spec fn height_of(cut: F64, box: Bounds, axis: AxisIndex) -> Int {
   (ticks(cut) - ticks(box.low.component(axis))) * span
 }
 
 // The part of the box that's above the cut before layer `i`, and below the one after it.
-internal spec fn between_cuts(box: Bounds, axis: Axis, cuts: [F64], i: Int) -> Slab {
+internal spec fn between_cuts(box: Bounds, axis: AxisIndex, cuts: [F64], i: Int) -> Slab {
   end = height_of(box.high.component(axis), box, axis)
   Slab {
     axis,
@@ -60,13 +59,13 @@ internal spec fn between_cuts(box: Bounds, axis: Axis, cuts: [F64], i: Int) -> S
 }
 
 // A cut that isn't inside the box has all of the grid on one side, even what sticks out of the box.
-internal spec fn height_on_grid(cut: F64, box: Bounds, axis: Axis) -> Int {
+internal spec fn height_on_grid(cut: F64, box: Bounds, axis: AxisIndex) -> Int {
   if cut >= box.high.component(axis) { return box.longest_side() * span }
   max(height_of(cut, box, axis), 0)
 }
 
 // The space that layer `i` is given: that between its cuts, and any that sticks out from there.
-internal spec fn of_layer(box: Bounds, axis: Axis, cuts: [F64], i: Int) -> Slab {
+internal spec fn of_layer(box: Bounds, axis: AxisIndex, cuts: [F64], i: Int) -> Slab {
   step = box.longest_side()
   Slab {
     axis,
@@ -87,7 +86,7 @@ internal spec fn Height.is_at(self, height: Int, box: Bounds, depth: Level) -> B
 }
 
 // A cut that isn't inside the box is at one end of the grid.
-internal fn Height.new(cut: F64, grid: Grid, axis: Axis, depth: Level) -> Height {
+internal fn Height.new(cut: F64, grid: Grid, axis: AxisIndex, depth: Level) -> Height {
   require cut.is_finite()
 
   claim result.is_at(height_on_grid(cut, grid.box, axis), grid.box, depth)

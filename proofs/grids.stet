@@ -10,13 +10,20 @@ internal proof fn in_steps(x: Exact, unit: Int) {
 }
 
 // Says whether the box's end on this axis is between these two grid coordinates.
-spec fn ends_between(inner: Int, outer: Int, box: Bounds, axis: Axis) -> Bool {
+spec fn ends_between(inner: Int, outer: Int, box: Bounds, axis: AxisIndex) -> Bool {
   inner * box.longest_side()
     <= (ticks(box.high.component(axis)) - ticks(box.low.component(axis))) * span
     <= outer * box.longest_side()
 }
 
-proof fn along_an_axis(inner: Int, outer: Int, box: Bounds, axis: Axis, count: Int, scale: Int) {
+proof fn along_an_axis(
+  inner: Int,
+  outer: Int,
+  box: Bounds,
+  axis: AxisIndex,
+  count: Int,
+  scale: Int,
+) {
   require box.longest_side() > 0, scale > 0, ends_between(inner, outer, box, axis)
 
   spec offset = (count - ticks(box.low.component(axis)) * scale) * span
@@ -59,7 +66,7 @@ proof fn between_the_faces(
   below: F64,
   above: F64,
   box: Bounds,
-  axis: Axis,
+  axis: AxisIndex,
   low: Int,
   side: Int,
   count: Int,
@@ -90,7 +97,7 @@ proof fn half_slices_find_the_middles(
   halves: Int,
   box: Bounds,
   cut: F64,
-  axis: Axis,
+  axis: AxisIndex,
   level: Level,
 ) {
   spec offset = ticks(cut) - ticks(box.low.component(axis))
@@ -117,7 +124,7 @@ internal proof fn a_higher_cut_has_more_below(
   low: F64,
   many: Int,
   high: F64,
-  axis: Axis,
+  axis: AxisIndex,
   level: Level,
 ) {
   require low.is_finite(), high.is_finite(), low < high
@@ -132,7 +139,7 @@ internal proof fn a_higher_cut_has_more_below(
   }
 }
 
-internal proof fn a_cut_outside_the_box(box: Bounds, cut: F64, axis: Axis, cell: Cell) {
+internal proof fn a_cut_outside_the_box(box: Bounds, cut: F64, axis: AxisIndex, cell: Cell) {
   require box.has_volume(), box.longest_side() > 0, cut.is_finite()
 
   spec is_below = box.has_below(cut, axis, cell.low(axis), cell.side())

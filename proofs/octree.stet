@@ -561,7 +561,7 @@ internal proof fn slices_of_a_whole_cube(
   node: Node,
   state: State,
   levels: Level,
-  axis: Axis,
+  axis: AxisIndex,
   from: Int,
   to: Int,
 ) {
@@ -600,7 +600,7 @@ internal proof fn slices_add_up(
   node: Node,
   state: State,
   levels: Level,
-  axis: Axis,
+  axis: AxisIndex,
   from: Int,
   middle: Int,
   to: Int,
@@ -637,7 +637,7 @@ internal proof fn all_slices_have_it_all(
   node: Node,
   state: State,
   levels: Level,
-  axis: Axis,
+  axis: AxisIndex,
   from: Int,
   to: Int,
 ) {

@@ -6,7 +6,7 @@ spec fn Counts.has_gained(
   before: Counts,
   node: Node,
   levels: Level,
-  axis: Axis,
+  axis: AxisIndex,
   from: Int,
   to: Int,
 ) -> Bool {
@@ -21,7 +21,7 @@ spec fn have_gained(
   children: [Node; 8],
   count: Int,
   levels: Level,
-  axis: Axis,
+  axis: AxisIndex,
   first: Int,
   edges: [Int],
 ) -> Bool {
@@ -40,7 +40,7 @@ spec fn slices_under(
   count: Int,
   state: State,
   levels: Level,
-  axis: Axis,
+  axis: AxisIndex,
   from: Int,
   to: Int,
 ) -> Int {

@@ -1,7 +1,7 @@
 part of slabs
 
 // All of the grid that's below a cut.
-internal spec fn under(cut: F64, box: Bounds, axis: Axis) -> Slab {
+internal spec fn under(cut: F64, box: Bounds, axis: AxisIndex) -> Slab {
   Slab { axis, step: box.longest_side(), bottom: 0, top: height_on_grid(cut, box, axis) }
 }
 
@@ -66,7 +66,7 @@ internal proof fn slabs_add_up(
 proof fn a_child_starts_at_its_slice(
   cell: Cell,
   octant: Octant,
-  axis: Axis,
+  axis: AxisIndex,
   first: Int,
   depth: Level,
 ) {
@@ -203,7 +203,7 @@ internal proof fn the_slices_give_the_volumes(
   tree: Node,
   grid: Grid,
   depth: Level,
-  axis: Axis,
+  axis: AxisIndex,
 ) {
   spec slab = under(cut, grid.box, axis)
 
@@ -236,7 +236,7 @@ internal proof fn the_slices_give_the_volumes(
 // What a layer is given beyond its cuts is outside the box.
 internal proof fn a_layer_has_what_is_between_its_cuts(
   box: Bounds,
-  axis: Axis,
+  axis: AxisIndex,
   cuts: [F64],
   i: Int,
   cell: Cell,
@@ -254,7 +254,7 @@ internal proof fn a_layer_has_what_is_between_its_cuts(
 }
 
 // Says whether a cube doesn't stick out of the box along an axis.
-internal spec fn is_below_the_top(cell: Cell, box: Bounds, axis: Axis) -> Bool {
+internal spec fn is_below_the_top(cell: Cell, box: Bounds, axis: AxisIndex) -> Bool {
   (cell.low(axis) + cell.side()) * box.longest_side()
     <= height_of(box.high.component(axis), box, axis)
 }
