@@ -156,7 +156,8 @@ internal spec fn Bounds.has_below(self, cut: F64, axis: AxisIndex, low: Int, sid
     or ticks(@high.component(axis)) <= ticks(cut)
 }
 
-// Says whether the slices that are below a cut are just the first `count`.
+// Says whether the slices that are below a cut are just the first `count`. A slice is the cubes at
+// one level that share a place along an axis.
 internal spec fn Bounds.are_below(
   self,
   count: Int,
@@ -167,27 +168,6 @@ internal spec fn Bounds.are_below(
   0 <= count <= 1 << level and every slice in 0..1 << level {
     (slice < count) == @has_below(cut, axis, slice * side_at(level), side_at(level))
   }
-}
-
-// A slice is the cubes at one level that share a place along an axis. Returns how many slices are
-// below a cut, going by their middles. One whose middle is on the cut is below it.
-internal fn Grid.slices_below(self, axis: AxisIndex, cut: F64, level: Level) -> Int {
-  require cut.is_finite()
-
-  claim @box.are_below(result, cut, axis, level)
-
-  proof floats.ticks_keep_the_order(@box.low.component(axis), cut)
-  proof floats.ticks_keep_the_order(cut, @box.high.component(axis))
-  if cut <= @box.low.component(axis) { return 0 }
-
-  // The box's last slice may have its middle beyond the box, where no layer may have anything.
-  if cut >= @box.high.component(axis) { return 1 << level }
-
-  offset = Exact.of(cut).minus(@origin[axis])
-  proof exact.in_a_finer_unit(offset, tick, tick - level - 1)
-  half_slices = offset.floor_div(@step.scaled(max_depth - level - 1))
-  proof half_slices_find_the_middles(half_slices, @box, cut, axis, level)
-  (half_slices + 1) / 2
 }
 
 // Remembers the floats below and above each axis's coordinates. Exact arithmetic is slow, and many

@@ -18,21 +18,3 @@ test "a box that's flat, inside out or endless has no grid" {
   top = each(0.0, -1.0, F64.nan(), F64.infinity())
   expect Grid.over(Bounds { low: vec3(0.0, 0.0, 0.0), high: vec3(1.0, 1.0, top) }) is none
 }
-
-test "a slice is below a cut that's on its middle, and above one that's a float lower" {
-  grid = try Grid.over(Bounds { low: vec3(-4.0, 10.0, 0.0), high: vec3(4.0, 18.0, 8.0) })
-  just_under = F64.from_bits(F64(11.5).bits() - 1)
-  expect [10.0, 10.25, 10.5, 11.0, just_under, 11.5, 17.5].map(cut => {
-    grid.slices_below(1, cut, 3)
-  }) == [0, 0, 1, 1, 1, 2, 8]
-
-  // In floats, both of these would be 4 from the low face, and so on the middle.
-  expect (grid.slices_below(0, -5e-324, 0), grid.slices_below(0, 5e-324, 0)) == (0, 1)
-}
-
-test "a cut that's not inside the box has every slice on one side" {
-  grid = try Grid.over(Bounds { low: vec3(0.0, 0.0, 0.0), high: vec3(100.0, 100.0, 1.0) })
-  expect [-F64.max_value(), 0.0, 0.99, 1.0, F64.max_value()].map(cut => {
-    grid.slices_below(2, cut, 4)
-  }) == [0, 0, 0, 16, 16]
-}

@@ -119,11 +119,11 @@ internal fn measure(tree: Node, grid: Grid, depth: Level, axis: Axis, cuts: [F64
   // up to heights[i + 1].
   along = Int(axis)
   ends = [grid.box.low.component(along)] + cuts + [grid.box.high.component(along)]
-  edges = parallel.map(ends, cut => grid.slices_below(along, cut, depth))
   heights = parallel.map(ends, cut => Height.new(cut, grid, along, depth))
+  edges = heights.map(height => height.nearest_edge)
   proof the_edges_rise(edges, grid.box, depth, axis, cuts)
 
-  wanted = edges + heights.map(height => height.slices) + heights.map(height => height.slices + 1)
+  wanted = heights.map(height => height.slices) + heights.map(height => height.slices + 1)
   profile = Profile.new(tree, depth, along, wanted)
   counts = edges.map(edge => profile.below(edge))
   volumes = parallel.map(heights, height => height.volumes_below(profile, grid, depth))

@@ -2,6 +2,7 @@
 
 part proofs/slabs
 
+import big
 import ./cells { AxisIndex, Cell, Level, Octant, State, max_depth, root, side_at, span }
 import ./exact { Exact }
 import ./floats { tick, ticks }
@@ -75,33 +76,57 @@ internal spec fn of_layer(box: Bounds, axis: AxisIndex, cuts: [F64], i: Int) -> 
   }
 }
 
-// Where a cut is: above this many whole slices, and `rest` into the next.
-internal data Height { slices: Int, rest: Exact }
+// Where a cut is among the slices.
+internal data Height {
+  // The cut is above this many whole slices, and `rest` into the next.
+  slices: Int,
+  rest: Exact,
+  // The slices below this edge are those whose middles are no higher than the cut.
+  nearest_edge: Int,
+}
 
-internal spec fn Height.is_at(self, height: Int, box: Bounds, depth: Level) -> Bool {
+// Says whether this is the cut's height.
+internal spec fn Height.is_of(self, cut: F64, box: Bounds, axis: AxisIndex, depth: Level) -> Bool {
+  @is_at(height_on_grid(cut, box, axis), box, depth)
+    and box.are_below(@nearest_edge, cut, axis, depth)
+    and @slices <= @nearest_edge <= @slices + 1
+}
+
+spec fn Height.is_at(self, height: Int, box: Bounds, depth: Level) -> Bool {
   side = side_at(depth) * box.longest_side()
   @slices >= 0
     and 0 <= height - @slices * side < side
     and @rest.equals(height - @slices * side, fine_unit)
 }
 
-// A cut that isn't inside the box is at one end of the grid.
 internal fn Height.new(cut: F64, grid: Grid, axis: AxisIndex, depth: Level) -> Height {
   require cut.is_finite()
 
-  claim result.is_at(height_on_grid(cut, grid.box, axis), grid.box, depth)
+  claim result.is_of(cut, grid.box, axis, depth)
 
-  proof floats.ticks_keep_the_order(grid.box.low.component(axis), cut)
-  if cut <= grid.box.low.component(axis) { return Height { slices: 0, rest: Exact.of_int(0) } }
-  if cut >= grid.box.high.component(axis) {
-    return Height { slices: 1 << depth, rest: Exact.of_int(0) }
+  // A cut that isn't inside the box is at one end of the grid. Slices may stick out of the top of
+  // the box, and a layer that's outside it mustn't be given any of them.
+  (low, high) = (grid.box.low.component(axis), grid.box.high.component(axis))
+  proof floats.ticks_keep_the_order(low, cut)
+  proof floats.ticks_keep_the_order(cut, high)
+  if cut <= low or cut >= high {
+    edge = if cut <= low { 0 } else { 1 << depth }
+    proof grids.the_ends_have_all_or_nothing(grid.box, cut, axis, depth)
+    return Height { slices: edge, rest: Exact.of_int(0), nearest_edge: edge }
   }
 
   offset = Exact.of(cut).minus(grid.origin[axis])
+  proof exact.in_a_finer_unit(offset, tick, tick - depth - 1)
+  half_slices = offset.floor_div(grid.step.scaled(max_depth - depth - 1))
+  proof grids.half_slices_find_the_middles(half_slices, grid.box, cut, axis, depth)
   proof grids.in_steps(offset, tick)
-  side = side_of(grid, depth)
-  slices = offset.floor_div(side)
-  Height { slices, rest: offset.minus(side.times(Exact.of_int(slices))) }
+  proof half_slices_make_whole_ones(half_slices, offset.count(tick), grid.box.longest_side(), depth)
+  slices = half_slices / 2
+  Height {
+    slices,
+    rest: offset.minus(side_of(grid, depth).times(Exact.of_int(slices))),
+    nearest_edge: (half_slices + 1) / 2,
+  }
 }
 
 // The volume of some cubes' parts, with no rounding.

@@ -93,7 +93,7 @@ proof fn outer_faces_enclose_the_cube(bounds: Bounds, cell: Cell, box: Bounds) {
   }
 }
 
-proof fn half_slices_find_the_middles(
+internal proof fn half_slices_find_the_middles(
   halves: Int,
   box: Bounds,
   cut: F64,
@@ -149,4 +149,19 @@ internal proof fn a_cut_outside_the_box(box: Bounds, cut: F64, axis: AxisIndex, 
   (low, high) = (box.low.component(axis), box.high.component(axis))
   floats.ticks_keep_the_order(low, cut)
   floats.ticks_keep_the_order(cut, high)
+}
+
+internal proof fn the_ends_have_all_or_nothing(
+  box: Bounds,
+  cut: F64,
+  axis: AxisIndex,
+  level: Level,
+) {
+  require box.has_volume(), box.longest_side() > 0, cut.is_finite()
+
+  claim if cut <= box.low.component(axis) { box.are_below(0, cut, axis, level) }
+  claim if cut >= box.high.component(axis) { box.are_below(1 << level, cut, axis, level) }
+
+  floats.ticks_keep_the_order(box.low.component(axis), cut)
+  floats.ticks_keep_the_order(cut, box.high.component(axis))
 }

@@ -5,6 +5,17 @@ internal spec fn under(cut: F64, box: Bounds, axis: AxisIndex) -> Slab {
   Slab { axis, step: box.longest_side(), bottom: 0, top: height_on_grid(cut, box, axis) }
 }
 
+proof fn half_slices_make_whole_ones(halves: Int, offset: Int, step: Int, depth: Level) {
+  require offset > 0, step > 0
+  require halves * step <= offset * floats.two_to(depth + 1) < (halves + 1) * step
+
+  spec side = side_at(depth) * step
+  claim halves >= 0 and 0 <= offset * span - halves / 2 * side < side
+
+  big.power_of_two_is_shift(depth + 1)
+  prove halves * side <= 2 * offset * span < (halves + 1) * side by { cases depth }
+}
+
 // The share that's below a cut, from the cubes below its slice's two edges.
 spec fn share_by_slices(whole: Int, touched: Int, rest: Int, step: Int, depth: Level) -> Int {
   side = side_at(depth)
