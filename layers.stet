@@ -1,4 +1,16 @@
-// Measures a carving between cuts along an axis.
+// Measures a carving between cuts along an axis. This file, slabs.stet and profiles.stet use these
+// words:
+//
+// - A *slice* is one smallest cube thick. *Edge* n is the plane that has n slices below it.
+// - A cut's *height* is how many whole slices are below it, and how far it is into the next.
+// - A *profile* has the counts of the cubes below some edges. It's made in one pass over the tree,
+//   which counts each *run*: the slices from one of those edges to the next.
+// - A *slab* is the space between two planes. Only claims use it, to say what a volume should be.
+//
+// So `measure` finds each cut's height, and makes a profile of the two edges around each. That
+// gives the *totals* below each cut. Their counts are those below the nearer edge, and their
+// volumes are those below the lower edge, plus a part of the slice that's cut. A layer is the
+// totals below its top, less those below its bottom.
 
 part proofs/layers
 
@@ -7,8 +19,8 @@ import ./cells { Cell, Level, State, max_depth, root, side_at }
 import ./floats { is_rounded_down, is_rounded_up }
 import ./grids { Bounds, Grid, volume_scale }
 import ./octree { Node }
-import ./profiles { Counts, Profile }
-import ./slabs { Height, Slab, Volumes }
+import ./profiles { Profile }
+import ./slabs { Height, Slab, Totals, Volumes }
 
 pub type Axis = x | y | z
 
@@ -115,75 +127,58 @@ internal fn measure(tree: Node, grid: Grid, depth: Level, axis: Axis, cuts: [F64
   claim result.sum(layer => layer.certain_count) == tree.tally(:certain, depth)
   claim result.sum(layer => layer.undecided_count) == tree.tally(:undecided, depth)
 
-  // Layer i counts the slices from edges[i] up to edges[i + 1], and has the volume from heights[i]
-  // up to heights[i + 1].
+  // Layer i is from ends[i] up to ends[i + 1].
   along = Int(axis)
   ends = [grid.box.low.component(along)] + cuts + [grid.box.high.component(along)]
-  heights = parallel.map(ends, cut => Height.new(cut, grid, along, depth))
-  edges = heights.map(height => height.nearest_edge)
-  proof the_edges_rise(edges, grid.box, depth, axis, cuts)
+  heights = parallel.map(ends, end => Height.new(end, grid, along, depth))
+  profile = Profile.new(tree, depth, along, slabs.edges_around(heights))
+  totals = parallel.map(heights, height => height.totals_below(profile, grid, depth))
+  layers = parallel.filled_by(cuts.size + 1, i => layer_between(totals[i], totals[i + 1]))
 
-  wanted = heights.map(height => height.slices) + heights.map(height => height.slices + 1)
-  profile = Profile.new(tree, depth, along, wanted)
-  counts = edges.map(edge => profile.below(edge))
-  volumes = parallel.map(heights, height => height.volumes_below(profile, grid, depth))
-  prove every at, below in volumes {
-    below.are_in(slabs.under(ends[at], grid.box, along), tree, depth)
+  prove every at, end in ends {
+    totals[at].are_below(end, heights[at].nearest_edge, tree, grid.box, depth, along)
   } by {
-    slabs.the_slices_give_the_volumes(
-      below,
+    slabs.the_profile_gives_the_totals(
+      totals[at],
       heights[at],
-      ends[at],
+      end,
       profile,
       tree,
-      grid,
+      grid.box,
       depth,
       along,
     )
   }
 
-  layers = parallel.filled_by(
-    cuts.size + 1,
-    i => layer_between(counts[i], counts[i + 1], volumes[i], volumes[i + 1]),
+  proof differences_are_the_layers(
+    layers,
+    totals,
+    heights.map(height => height.nearest_edge),
+    tree,
+    grid.box,
+    depth,
+    axis,
+    cuts,
   )
-  prove every i, layer in layers {
-    layer.has_slices(tree, depth, axis, edges[i], edges[i + 1])
-  } by {
-    octree.slices_add_up(tree, :certain, depth, Int(axis), 0, edges[i], edges[i + 1])
-    octree.slices_add_up(tree, :undecided, depth, Int(axis), 0, edges[i], edges[i + 1])
-  }
-
-  prove every i, layer in layers {
-    layer.has_volumes_of(slabs.of_layer(grid.box, along, cuts, i), tree, depth)
-  } by {
-    a_layer_is_between_its_ends(
-      layer,
-      volumes[i],
-      volumes[i + 1],
-      tree,
-      grid.box,
-      depth,
-      axis,
-      cuts,
-      i,
-    )
-  }
-
-  proof the_slices_are_the_layers(layers, edges, tree, grid.box, depth, axis, cuts)
-  proof the_layers_add_up(layers, edges, tree, grid.box, depth, axis, cuts)
   layers
 }
 
-// Returns what's below one cut, without what's below the one before.
-fn layer_between(few: Counts, many: Counts, less: Volumes, more: Volumes) -> Layer {
-  claim result.certain_count == many.certain - few.certain
-  claim result.undecided_count == many.undecided - few.undecided
-  claim result.is_between(less, more)
+// Returns what's below a layer's top, without what's below its bottom.
+fn layer_between(bottom: Totals, top: Totals) -> Layer {
+  claim result.is_between(bottom, top)
+
+  certain = top.volumes.certain.minus(bottom.volumes.certain)
+  undecided = top.volumes.undecided.minus(bottom.volumes.undecided)
+  remaining = certain.plus(undecided)
+  spec unit = 3 * (floats.tick - max_depth)
+  prove if certain.is_whole_in(unit) and undecided.is_whole_in(unit) {
+    remaining.equals(certain.count(unit) + undecided.count(unit), unit)
+  }
 
   Layer {
-    certain_count: many.certain - few.certain,
-    undecided_count: many.undecided - few.undecided,
-    lower_volume: more.certain.minus(less.certain).round_down(),
-    upper_volume: more.remaining.minus(less.remaining).round_up(),
+    certain_count: top.counts.certain - bottom.counts.certain,
+    undecided_count: top.counts.undecided - bottom.counts.undecided,
+    lower_volume: certain.round_down(),
+    upper_volume: remaining.round_up(),
   }
 }

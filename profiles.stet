@@ -1,5 +1,5 @@
-// Counts a carving's cubes below many places along an axis, in one pass. A slice is one smallest
-// cube thick, and edge n is the plane that has n slices below it.
+// Counts a carving's cubes below many places along an axis, in one pass. The top of layers.stet
+// says what slices, edges and runs are.
 
 part proofs/profiles
 

@@ -1,4 +1,5 @@
-// The space between two cuts, and how much of a carving's volume is in it.
+// Places a cut among the slices, and finds how much of a carving is below it. The top of
+// layers.stet says how this fits in.
 
 part proofs/slabs
 
@@ -76,6 +77,11 @@ internal spec fn of_layer(box: Bounds, axis: AxisIndex, cuts: [F64], i: Int) -> 
   }
 }
 
+// All of the grid that's below a cut.
+internal spec fn under(cut: F64, box: Bounds, axis: AxisIndex) -> Slab {
+  Slab { axis, step: box.longest_side(), bottom: 0, top: height_on_grid(cut, box, axis) }
+}
+
 // Where a cut is among the slices.
 internal data Height {
   // The cut is above this many whole slices, and `rest` into the next.
@@ -129,18 +135,47 @@ internal fn Height.new(cut: F64, grid: Grid, axis: AxisIndex, depth: Level) -> H
   }
 }
 
-// The volume of some cubes' parts, with no rounding.
-internal data Volumes { certain: Exact, remaining: Exact }
+// Returns the edges just below and just above each of the heights.
+internal fn edges_around(heights: [Height]) -> List<Int> {
+  proved require every height in heights { height.slices >= 0 }
+
+  claim every edge in result { edge >= 0 }
+  claim every height in heights { result.has(height.slices) and result.has(height.slices + 1) }
+
+  heights.map(height => height.slices) + heights.map(height => height.slices + 1)
+}
+
+// The volumes of some cubes' parts, by their state, with no rounding.
+internal data Volumes { certain: Exact, undecided: Exact }
 
 // Says whether these are the volumes of the tree's parts in a slab.
 internal spec fn Volumes.are_in(self, slab: Slab, tree: Node, depth: Level) -> Bool {
   area = slab.step * slab.step
   @certain.equals(slab.share_in(tree, root, depth, :certain) * area, 3 * fine_unit)
-    and @remaining.equals(slab.remaining_in(tree, root, depth) * area, 3 * fine_unit)
+    and @undecided.equals(slab.share_in(tree, root, depth, :undecided) * area, 3 * fine_unit)
 }
 
-// The profile must have both edges of the slice that the cut goes through.
-internal fn Height.volumes_below(self, profile: Profile, grid: Grid, depth: Level) -> Volumes {
+// What a carving has below a cut. The counts go by the cubes' middles, and the volumes by their
+// parts.
+internal data Totals { counts: Counts, volumes: Volumes }
+
+// Says whether these are the tree's totals below a cut, and whether `edge` is that cut's nearest.
+internal spec fn Totals.are_below(
+  self,
+  cut: F64,
+  edge: Int,
+  tree: Node,
+  box: Bounds,
+  depth: Level,
+  axis: AxisIndex,
+) -> Bool {
+  box.are_below(edge, cut, axis, depth)
+    and @counts.are_below(edge, tree, depth, axis)
+    and @volumes.are_in(under(cut, box, axis), tree, depth)
+}
+
+// The profile must have the edges around this height.
+internal fn Height.totals_below(self, profile: Profile, grid: Grid, depth: Level) -> Totals {
   proved require profile.has(@slices), profile.has(@slices + 1)
 
   claim result.are_by_slices(
@@ -153,9 +188,13 @@ internal fn Height.volumes_below(self, profile: Profile, grid: Grid, depth: Leve
 
   (whole, touched) = (profile.below(@slices), profile.below(@slices + 1))
   side = side_of(grid, depth)
-  certain = @volume_of(whole.certain, touched.certain - whole.certain, side)
-  undecided = @volume_of(whole.undecided, touched.undecided - whole.undecided, side)
-  Volumes { certain, remaining: certain.plus(undecided) }
+  Totals {
+    counts: if @nearest_edge == @slices { whole } else { touched },
+    volumes: Volumes {
+      certain: @volume_of(whole.certain, touched.certain - whole.certain, side),
+      undecided: @volume_of(whole.undecided, touched.undecided - whole.undecided, side),
+    },
+  }
 }
 
 // Returns the volume of some whole cubes, and of the lower parts of those that the cut goes

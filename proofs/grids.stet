@@ -165,3 +165,21 @@ internal proof fn the_ends_have_all_or_nothing(
   floats.ticks_keep_the_order(box.low.component(axis), cut)
   floats.ticks_keep_the_order(cut, box.high.component(axis))
 }
+
+internal proof fn a_cut_has_one_edge(
+  box: Bounds,
+  cut: F64,
+  edge: Int,
+  other: Int,
+  axis: AxisIndex,
+  level: Level,
+) {
+  require box.are_below(edge, cut, axis, level), box.are_below(other, cut, axis, level)
+
+  claim edge == other
+
+  // Otherwise the slice just above the lower edge would be on both sides of the cut.
+  if edge != other {
+    prove box.has_below(cut, axis, min(edge, other) * side_at(level), side_at(level))
+  }
+}

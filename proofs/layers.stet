@@ -196,23 +196,91 @@ internal proof fn nothing_is_outside_the_box(
   }
 }
 
-// Says whether the layer's volumes are the differences of these, rounded outward.
-spec fn Layer.is_between(self, less: Volumes, more: Volumes) -> Bool {
+// Says whether the layer has the differences of these totals, with its volumes rounded outward.
+spec fn Layer.is_between(self, bottom: Totals, top: Totals) -> Bool {
+  @certain_count == top.counts.certain - bottom.counts.certain
+    and @undecided_count == top.counts.undecided - bottom.counts.undecided
+    and @has_volumes_between(bottom.volumes, top.volumes)
+}
+
+spec fn Layer.has_volumes_between(self, bottom: Volumes, top: Volumes) -> Bool {
   (unit, scale) = (3 * (floats.tick - max_depth), volume_scale(max_depth))
-  if [less.certain, less.remaining, more.certain, more.remaining].all(x => x.is_whole_in(unit)) {
-    is_rounded_down(@lower_volume, more.certain.count(unit) - less.certain.count(unit), scale)
-      and is_rounded_up(
-        @upper_volume,
-        more.remaining.count(unit) - less.remaining.count(unit),
-        scale,
-      )
+  certain = top.certain.count(unit) - bottom.certain.count(unit)
+  undecided = top.undecided.count(unit) - bottom.undecided.count(unit)
+  if [bottom.certain, bottom.undecided, top.certain, top.undecided].all(x => x.is_whole_in(unit)) {
+    is_rounded_down(@lower_volume, certain, scale)
+      and is_rounded_up(@upper_volume, certain + undecided, scale)
   }
+}
+
+// Each layer is the difference of the totals at its two ends, whose nearest edges are `edges`.
+proof fn differences_are_the_layers(
+  layers: [Layer],
+  totals: [Totals],
+  edges: [Int],
+  tree: Node,
+  box: Bounds,
+  depth: Level,
+  axis: Axis,
+  cuts: [F64],
+) {
+  spec along = Int(axis)
+  spec ends = [box.low.component(along)] + cuts + [box.high.component(along)]
+
+  require box.has_volume(), box.longest_side() > 0, tree.fits(depth), are_rising(cuts)
+  require layers.size == cuts.size + 1, totals.size == ends.size, edges.size == ends.size
+  require every at, end in ends {
+    totals[at].are_below(end, edges[at], tree, box, depth, along)
+  }
+
+  require every i, layer in layers { layer.is_between(totals[i], totals[i + 1]) }
+
+  claim are_counts_of(layers, tree, box, depth, axis, cuts)
+  claim every i, layer in layers {
+    layer.has_volumes_of(slabs.of_layer(box, along, cuts, i), tree, depth)
+  } by {
+    a_layer_is_between_its_ends(
+      layer,
+      totals[i].volumes,
+      totals[i + 1].volumes,
+      tree,
+      box,
+      depth,
+      axis,
+      cuts,
+      i,
+    )
+  }
+
+  claim layers.sum(layer => layer.certain_count) == tree.tally(:certain, depth)
+  claim layers.sum(layer => layer.undecided_count) == tree.tally(:undecided, depth)
+
+  grids.the_ends_have_all_or_nothing(box, ends[0], along, depth)
+  grids.the_ends_have_all_or_nothing(box, ends[cuts.size + 1], along, depth)
+  grids.a_cut_has_one_edge(box, ends[0], edges[0], 0, along, depth)
+  grids.a_cut_has_one_edge(box, ends[cuts.size + 1], edges[cuts.size + 1], 1 << depth, along, depth)
+  prove every at, cut in cuts { box.are_below(edges[at + 1], cut, along, depth) } by {
+    prove totals[at + 1].are_below(ends[at + 1], edges[at + 1], tree, box, depth, along)
+  }
+
+  the_edges_rise(edges, box, depth, axis, cuts)
+  prove every i, layer in layers {
+    layer.has_slices(tree, depth, axis, edges[i], edges[i + 1])
+  } by {
+    prove totals[i].counts.are_below(edges[i], tree, depth, along)
+    prove totals[i + 1].counts.are_below(edges[i + 1], tree, depth, along)
+    octree.slices_add_up(tree, :certain, depth, along, 0, edges[i], edges[i + 1])
+    octree.slices_add_up(tree, :undecided, depth, along, 0, edges[i], edges[i + 1])
+  }
+
+  the_slices_are_the_layers(layers, edges, tree, box, depth, axis, cuts)
+  the_layers_add_up(layers, edges, tree, box, depth, axis, cuts)
 }
 
 proof fn a_layer_is_between_its_ends(
   layer: Layer,
-  less: Volumes,
-  more: Volumes,
+  bottom: Volumes,
+  top: Volumes,
   tree: Node,
   box: Bounds,
   depth: Level,
@@ -225,9 +293,9 @@ proof fn a_layer_is_between_its_ends(
   spec to = if 0 <= i < cuts.size { cuts[i] } else { box.high.component(along) }
 
   require box.has_volume(), box.longest_side() > 0, are_rising(cuts), 0 <= i <= cuts.size
-  require less.are_in(slabs.under(from, box, along), tree, depth),
-    more.are_in(slabs.under(to, box, along), tree, depth)
-  require layer.is_between(less, more)
+  require bottom.are_in(slabs.under(from, box, along), tree, depth),
+    top.are_in(slabs.under(to, box, along), tree, depth)
+  require layer.has_volumes_between(bottom, top)
 
   claim layer.has_volumes_of(slabs.of_layer(box, along, cuts, i), tree, depth)
 
@@ -241,12 +309,10 @@ proof fn a_layer_is_between_its_ends(
   slabs.slabs_add_up(lower, slab, both, tree, root, depth, :certain)
   slabs.slabs_add_up(lower, slab, both, tree, root, depth, :undecided)
   (unit, area) = (3 * (floats.tick - max_depth), slab.step * slab.step)
-  prove more.certain.count(unit) - less.certain.count(unit)
+  prove top.certain.count(unit) - bottom.certain.count(unit)
     == slab.share_in(tree, root, depth, :certain) * area
-  prove both.remaining_in(tree, root, depth)
-    == lower.remaining_in(tree, root, depth) + slab.remaining_in(tree, root, depth)
-  prove more.remaining.count(unit) - less.remaining.count(unit)
-    == slab.remaining_in(tree, root, depth) * area
+  prove top.undecided.count(unit) - bottom.undecided.count(unit)
+    == slab.share_in(tree, root, depth, :undecided) * area
 }
 
 internal proof fn no_volume_is_outside_the_box(

@@ -1,10 +1,5 @@
 part of slabs
 
-// All of the grid that's below a cut.
-internal spec fn under(cut: F64, box: Bounds, axis: AxisIndex) -> Slab {
-  Slab { axis, step: box.longest_side(), bottom: 0, top: height_on_grid(cut, box, axis) }
-}
-
 proof fn half_slices_make_whole_ones(halves: Int, offset: Int, step: Int, depth: Level) {
   require offset > 0, step > 0
   require halves * step <= offset * floats.two_to(depth + 1) < (halves + 1) * step
@@ -22,7 +17,7 @@ spec fn share_by_slices(whole: Int, touched: Int, rest: Int, step: Int, depth: L
   side * side * (side * step * whole + rest * (touched - whole))
 }
 
-spec fn Volumes.are_by_slices(
+spec fn Totals.are_by_slices(
   self,
   height: Height,
   whole: Counts,
@@ -33,10 +28,11 @@ spec fn Volumes.are_by_slices(
   (rest, step) = (height.rest.count(fine_unit), box.longest_side())
   certain = share_by_slices(whole.certain, touched.certain, rest, step, depth)
   undecided = share_by_slices(whole.undecided, touched.undecided, rest, step, depth)
-  if height.rest.is_whole_in(fine_unit) {
-    @certain.equals(certain * (step * step), 3 * fine_unit)
-      and @remaining.equals((certain + undecided) * (step * step), 3 * fine_unit)
-  }
+  @counts == (if height.nearest_edge == height.slices { whole } else { touched })
+    and (if height.rest.is_whole_in(fine_unit) {
+      @volumes.certain.equals(certain * (step * step), 3 * fine_unit)
+        and @volumes.undecided.equals(undecided * (step * step), 3 * fine_unit)
+    })
 }
 
 internal proof fn slabs_add_up(
@@ -206,31 +202,32 @@ proof fn a_tree_is_shared_by_slices(
   octree.slices_add_up(tree, state, depth, slab.axis, 0, slices, slices + 1)
 }
 
-internal proof fn the_slices_give_the_volumes(
-  volumes: Volumes,
+internal proof fn the_profile_gives_the_totals(
+  totals: Totals,
   height: Height,
   cut: F64,
   profile: Profile,
   tree: Node,
-  grid: Grid,
+  box: Bounds,
   depth: Level,
   axis: AxisIndex,
 ) {
-  spec slab = under(cut, grid.box, axis)
+  spec slab = under(cut, box, axis)
 
-  require tree.fits(depth),
+  require box.longest_side() > 0,
+    tree.fits(depth),
     profile.is_of(tree, depth, axis),
-    height.is_at(slab.top, grid.box, depth)
+    height.is_of(cut, box, axis, depth)
   require profile.has(height.slices), profile.has(height.slices + 1)
-  require volumes.are_by_slices(
+  require totals.are_by_slices(
     height,
     profile.below(height.slices),
     profile.below(height.slices + 1),
-    grid.box,
+    box,
     depth,
   )
 
-  claim volumes.are_in(slab, tree, depth)
+  claim totals.are_below(cut, height.nearest_edge, tree, box, depth, axis)
 
   (whole, touched) = (profile.below(height.slices), profile.below(height.slices + 1))
   prove whole.are_below(height.slices, tree, depth, axis)
