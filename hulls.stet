@@ -1,6 +1,7 @@
-// The result of a carving, in the caller's units.
+// Makes a carving, and gives its results in the caller's units. The terms that its claims use are
+// in specs/hulls.stet, and their lemmas are in proofs/hulls.stet.
 
-part proofs/hulls
+part specs/hulls, proofs/hulls
 
 import big
 import parallel
@@ -22,42 +23,6 @@ import ./unexplained
 
 // An outline of the object, and the projection that it was seen through.
 pub data View { mask: Mask, projection: Projection }
-
-// Says whether the picture shows a point, in front of its camera, on a pixel that has only
-// background within the margin.
-internal spec fn View.objects_to(self, position: Position, margin: Int) -> Bool {
-  image = cameras.image_of(position, @projection)
-  @mask.is_clear_around(image.column(), image.row(), margin)
-}
-
-// Says whether a mask of the picture's size only has pixels at which it objects, and has none
-// unless something is forgiven.
-internal spec fn View.may_have_overruled(self, pixels: Mask, margin: Int, forgiven: Int) -> Bool {
-  pixels.width == @mask.width and pixels.height == @mask.height and every x: Int, y: Int {
-    if pixels.has(x, y) { forgiven > 0 and @mask.is_clear_around(x, y, margin) }
-  }
-}
-
-// Says whether a point is in the carved volume. There's no grid or rounding in this.
-internal spec fn stays(
-  position: Position,
-  views: [View],
-  allowance: Allowance,
-  box: Bounds,
-) -> Bool {
-  objections = range_list(0, views.size).count(i => is_objection(position, views, allowance, i))
-  box.holds(position) and objections <= allowance.forgiven
-}
-
-spec fn is_objection(position: Position, views: [View], allowance: Allowance, i: Int) -> Bool {
-  0 <= i < views.size and views[i].objects_to(position, allowance.margin(i))
-}
-
-internal spec fn are_distinct(places: [Int]) -> Bool {
-  every i, place in places {
-    every earlier in 0..i { places[earlier] != place }
-  }
-}
 
 pub type CarveError = bad_box | bad_depth(Int)
 
@@ -91,120 +56,9 @@ pub type Hull {
   claim @tree.fits(@depth)
   claim @lower_count == @tree.tally(:certain, @depth) and @upper_count == @tree.remaining(@depth)
 
-// The state of the cube that owns a point of the box.
-internal spec fn Hull.state_of(self, position: Position) -> State {
-  @tree.state_of(root, @grid.box.point_of(position))
-}
-
-// Says whether every point that stays is kept, and every point that's certain stays.
-internal spec fn Hull.is_true_to(self, views: [View], allowance: Allowance, box: Bounds) -> Bool {
-  identical(@grid.box, box)
-    and every position: Position { is_true_at(position, @tree, views, allowance, box) }
-}
-
-spec fn is_true_at(
-  position: Position,
-  tree: Node,
-  views: [View],
-  allowance: Allowance,
-  box: Bounds,
-) -> Bool {
-  point = box.point_of(position)
-  if stays(position, views, allowance, box) {
-    tree.state_of(root, point) is not :excluded
-  } else {
-    not tree.has(root, point, :certain)
-  }
-}
-
-// Says whether no point of a remaining cube falls on any of these pixels.
-internal spec fn Hull.misses(self, pixels: Mask, projection: Projection) -> Bool {
-  every position: Position {
-    if @tree.keeps(root, @grid.box.point_of(position)) {
-      not cameras.image_of(position, projection).is_on(pixels)
-    }
-  }
-}
-
-// How many of a cube's smallest cubes are wholly in the carved volume.
-internal spec fn count_inside(
-  views: [View],
-  allowance: Allowance,
-  box: Bounds,
-  cell: Cell,
-  levels: Int,
-) -> Int {
-  decreases levels
-
-  if levels <= 0 or cell.level == max_depth { return Int(all_stay(cell, views, allowance, box)) }
-  range_list(0, 8)
-    .sum(octant => count_inside(views, allowance, box, cell.child(octant), levels - 1))
-}
-
-// How many of a cube's smallest cubes it takes to cover the carved volume.
-internal spec fn count_to_cover(
-  views: [View],
-  allowance: Allowance,
-  box: Bounds,
-  cell: Cell,
-  levels: Int,
-) -> Int {
-  decreases levels
-
-  if levels <= 0 or cell.level == max_depth { return Int(some_stay(cell, views, allowance, box)) }
-  range_list(0, 8)
-    .sum(octant => count_to_cover(views, allowance, box, cell.child(octant), levels - 1))
-}
-
-// What a slab has of the smallest cubes that are wholly in the carved volume.
-internal spec fn share_inside(
-  slab: Slab,
-  views: [View],
-  allowance: Allowance,
-  box: Bounds,
-  cell: Cell,
-  levels: Int,
-) -> Int {
-  decreases levels
-
-  if levels <= 0 or cell.level == max_depth {
-    return if all_stay(cell, views, allowance, box) { slab.share_of(cell) } else { 0 }
-  }
-
-  range_list(0, 8)
-    .sum(octant => share_inside(slab, views, allowance, box, cell.child(octant), levels - 1))
-}
-
-// What a slab has of the smallest cubes that it takes to cover the carved volume.
-internal spec fn share_to_cover(
-  slab: Slab,
-  views: [View],
-  allowance: Allowance,
-  box: Bounds,
-  cell: Cell,
-  levels: Int,
-) -> Int {
-  decreases levels
-
-  if levels <= 0 or cell.level == max_depth {
-    return if some_stay(cell, views, allowance, box) { slab.share_of(cell) } else { 0 }
-  }
-
-  range_list(0, 8)
-    .sum(octant => share_to_cover(slab, views, allowance, box, cell.child(octant), levels - 1))
-}
-
-spec fn all_stay(cell: Cell, views: [View], allowance: Allowance, box: Bounds) -> Bool {
-  every position: Position {
-    if cell.holds(box.point_of(position)) { stays(position, views, allowance, box) }
-  }
-}
-
-spec fn some_stay(cell: Cell, views: [View], allowance: Allowance, box: Bounds) -> Bool {
-  any position: Position {
-    cell.owns(box.point_of(position)) and stays(position, views, allowance, box)
-  }
-}
+// A cube that remains, so its state is certain or undecided. Its side is the largest cube's over
+// 2^level. If a face has no exact float, it's rounded outward.
+pub data Cube { bounds: Bounds, level: Level, state: State }
 
 internal fn Hull.new(views: [View], box: Bounds, depth: Int, allowance: Allowance) -> Hull
     fails CarveError {
@@ -357,10 +211,6 @@ pub fn Hull.layers(self, axis: Axis, cuts: [F64]) -> List<Layer> fails CutError 
   layers.measure(@tree, @grid, @depth, axis, cuts)
 }
 
-// A cube that remains, so its state is certain or undecided. Its side is the largest cube's over
-// 2^level. If a face has no exact float, it's rounded outward.
-pub data Cube { bounds: Bounds, level: Level, state: State }
-
 // Returns the remaining cubes, whose insides only overlap where a face was rounded. Undecided ones
 // are all of the smallest size.
 pub fn Hull.cubes(self) -> List<Cube> {
@@ -374,22 +224,6 @@ pub fn Hull.cubes(self) -> List<Cube> {
   })
 
   cubes
-}
-
-spec fn Hull.leaves(self) -> [Leaf] { @tree.leaves(root) }
-
-internal spec fn Hull.are_the_cubes(self, cubes: [Cube]) -> Bool {
-  cubes.size == @leaves().size and @are_first_cubes(cubes)
-}
-
-spec fn Hull.are_first_cubes(self, cubes: [Cube]) -> Bool {
-  cubes.size <= @leaves().size and every i, cube in cubes {
-    leaf = @leaves()[i]
-    cube.state == leaf.state
-      and cube.level == leaf.cell.level
-      and cube.bounds.are_of(leaf.cell, @grid.box)
-      and cube.bounds.encloses(leaf.cell, @grid.box)
-  }
 }
 
 // Visits the same cubes, without the memory for a list of them.

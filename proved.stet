@@ -1,5 +1,6 @@
 // The rules of NOTES.md, as claims about the calls that a user makes. A Position is any point with
-// rational coordinates, and `hulls.stays` says whether it's in the carved volume.
+// rational coordinates, and `stays` says whether it's in the carved volume. That and most of the
+// other terms are in specs/hulls.stet.
 
 import vectors { Vec3 }
 import ./cameras { image_of }

@@ -95,13 +95,6 @@ internal proof fn some_cube_holds(position: Position, hull: Hull, cubes: [Cube])
   }
 }
 
-// Says whether this is a cube of the grid whose points all stay, with its faces rounded outward.
-internal spec fn Cube.stays(self, views: [View], allowance: Allowance, box: Bounds) -> Bool {
-  any cell: Cell {
-    cell.level == @level and @bounds.are_of(cell, box) and all_stay(cell, views, allowance, box)
-  }
-}
-
 internal proof fn certain_cubes_stay(
   hull: Hull,
   cubes: [Cube],
@@ -370,11 +363,6 @@ proof fn remaining_cubes_cover(
   }
 }
 
-// The smallest cubes that the cubes in this state are made of.
-internal spec fn count_in(cubes: [Cube], state: State, depth: Int) -> Int {
-  cubes.sum(cube => if cube.state == state { octree.cubes_in(depth - cube.level) } else { 0 })
-}
-
 internal proof fn the_cubes_add_up(hull: Hull, cubes: [Cube]) {
   require hull.are_the_cubes(cubes)
 
@@ -407,22 +395,6 @@ proof fn the_true_image_misses(hull: Hull, pixels: Mask, projection: Projection,
       // What's kept is in a leaf of either state.
       octree.a_leaf_is_in_its_cube(hull.tree, root, point, :certain)
       octree.a_leaf_is_in_its_cube(hull.tree, root, point, :undecided)
-    }
-  }
-}
-
-// Says whether this is a cube of the grid that falls on none of the pixels, with its faces rounded
-// outward.
-internal spec fn Cube.misses(self, pixels: Mask, projection: Projection, box: Bounds) -> Bool {
-  any cell: Cell {
-    cell.level == @level and @bounds.are_of(cell, box) and all_miss(cell, pixels, projection, box)
-  }
-}
-
-spec fn all_miss(cell: Cell, pixels: Mask, projection: Projection, box: Bounds) -> Bool {
-  every position: Position {
-    if cell.holds(box.point_of(position)) {
-      not cameras.image_of(position, projection).is_on(pixels)
     }
   }
 }
@@ -465,10 +437,6 @@ internal proof fn what_stays_misses(
   } by {
     octree.the_owner_has_it(hull.tree, root, hull.depth, box.point_of(position))
   }
-}
-
-internal spec fn Hull.has_no_more_volume_than(self, other: Hull) -> Bool {
-  if @upper_volume() returns less and other.upper_volume() returns more { less <= more }
 }
 
 // The carving `after` has this many more levels than `before`.
@@ -680,17 +648,6 @@ internal proof fn a_layer_brackets_the_carved_volume(
 
   certain_parts_are_inside(given, slab, hull.tree, root, hull.depth, views, allowance, box)
   remaining_parts_cover(given, slab, hull.tree, root, hull.depth, views, allowance, box)
-}
-
-internal spec fn Hull.has_no_more_in_any_layer_than(
-  self,
-  other: Hull,
-  axis: Axis,
-  cuts: [F64],
-) -> Bool {
-  if @layers(axis, cuts) returns less and other.layers(axis, cuts) returns more {
-    less.size == more.size and every i, layer in less { layer.upper_volume <= more[i].upper_volume }
-  }
 }
 
 internal proof fn a_part_has_less_in_each_layer(
