@@ -69,65 +69,22 @@ internal fn Hull.new(views: [View], box: Bounds, depth: Int, allowance: Allowanc
     result.depth == depth and Grid.over(box) is some(grid) and identical(grid, result.grid)
   }
 
-  claim if succeeds {
-    lenses_of(views, result.grid) returns _
-      and sights_of(views, lenses_of(views, result.grid), allowance) returns _
-      and result.tree.is_left_by(
-        sights_of(views, lenses_of(views, result.grid), allowance),
-        allowance.forgiven,
-        result.grid.extent,
-        root,
-        depth,
-      )
-  }
-
+  claim if succeeds { result.is_left_by(views, allowance) }
   claim if succeeds { result.is_true_to(views, allowance, box) }
-  claim if succeeds {
-    result.lower_count <= count_inside(views, allowance, box, root, depth)
-  }
-
-  claim if succeeds {
-    result.upper_count >= count_to_cover(views, allowance, box, root, depth)
-  }
-
-  claim if succeeds {
-    result.unexplained.size == views.size
-      and every i, view in views { unexplained.is_part_of(result.unexplained[i], view.mask) }
-  }
-
-  claim if succeeds {
-    every view in views { Lens.new(view.projection, result.grid) returns _ }
-  }
-
-  claim if succeeds {
-    every i, view in views {
-      if Lens.new(view.projection, result.grid).is_sound(view.mask.width, view.mask.height) {
-        result.misses(result.unexplained[i], view.projection)
-      }
-    }
-  } by {
-    the_true_image_misses(
-      result,
-      result.unexplained[i],
-      view.projection,
-      Lens.new(view.projection, result.grid),
-    )
-  }
-
-  claim if succeeds {
-    result.overruled.size == views.size and every i, view in views {
-      view.may_have_overruled(result.overruled[i], allowance.margin(i), allowance.forgiven)
-    }
-  }
+  claim if succeeds { result.brackets_the_volume_of(views, allowance) }
+  claim if succeeds { result.has_unexplained_of(views) }
+  claim if succeeds { result.has_overruled_of(views, allowance) }
 
   if not (0 <= depth <= max_depth) { fail :bad_depth(depth) }
   grid = Grid.over(box) else fail :bad_box
   lenses = lenses_of(views, grid)
   sights = sights_of(views, lenses, allowance)
 
-  var all = List<read Sight>()
-  for sight in sights { all.push(sight) }
-  tree = octree.build(all, allowance.forgiven, grid.extent, root, depth)
+  // `build` takes borrowed sights, so that it can pass some of them down the tree without copying
+  // their masks. This list borrows them all.
+  var borrowed = List<read Sight>()
+  for sight in sights { borrowed.push(sight) }
+  tree = octree.build(borrowed, allowance.forgiven, grid.extent, root, depth)
   lower_count = tree.count(:certain, depth)
   upper_count = lower_count + tree.count(:undecided, depth)
   gaps = parallel.filled_by(views.size, i => unexplained.find(lenses[i], views[i].mask, tree))
@@ -135,13 +92,32 @@ internal fn Hull.new(views: [View], box: Bounds, depth: Int, allowance: Allowanc
     views.size,
     i => overruled.find(lenses[i], sights[i].mask, tree, allowance.forgiven),
   )
+
   prove every position: Position { is_true_at(position, tree, views, allowance, box) } by {
     a_sound_tree_is_true(position, tree, views, allowance, sights, grid)
   }
 
   proof certain_cubes_are_inside(tree, root, depth, views, allowance, box)
   proof remaining_cubes_cover(tree, root, depth, views, allowance, box)
-  Hull { grid, tree, depth, lower_count, upper_count, unexplained: gaps, overruled: outvoted }
+  hull = Hull {
+    grid,
+    tree,
+    depth,
+    lower_count,
+    upper_count,
+    unexplained: gaps,
+    overruled: outvoted,
+  }
+
+  prove every i, view in views {
+    if lenses[i].is_sound(view.mask.width, view.mask.height) {
+      hull.misses(hull.unexplained[i], view.projection)
+    }
+  } by {
+    the_true_image_misses(hull, hull.unexplained[i], view.projection, lenses[i])
+  }
+
+  hull
 }
 
 fn lenses_of(views: [View], grid: Grid) -> List<Lens> {

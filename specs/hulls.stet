@@ -131,6 +131,25 @@ spec fn is_true_at(
   }
 }
 
+// Says whether the tree has just the smallest cubes that these views leave.
+spec fn Hull.is_left_by(self, views: [View], allowance: Allowance) -> Bool {
+  allowance.suits(views.size)
+    and lenses_of(views, @grid) returns _
+    and sights_of(views, lenses_of(views, @grid), allowance) returns _
+    and @tree.is_left_by(
+      sights_of(views, lenses_of(views, @grid), allowance),
+      allowance.forgiven,
+      @grid.extent,
+      root,
+      @depth,
+    )
+}
+
+spec fn Hull.brackets_the_volume_of(self, views: [View], allowance: Allowance) -> Bool {
+  @lower_count <= count_inside(views, allowance, @grid.box, root, @depth)
+    and @upper_count >= count_to_cover(views, allowance, @grid.box, root, @depth)
+}
+
 spec fn Hull.leaves(self) -> [Leaf] { @tree.leaves(root) }
 
 internal spec fn Hull.are_the_cubes(self, cubes: [Cube]) -> Bool {
@@ -159,6 +178,18 @@ internal spec fn count_in(cubes: [Cube], state: State, depth: Int) -> Int {
   cubes.sum(cube => if cube.state == state { octree.cubes_in(depth - cube.level) } else { 0 })
 }
 
+// Says whether each view's unexplained pixels are in its silhouette and, if its lens is sound,
+// whether every remaining cube misses them.
+spec fn Hull.has_unexplained_of(self, views: [View]) -> Bool {
+  @unexplained.size == views.size and every i, view in views {
+    unexplained.is_part_of(@unexplained[i], view.mask)
+      and Lens.new(view.projection, @grid) returns _
+      and (if Lens.new(view.projection, @grid).is_sound(view.mask.width, view.mask.height) {
+        @misses(@unexplained[i], view.projection)
+      })
+  }
+}
+
 // Says whether no point of a remaining cube falls on any of these pixels.
 internal spec fn Hull.misses(self, pixels: Mask, projection: Projection) -> Bool {
   every position: Position {
@@ -181,6 +212,12 @@ spec fn all_miss(cell: Cell, pixels: Mask, projection: Projection, box: Bounds) 
     if cell.holds(box.point_of(position)) {
       not cameras.image_of(position, projection).is_on(pixels)
     }
+  }
+}
+
+spec fn Hull.has_overruled_of(self, views: [View], allowance: Allowance) -> Bool {
+  @overruled.size == views.size and every i, view in views {
+    view.may_have_overruled(@overruled[i], allowance.margin(i), allowance.forgiven)
   }
 }
 
