@@ -1,6 +1,7 @@
 import random
 import vectors { vec3 }
 import ./cells { root }
+import ./exact_images { exact_image, exact_point }
 import ./grids { Bounds }
 import ./scenes { unit_camera }
 
@@ -31,15 +32,9 @@ fn is_within_error(rows: [[F64; 4]; 3], box: Bounds) -> Bool {
   var pairs = List<(Exact, Int)>()
   for octant in 0..8 {
     corner = root.corner(octant)
-    for i, row in [camera.u, camera.v, camera.w] {
-      var value = Exact.of(rows[i][3])
-      for axis, t in [corner.x, corner.y, corner.z] {
-        position = grid.origin[axis].plus(grid.step.times(Exact.of_int(t)))
-        value = value.plus(Exact.of(rows[i][axis]).times(position))
-      }
-
-      pairs.push((value, row.at(corner)))
-    }
+    point = exact_point(grid, [F64(corner.x), F64(corner.y), F64(corner.z)])
+    image = exact_image(rows, point)
+    for i, row in [camera.u, camera.v, camera.w] { pairs.push((image[i], row.at(corner))) }
   }
 
   // One power of two has to suit all the values, and leave the largest nearly all of its bits.

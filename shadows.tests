@@ -1,11 +1,11 @@
 import random { Rng }
 import vectors { vec3 }
 import ./cameras { Camera, Row, max_error }
-import ./cells { Corner, root, span }
-import ./exact { Exact }
+import ./cells { Corner, root }
+import ./exact_images { CloseCall, close_call }
 import ./lenses { project_coarsely }
 import ./projections { Pose, Projection }
-import ./scenes { unit_camera }
+import ./scenes { unit_camera, unit_grid }
 
 fn erased(u: [F64; 4], v: [F64; 4]) -> Text {
   camera = unit_camera(Projection.from_rows([u, v, [0.0, 0.0, 0.0, 1.0]]))
@@ -98,19 +98,6 @@ test "the faces of a cube around the camera erase everything, and those of one b
   expect not erased_from(0.5, 1.5, 0.5, 2.0).has('.')
 }
 
-fn exactly(row: [F64; 4], point: [F64; 3]) -> Exact {
-  var sum = Exact.of(row[3])
-  for axis in 0..3 {
-    sum = sum.plus(Exact.of(row[axis]).times(Exact.of(point[axis])))
-  }
-
-  sum
-}
-
-fn slope_part(row: [F64; 4], point: [F64; 3]) -> F64 {
-  row[0] * point[0] + row[1] * point[1] + row[2] * point[2]
-}
-
 // The camera is aimed so that a point on one of the cube's edges falls within a rounding error of a
 // pixel's corner. Only the margin then keeps that point's true pixel in the shadow.
 test "a shadow has the pixel that a point truly falls on, however close the call" (seed: u64) {
@@ -118,33 +105,11 @@ test "a shadow has the pixel that a point truly falls on, however close the call
   (width, height) = [(8, 6), (max_side, 2), (2, 1000)][rng.below(3)]
   full = Mask.filled_by(width, height, (_, _) => true)
   for _ in 0..20 {
-    var cell = root
-    for _ in 0..rng.below(21) { cell = cell.child(rng.below(8)) }
-    corner = cell.corner(rng.below(8))
-    var point = [F64(corner.x) / F64(span), F64(corner.y) / F64(span), F64(corner.z) / F64(span)]
-    along = rng.below(3)
-    if rng.below(2) == 0 {
-      point[along] =
-        (F64([cell.x, cell.y, cell.z][along]) + F64(cell.side()) * rng.float()) / F64(span)
-    }
-
     // The point is from a millionth of the box to a million boxes in front of the camera.
-    var rows = [[0.0; 4]; 3]
-    for edit row in rows {
-      for edit slope in row[..3] { slope = rng.float() - 0.5 }
-    }
-
     distance = F64(10.0).powi(rng.below(13) - 6)
-    rows[2][3] = distance - slope_part(rows[2], point)
-    for i, pixel in [1 + rng.below(width - 1), 1 + rng.below(height - 1)] {
-      zoom = F64(10.0).powi(rng.below(9) - 2)
-      for edit slope in rows[i][..3] { slope *= zoom }
-      rows[i][3] = F64(pixel) * distance - slope_part(rows[i], point)
-    }
-
+    target = (1 + rng.below(width - 1), 1 + rng.below(height - 1))
+    CloseCall { cell, rows, x, y } = close_call(edit rng, unit_grid(), target, distance, 6)
     camera = unit_camera(Projection.from_rows(rows))
-    w = exactly(rows[2], point)
-    (x, y) = (exactly(rows[0], point).floor_div(w), exactly(rows[1], point).floor_div(w))
     row = Rect { left: 0, top: y, right: width - 1, bottom: y }
     var by_faces = copy full
     erase_all(project_coarsely(camera, cell).face_shadows(width, height), edit by_faces, row)

@@ -1,6 +1,7 @@
 import random
 import vectors { Vec3, vec3 }
 import ./exact { Exact }
+import ./exact_images { exact_image }
 import ./scenes { flat_view, point_in, random_scene, random_view, unit_box }
 
 test "with no views, the whole box is certain" {
@@ -208,15 +209,8 @@ test "one pixel of the widest masks is carved at the deepest level" {
 
 // The model again, for numbers whose products would overflow or be rounded away.
 fn is_exactly_on_background(view: View, point: Vec3<F64>) -> Bool {
-  [u, v, w] = view.projection.rows.map(row => {
-    var sum = Exact.of(row[3])
-    for axis in 0..3 {
-      sum = sum.plus(Exact.of(row[axis]).times(Exact.of(point.component(axis))))
-    }
-
-    sum
-  }) else panic("there are three rows")
-
+  exact = [point.x, point.y, point.z].map(coordinate => Exact.of(coordinate))
+  [u, v, w] = exact_image(view.projection.rows, exact) else panic("there are three rows")
   for y in 0..view.mask.height {
     for x in 0..view.mask.width {
       if is_in_pixel(u, w, x) and is_in_pixel(v, w, y) { return not view.mask.has(x, y) }
