@@ -23,7 +23,7 @@ fn are_about(layers: [Layer], volumes: [F64]) -> Bool {
 }
 
 test "one large cube is shared among the layers" {
-  expect carve([], block_box, 3).layers(:z, [2.0, 5.0])
+  expect carve([], block_box, 3).layers(each(Axis.all), [2.0, 5.0])
     == [solid(128, 128.0), solid(192, 192.0), solid(192, 192.0)]
 }
 
@@ -100,23 +100,10 @@ test "a cube whose middle is on a cut is in the lower layer, and a thin layer ma
   expect carve([], block_box, 0).layers(:z, [4.0]) == [solid(1, 256.0), solid(0, 256.0)]
 }
 
-test "a cube whose middle is beyond the box is in the last layer that reaches into the box" {
-  hull = carve([], Bounds { low: vec3(0.0, 0.0, 0.0), high: vec3(100.0, 100.0, 1.0) }, 4)
-  sheet = Layer { ..empty, undecided_count: 256, upper_volume: 62_500.0 }
-  expect hull.layers(:z, [0.0, 1.0]) == [empty, sheet, empty]
-  expect hull.layers(:z, [0.5, 2.0, 4.0]) == [
-    Layer { ..empty, upper_volume: 5_000.0 },
-    Layer { ..sheet, upper_volume: 57_500.0 },
-    empty,
-    empty,
-  ]
-}
-
 test "a cube that a cut goes through gives each layer its part, and is counted in one" {
   hull = carve([], block_box, 3)
   expect hull.layers(:z, [2.25, 2.375]) == [solid(128, 144.0), solid(0, 8.0), solid(384, 360.0)]
   expect hull.layers(:x, [2.5]) == [solid(192, 160.0), solid(320, 352.0)]
-  expect hull.layers(:y, [2.0, 5.0]) == [solid(128, 128.0), solid(192, 192.0), solid(192, 192.0)]
 }
 
 test "equal layers of a solid box have equal volumes" {
@@ -125,12 +112,17 @@ test "equal layers of a solid box have equal volumes" {
     == List.filled(100, (10_000.0, 10_000.0))
 }
 
-test "a thin box's layers have their parts, and the highest has what sticks out" {
+test "a thin box's layers have their parts, and the highest that's in it has what sticks out" {
   hull = carve([], Bounds { low: vec3(0.0, 0.0, 0.0), high: vec3(100.0, 100.0, 1.0) }, 4)
   sheet = Layer { ..empty, undecided_count: 256, upper_volume: 62_500.0 }
-  expect hull.layers(:z, [0.5, 1.0])
-    == [Layer { ..empty, upper_volume: 5_000.0 }, Layer { ..sheet, upper_volume: 57_500.0 }, empty]
   expect hull.layers(:z, [1.0]) == [sheet, empty]
+  expect hull.layers(:z, [0.0, 1.0]) == [empty, sheet, empty]
+
+  // The cubes' middles are at 3.125, which is beyond the box.
+  (lower, upper) =
+    (Layer { ..empty, upper_volume: 5_000.0 }, Layer { ..sheet, upper_volume: 57_500.0 })
+  expect hull.layers(:z, [0.5, 1.0]) == [lower, upper, empty]
+  expect hull.layers(:z, [0.5, 2.0, 4.0]) == [lower, upper, empty, empty]
 
   // As a float, 0.999 is a little less than that.
   expect hull.layers(:z, [0.999]).map(layer => layer.volumes())
@@ -204,7 +196,9 @@ fn Axis.number(self) -> Int {
   }
 }
 
-// The plain model, from the ticket's words. It takes each cube apart, and looks at each middle.
+// The plain model of the counts. It takes each cube apart into smallest ones, and gives each to the
+// layer that holds its middle, or to the lower one if that's on a cut. What sticks out of the box
+// goes no higher than the last layer that reaches into it.
 fn counts_by_middles(hull: Hull, box: Bounds, axis: Axis, cuts: [F64]) -> List<(Int, Int)> {
   along = axis.number()
   var counts = List.filled(cuts.size + 1, (0, 0))

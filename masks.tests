@@ -1,4 +1,5 @@
 import random
+import ./scenes { objects_at }
 
 test "a drawing reads back as it was written" {
   mask = Mask.parse("#..\n.##\n")
@@ -98,13 +99,6 @@ test "a grown mask lacks just the pixels that have only background around them" 
   (width, height, margin) = (1 + rng.below(140), 1 + rng.below(12), rng.below(5))
   rarity = 2 + rng.below(200)
   mask = Mask.filled_by(width, height, (_, _) => rng.below(rarity) == 0)
-  expect mask.grown(margin) == Mask.filled_by(width, height, (x, y) => {
-    for row in y - margin..=y + margin {
-      for column in x - margin..=x + margin {
-        if not (0 <= column < width and 0 <= row < height) or mask.has(column, row) { return true }
-      }
-    }
-
-    false
-  })
+  expect mask.grown(margin)
+    == Mask.filled_by(width, height, (x, y) => not objects_at(mask, margin, x, y))
 }

@@ -1,10 +1,10 @@
 import random
 import vectors { Vec3, vec3 }
 import ./scenes {
-  block_box, block_view, block_views, falls_on, objects_at, random_allowance, random_scene, square,
-  unit_box,
+  block_box, block_view, block_views, falls_on, looking_along_y, objects_at, random_allowance,
+  random_scene, square, unit_box,
 }
-import ./silhouettes { Allowance, Bounds, Pose, Projection, View, carve, carve_flawed }
+import ./silhouettes { Allowance, Bounds, Projection, View, carve, carve_flawed }
 
 fn overruled_in(views: [View], forgiven: Int, margins: [Int] = []) -> List<Mask> {
   carve_flawed(views, block_box, 8, Allowance { margins, forgiven }).overruled
@@ -45,12 +45,7 @@ test "with nothing forgiven, no pixel is overruled" (seed: u64) {
 }
 
 fn overruled_from(eye: Vec3<F64>, focal_length: F64) -> Text {
-  pose = Pose { eye, target: eye + vec3(0.0, 1.0, 0.0), up: vec3(0.0, 0.0, 1.0) }
-  view = View {
-    mask: Mask.parse("....."),
-    projection: Projection.perspective(pose, focal_length, 5, 1),
-  }
-
+  view = View { mask: Mask.parse("....."), projection: looking_along_y(eye, focal_length, 5, 1) }
   carve_flawed([view], unit_box, 4, Allowance { forgiven: 1 }).overruled[0].text()
 }
 

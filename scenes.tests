@@ -1,4 +1,4 @@
-// Views and boxes for the tests.
+// Views, boxes and plain models that the tests share.
 
 import random { Rng }
 import vectors { Vec3, vec3 }
@@ -13,6 +13,12 @@ pub fn unit_grid() -> Grid { Grid.over(unit_box) else panic("it has volume") }
 // The camera that a carving of the unit box would use.
 pub fn unit_camera(projection: Projection) -> Camera {
   cameras.round_matrix(projection, unit_grid()).0
+}
+
+// A pinhole camera that looks along the y axis, with z up.
+pub fn looking_along_y(eye: Vec3<F64>, focal_length: F64, width: Int, height: Int) -> Projection {
+  pose = Pose { eye, target: eye + vec3(0.0, 1.0, 0.0), up: vec3(0.0, 0.0, 1.0) }
+  Projection.perspective(pose, focal_length, width, height)
 }
 
 // A view with parallel rays, in which `across` and `down` name the axes that the picture shows. The
@@ -134,7 +140,8 @@ pub fn random_allowance(edit rng: Rng, view_count: Int) -> Allowance {
   }
 }
 
-// The plain model, from the ticket's words.
+// The plain model of a margin: a view objects at a pixel if every pixel within that many columns
+// and rows is inside the frame and is background.
 pub fn objects_at(mask: Mask, margin: Int, x: Int, y: Int) -> Bool {
   for row in y - margin..=y + margin {
     for column in x - margin..=x + margin {

@@ -1,11 +1,11 @@
 import random { Rng }
-import vectors { vec3 }
+import vectors { Vec3, vec3 }
 import ./cameras { Camera, Row, max_error }
 import ./cells { Corner, root }
 import ./exact_images { CloseCall, close_call }
 import ./lenses { project_coarsely }
-import ./projections { Pose, Projection }
-import ./scenes { unit_camera, unit_grid }
+import ./projections { Projection }
+import ./scenes { looking_along_y, unit_camera, unit_grid }
 
 fn erased(u: [F64; 4], v: [F64; 4]) -> Text {
   camera = unit_camera(Projection.from_rows([u, v, [0.0, 0.0, 0.0, 1.0]]))
@@ -66,10 +66,8 @@ test "a shadow leaves the pixels that it only just misses" {
       """
 }
 
-// The camera is at (x, y, z), and looks along the y axis.
-fn erased_from(x: F64, y: F64, z: F64, focal_length: F64) -> Text {
-  pose = Pose { eye: vec3(x, y, z), target: vec3(x, y + 1.0, z), up: vec3(0.0, 0.0, 1.0) }
-  camera = unit_camera(Projection.perspective(pose, focal_length, 9, 7))
+fn erased_from(eye: Vec3<F64>, focal_length: F64) -> Text {
+  camera = unit_camera(looking_along_y(eye, focal_length, 9, 7))
   var mask = Mask.filled_by(9, 7, (_, _) => true)
   erase_all(project_coarsely(camera, root).face_shadows(9, 7), edit mask, Rect {
     left: 0,
@@ -82,7 +80,7 @@ fn erased_from(x: F64, y: F64, z: F64, focal_length: F64) -> Text {
 }
 
 test "the faces of a cube beside the camera erase a wedge, however wide the lens" {
-  expect erased_from(-0.8, 0.5, 0.5, each(0.01, 1e-6)) == """
+  expect erased_from(vec3(-0.8, 0.5, 0.5), each(0.01, 1e-6)) == """
     ########.
     ######...
     #####....
@@ -94,8 +92,8 @@ test "the faces of a cube beside the camera erase a wedge, however wide the lens
 }
 
 test "the faces of a cube around the camera erase everything, and those of one behind it nothing" {
-  expect not erased_from(each(0.5, 0.0), 0.5, 0.5, 2.0).has('#')
-  expect not erased_from(0.5, 1.5, 0.5, 2.0).has('.')
+  expect not erased_from(vec3(each(0.5, 0.0), 0.5, 0.5), 2.0).has('#')
+  expect not erased_from(vec3(0.5, 1.5, 0.5), 2.0).has('.')
 }
 
 // The camera is aimed so that a point on one of the cube's edges falls within a rounding error of a

@@ -1,7 +1,9 @@
 import random
 import vectors { Vec3, vec3 }
-import ./scenes { Scene, falls_on, flat_view, grazing_view, random_scene, unit_box }
-import ./silhouettes { Bounds, Pose, Projection, View, carve }
+import ./scenes {
+  Scene, falls_on, flat_view, grazing_view, looking_along_y, random_scene, unit_box,
+}
+import ./silhouettes { Bounds, Projection, View, carve }
 
 test "what one view shows and another denies is unexplained" {
   front = Mask.parse("""
@@ -35,12 +37,7 @@ test "if nothing remains, nothing is explained" {
 }
 
 fn unexplained_from(eye: Vec3<F64>, focal_length: F64) -> Text {
-  pose = Pose { eye, target: eye + vec3(0.0, 1.0, 0.0), up: vec3(0.0, 0.0, 1.0) }
-  view = View {
-    mask: Mask.parse("#####"),
-    projection: Projection.perspective(pose, focal_length, 5, 1),
-  }
-
+  view = View { mask: Mask.parse("#####"), projection: looking_along_y(eye, focal_length, 5, 1) }
   carve([view], unit_box, 0).unexplained[0].text()
 }
 
@@ -58,8 +55,7 @@ test "a cube beside the camera only explains its own side, among thousands of ot
   // The stripes leave every cube undecided.
   stripes = flat_view(0, 1, Mask.filled_by(128, 1, (x, _) => x % 2 == 0))
   eye = vec3(-0.001, 0.01, 0.5)
-  pose = Pose { eye, target: eye + vec3(0.0, 1.0, 0.0), up: vec3(0.0, 0.0, 1.0) }
-  view = View { mask: Mask.parse("#####"), projection: Projection.perspective(pose, 0.5, 5, 1) }
+  view = View { mask: Mask.parse("#####"), projection: looking_along_y(eye, 0.5, 5, 1) }
   expect carve([view, stripes], unit_box, 5).unexplained[0].text() == "##..."
 }
 
