@@ -1,9 +1,9 @@
 // Times a turntable's worth of large pictures of a ball. Its arguments are the number of views, the
 // pixels along each side of a picture, the depth, and perhaps a margin and a number to forgive.
 
-import math { tau }
-import silhouettes { Allowance, Bounds, Mask, Pose, Projection, View }
+import silhouettes { Allowance, Bounds }
 import vectors { vec3 }
+import /test/turntable
 
 fn main() -> u8 {
   var numbers = Env.args().map(arg => arg.to_int())
@@ -13,22 +13,8 @@ fn main() -> u8 {
     return 2
   }
 
-  // From 4 away, a ball of radius 1 is a disc of this many pixels' radius.
-  focal_length = 1.5 * F64(side)
-  radius = focal_length / F64(15.0).sqrt()
-  middle = F64(side - 1) / 2.0
-  mask = Mask.filled_by(
-    side,
-    side,
-    (x, y) => (F64(x) - middle).powi(2) + (F64(y) - middle).powi(2) < radius * radius,
-  )
-
-  views = List.filled_by(count, i => {
-    (turn, tilt) = (tau * F64(i) / F64(count), 0.6 * F64(i % 3 - 1))
-    eye = vec3(turn.cos() * tilt.cos(), turn.sin() * tilt.cos(), tilt.sin()) * 4.0
-    pose = Pose { eye, target: vec3(0.0, 0.0, 0.0), up: vec3(0.0, 0.0, 1.0) }
-    View { mask, projection: Projection.perspective(pose, focal_length, side, side) }
-  })
+  disc = turntable.disc(side, 0.0)
+  views = turntable.scan(count, _ => disc)
 
   start = Clock.monotonic()
   hull = silhouettes.carve_flawed(

@@ -1,30 +1,33 @@
 // Scans a ball from 36 large pictures, spoils them in three ways, and checks that an allowance
 // rescues each scan, and shows which picture to repair.
 
-import math { tau }
-import silhouettes { Allowance, Bounds, Hull, Mask, Pose, Projection, View, carve, carve_flawed }
+import silhouettes { Allowance, Bounds, Hull, Mask, carve, carve_flawed }
 import vectors { vec3 }
+import ./turntable { ball_volume, half_diagonal }
 
 const side = 1024
 const depth = 8
 const view_count = 36
 const box = Bounds { low: vec3(-1.25, -1.25, -1.25), high: vec3(1.25, 1.25, 1.25) }
-const focal_length = 1.5 * F64(side)
-const ball = 2.0 * tau / 3.0
 
 fn main() -> u8 {
-  disc = disc_off_by(0, 0)
+  disc = turntable.disc(side, half_diagonal)
   in_shadow = Mask.filled_by(side, side, (x, y) => disc.has(x, y) and y < 644)
-  shadowed = scan(i => if i == 7 { in_shadow } else { disc })
+  shadowed = turntable.scan(view_count, i => if i == 7 { in_shadow } else { disc })
   outvoted = carve_flawed(shadowed, box, depth, Allowance { forgiven: 1 })
   lost = disc.count() - in_shadow.count()
   counts = outvoted.overruled.map(pixels => pixels.count())
 
-  shiny =
-    scan(i => Mask.filled_by(side, side, (x, y) => disc.has(x, y) and not is_highlight(i, x, y)))
+  shiny = turntable.scan(
+    view_count,
+    i => Mask.filled_by(side, side, (x, y) => disc.has(x, y) and not is_highlight(i, x, y)),
+  )
   filled = carve_flawed(shiny, box, depth, Allowance { margins: shiny.map(_ => 6) })
 
-  shifted = scan(i => disc_off_by([8, -8, 0, 0][i % 4], [0, 0, 8, -8][i % 4]))
+  shifted = turntable.scan(
+    view_count,
+    i => turntable.disc(side, half_diagonal, [8, -8, 0, 0][i % 4], [0, 0, 8, -8][i % 4]),
+  )
   widened = carve_flawed(shifted, box, depth, Allowance { margins: shifted.map(_ => 8) })
 
   checks = [
@@ -46,30 +49,9 @@ fn main() -> u8 {
   u8(checks.any(check => not check.1))
 }
 
-// From 4 away, a ball of radius 1 is a disc. The mask has every pixel that the disc touches.
-fn disc_off_by(right: Int, down: Int) -> Mask {
-  radius = focal_length / F64(15.0).sqrt() + 0.71
-  middle = F64(side - 1) / 2.0
-  Mask.filled_by(
-    side,
-    side,
-    (x, y) => (F64(x - right) - middle).powi(2) + (F64(y - down) - middle).powi(2)
-      < radius * radius,
-  )
-}
-
 // Each picture has three squares of 12 pixels, in places of its own.
 fn is_highlight(view: Int, x: Int, y: Int) -> Bool {
   [300, 450, 600].any(left => 0 <= x - left - 3 * view < 12 and 0 <= y - 300 - 11 * view < 12)
-}
-
-fn scan<E>(mask_of: fn(Int) -> Mask fails E) -> List<View> {
-  List.filled_by(view_count, i => {
-    (turn, tilt) = (tau * F64(i) / F64(view_count), 0.6 * F64(i % 3 - 1))
-    eye = vec3(turn.cos() * tilt.cos(), turn.sin() * tilt.cos(), tilt.sin()) * 4.0
-    pose = Pose { eye, target: vec3(0.0, 0.0, 0.0), up: vec3(0.0, 0.0, 1.0) }
-    View { mask: mask_of(i), projection: Projection.perspective(pose, focal_length, side, side) }
-  })
 }
 
 // Says whether none of the ball was carved, and not much more than it was kept.
@@ -82,5 +64,5 @@ fn has_the_ball(hull: Hull) -> Bool {
     }
   }
 
-  ball < hull.upper_volume() < 1.15 * ball
+  ball_volume < hull.upper_volume() < 1.15 * ball_volume
 }

@@ -4,8 +4,9 @@
 
 import math { tau }
 import random
-import silhouettes { Bounds, Mask, Pose, Projection, View }
+import silhouettes { Bounds, Mask, Projection, View }
 import vectors { vec3 }
+import ./turntable { ball_volume, half_diagonal }
 
 const side = 2048
 const depth = 9
@@ -38,21 +39,11 @@ fn floor_is_right() -> Bool {
 }
 
 fn main() -> u8 {
-  // From 4 away, a ball of radius 1 is a disc. The mask has every pixel that the disc touches.
-  focal_length = 1.5 * F64(side)
-  radius = focal_length / F64(15.0).sqrt() + 0.71
-  middle = F64(side - 1) / 2.0
-  disc = Mask.filled_by(side, side, (x, y) => (F64(x) - middle).hypot(F64(y) - middle) < radius)
+  disc = turntable.disc(side, half_diagonal)
   bird = Mask.filled_by(side, side, (x, y) => 250 <= x < 390 and 260 <= y < 330)
-
-  var views = List.filled_by(view_count, i => {
-    (turn, tilt) = (tau * F64(i) / F64(view_count), 0.6 * F64(i % 3 - 1))
-    eye = vec3(turn.cos() * tilt.cos(), turn.sin() * tilt.cos(), tilt.sin()) * 4.0
-    pose = Pose { eye, target: vec3(0.0, 0.0, 0.0), up: vec3(0.0, 0.0, 1.0) }
-    View { mask: disc, projection: Projection.perspective(pose, focal_length, side, side) }
-  })
-
+  var views = turntable.scan(view_count, _ => disc)
   views[0].mask = Mask.filled_by(side, side, (x, y) => disc.has(x, y) or bird.has(x, y))
+
   start = Clock.monotonic()
   hull = silhouettes.carve(views, box, depth)
   carved = Clock.monotonic()
@@ -69,14 +60,15 @@ fn main() -> u8 {
   var count = 0
   hull.each_cube(cube => count += Int(8).pow(depth - cube.level))
 
-  ball = 2.0 * tau / 3.0
-
   // The first 750 layers are below z = 0.5, and so is 27/32 of the ball.
-  filled = layers[..750].sum(layer => layer.upper_volume) / (27.0 / 32.0 * ball)
+  filled = layers[..750].sum(layer => layer.upper_volume) / (27.0 / 32.0 * ball_volume)
   checks = [
     ("the ball's surface stays", lost == 0),
     ("what's well outside the ball is carved", kept == 0),
-    ("the upper bound is just over the ball's volume", ball < hull.upper_volume() < 1.05 * ball),
+    (
+      "the upper bound is just over the ball's volume",
+      ball_volume < hull.upper_volume() < 1.05 * ball_volume,
+    ),
     (
       "the lower bound is close to the upper",
       0.96 < hull.lower_volume() / hull.upper_volume() < 1.0,
