@@ -1,10 +1,31 @@
 # silhouettes
 
-A Stet package that carves a solid from an object's outlines. Give it black-and-white masks, the
-projection for each and a starting box. It subdivides the box as an octree, and returns the cubes
-that remain, bounds on their volume, and the parts of each silhouette that none of them explains.
+This Stet package finds the shape and size of an object from its outlines. You give it black-and-white
+pictures of the object, the projection that each was taken through, and a box that holds the object.
+It carves away whatever a picture shows to be background. It returns the cubes that remain, bounds on
+their volume, and the parts of each silhouette that none of them explains.
 
-Add it to your project with `stet add PATH/TO/THIS/FOLDER local/silhouettes`.
+## How it carves
+
+A *view* is a picture, or *mask*, with its projection. A view *objects to* a point that's in front of
+its camera and falls on background. It never objects to a point that's outside its frame.
+
+The *carved volume* is the points of the box to which no view objects, so it includes space that no
+picture sees. (If your pictures have flaws, you can forgive some objections, as a later section shows.)
+
+The package starts from one cube that covers the box, and gives each cube one of three states:
+
+- A cube is `:certain` if it's known to be wholly inside the carved volume.
+- It's `:excluded` if it's known to be outside, and is thrown away.
+- Otherwise it's `:undecided`. It's split into eight, and so on down to the *depth* that you choose.
+
+The certain cubes give a lower bound on the carved volume, and all the remaining cubes give an upper
+bound. The object itself may be smaller than the lower bound, since no outline shows a dent.
+
+## A first carving
+
+Add the package to your project with `stet add PATH/TO/THIS/FOLDER local/silhouettes`. Each example on
+this page is a whole program. Save one as src/main.stet, run `stet build`, and then run tmp/main.
 
 ```stet
 import local/silhouettes { Bounds, Mask, Pose, Projection, View }
@@ -27,19 +48,26 @@ fn main() {
 }
 ```
 
-demo/main.stet carves a ring from twelve pinhole cameras. Build it with
+```
+from 5.24 to 5.44
+392744 cubes, 0 pixels unexplained
+```
+
+For a larger example, demo/main.stet carves a ring from twelve pinhole cameras. Build it here with
 `stet build demo/main.stet -o tmp/demo`, and run tmp/demo.
 
 ## Flawed pictures
 
-With `carve`, one bad picture ruins the solid. `carve_flawed` also takes an `Allowance`, which has:
+With `carve`, one bad picture ruins the solid. `carve_flawed` also takes an `Allowance`, which makes
+room for flaws in two ways:
 
-- `margins`, a number of pixels for each view, for small holes and a calibration that's a little off.
-  A view *objects at* a pixel if every pixel within that many columns and rows is inside the frame and
-  is background. So the silhouette grows by a square, and a strip along the frame's edges carves
-  nothing. A view *objects to* a point that's in front of its camera and falls on such a pixel.
-- `forgiven`, how many views may object to a point that stays. They can be different views at
-  different points, and a view that's given twice counts twice.
+- `margins` has a number of pixels for each view, for small holes and a calibration that's a little
+  off. A view *objects at* a pixel if every pixel within that many columns and rows is inside the frame
+  and is background, and it then only objects to the points that fall on such a pixel. So the
+  silhouette grows by a square, and a strip along the frame's edges carves nothing.
+- `forgiven` is how many views may object to a point that stays. The carved volume is then the points
+  of the box to which no more views object than that. They can be different views at different points,
+  and a view that's given twice counts twice.
 
 ```stet
 import local/silhouettes { Allowance, Bounds, Mask, Pose, Projection, View }
@@ -80,8 +108,9 @@ from 4.19 to 4.39
 picture 7 was outvoted at 36618 pixels
 ```
 
-`overruled[7]` shows the shadow. Good pictures are overruled too, in a thin rim around their outlines
-(under 400 pixels each here), so look for the one that stands out.
+A pixel is *overruled* if its view objects at it and a certain cube falls on it all the same, so
+`hull.overruled[7]` shows the shadow. Good pictures are overruled too, in a thin rim around their
+outlines (under 400 pixels each here), so look for the one that stands out.
 
 **Forgiving keeps any space that too few pictures see.** A view that doesn't see a point doesn't
 object to it. So if you forgive 2, whatever only two pictures see is kept, and is certain, even if both
@@ -90,12 +119,25 @@ show it empty. Keep the box inside most of the frames, and forgive as few as you
 ## Layers
 
 `hull.layers(axis, cuts)` measures a finished carving along `:x`, `:y` or `:z`. It returns a layer
-below the first cut, one between each cut and the next, and one above the last. With the `hull` of the
-first example:
+below the first cut, one between each cut and the next, and one above the last. This program cuts the
+first example's solid into four:
 
 ```stet
-for layer in hull.layers(:z, [-0.6, 0.0, 0.3]) {
-  Console.print("from {layer.lower_volume.to_fixed(2)} to {layer.upper_volume.to_fixed(2)}")
+import local/silhouettes { Bounds, Mask, Pose, Projection, View }
+import vectors { vec3 }
+
+fn main() {
+  disc = Mask.filled_by(256, 256, (x, y) => (F64(x) - 127.5).hypot(F64(y) - 127.5) < 100.0)
+  views = [vec3(5.0, 0.0, 0.0), vec3(0.0, 5.0, 0.0)].map(eye => {
+    pose = Pose { eye, target: vec3(0.0, 0.0, 0.0), up: vec3(0.0, 0.0, 1.0) }
+    View { mask: disc, projection: Projection.orthographic(pose, 100.0, disc.width, disc.height) }
+  })
+
+  box = Bounds { low: vec3(-1.2, -1.2, -1.2), high: vec3(1.2, 1.2, 1.2) }
+  hull = silhouettes.carve(views, box, 8)
+  for layer in hull.layers(:z, [-0.6, 0.0, 0.3]) {
+    Console.print("from {layer.lower_volume.to_fixed(2)} to {layer.upper_volume.to_fixed(2)}")
+  }
 }
 ```
 
@@ -123,32 +165,28 @@ Cuts must be finite, and each greater than the one before. Otherwise the call fa
 
 | Call | What it does |
 |-|-|
-| `Mask.from_bytes(width, height, pixels)` | Reads a byte for each pixel, row by row. 0 is background. There's also `Mask.filled_by`, and `Mask.parse` for lines of `#` and `.`. A side is at most 65,535 pixels. |
-| `Projection.from_rows(rows)` | Takes a 3 by 4 matrix from (x, y, z, 1) to (u, v, w). A point falls at (u / w, v / w), and is in front of the camera if w > 0. |
-| `Projection.perspective`, `Projection.orthographic` | Make that matrix from a camera's pose. Pass them the mask's width and height, and an `up` that isn't along the line of sight. |
-| `carve(views, box, depth)` | Carves the box. The smallest cubes' side is the box's longest side over 2^depth, and the depth is from 0 to 20. |
-| `carve_flawed(views, box, depth, allowance)` | The same, with margins and forgiven objections. `Allowance {}` has none of either, and gives `carve`'s answers. It fails with an `AllowanceError` if a margin or the number to forgive is negative, or if there are margins but not one for each view. |
+| `Mask.from_bytes(width, height, pixels)` | It reads a byte for each pixel, row by row, and 0 is background. There's also `Mask.filled_by`, and `Mask.parse` for lines of `#` and `.`. A side is at most 65,535 pixels. |
+| `Projection.from_rows(rows)` | It takes a 3 by 4 matrix from (x, y, z, 1) to (u, v, w). A point falls at (u / w, v / w), and is in front of the camera if w > 0. |
+| `Projection.perspective`, `Projection.orthographic` | They make that matrix from a camera's pose. Pass them the mask's width and height, and an `up` that isn't along the line of sight. |
+| `carve(views, box, depth)` | It carves the box. The smallest cubes' side is the box's longest side over 2^depth, and the depth is from 0 to 20. |
+| `carve_flawed(views, box, depth, allowance)` | It carves with margins and forgiven objections. `Allowance {}` has none of either, and gives `carve`'s answers. It fails with an `AllowanceError` if a margin or the number to forgive is negative, or if there are margins but not one for each view. |
 
 The top left pixel covers the square from (0, 0) to (1, 1). If your calibration puts that pixel's
 middle at (0, 0), as OpenCV's does, add 0.5 to its principal point. Undo lens distortion first.
 
 ## What comes out
 
-The *carved volume* is the points of the box to which no more views object than are forgiven. With
-`carve`, that's the part that no picture shows to be background. It includes space that's outside the
-pictures' frames. A cube is `:certain` if it's known to be wholly inside that volume, `:excluded` if
-it's known to be outside, and otherwise `:undecided`. The object itself may be smaller than the lower
-bound, since no outline shows a dent.
+A carving is a `Hull`, which has these methods and fields:
 
-| On a `Hull` | What it is |
+| On a `Hull` | What it gives |
 |-|-|
-| `cubes()`, `each_cube(visit)` | The certain and undecided cubes, each with its `bounds`, `level` and `state`. |
-| `state_at(point)` | The state of the cube that holds a point. |
-| `lower_volume()`, `upper_volume()` | Bounds on the carved volume, in your units. |
-| `lower_count`, `upper_count` | The same, in whole smallest cubes. Eight at one depth make one at the depth before. |
-| `layers(axis, cuts)` | The counts and volumes of each layer between the cuts, lowest first. |
-| `unexplained` | For each view, a mask of its silhouette's pixels on which no remaining cube falls. These mean that the views disagree, or that the box is too small. A margin adds none. |
-| `overruled` | For each view, a mask of the pixels at which it objects and on which a certain cube falls all the same. One that such a cube only touches, or misses by rounding, may go either way. They're empty if nothing is forgiven. |
+| `cubes()`, `each_cube(visit)` | They give the certain and undecided cubes, each with its `bounds`, `level` and `state`. |
+| `state_at(point)` | It gives the state of the cube that holds a point. |
+| `lower_volume()`, `upper_volume()` | They give the bounds on the carved volume, in your units. |
+| `lower_count`, `upper_count` | They give the same bounds in whole smallest cubes. Eight at one depth make one at the depth before. |
+| `layers(axis, cuts)` | It gives the counts and volumes of each layer between the cuts, lowest first. |
+| `unexplained` | It has a mask for each view, of the silhouette's pixels on which no remaining cube falls. These mean that the views disagree, or that the box is too small. A margin adds none. |
+| `overruled` | It has a mask for each view, of the overruled pixels. A pixel that a certain cube only touches, or misses by rounding, may go either way. The masks are empty if nothing is forgiven. |
 
 ## Limits
 
@@ -156,21 +194,31 @@ On four cores, 36 views of 2048 by 2048 pixels take 1.5 s and 330 MB at depth 10
 million cubes (bench/main.stet). Each extra level takes about four times as much of each, or up to
 eight times while a mask has specks or holes that are finer than the cubes. A margin of any
 width adds about 25 ms of one core for each such picture, and forgiving a few views can double the time.
-A thousand layers of that carving take about 50 ms.
+
+A thousand layers of that carving take about 50 ms. It's only a large carving that takes longer than
+its thousand layers, since they cost about half a millisecond however small the carving is.
 
 - **Memory.** Nothing limits it. Depths up to 20 are accepted, but few scenes fit beyond about 13.
 - **Very wide lenses, and pictures that are mapped onto the floor.** Unexplained pixels are reported
   through lenses of up to 179 degrees, and for floors that reach a thousand times the camera's height
-  away, even where the box reaches beside or behind the camera. Beyond that, rounding slowly hides more
-  of them. Take a frame 4,096 wide, and a camera that's clear of the box by a hundredth of its side.
-  Then shadows are too large by up to a hundredth of a pixel at 179.999 degrees, and a pixel at
-  179.99999. With 100 pixels to the camera's height, that's a tenth of a pixel for a floor at 10,000
-  heights, and 4 pixels at 100,000. Overruled pixels are rounded more coarsely, so there may be too many
-  beyond 179.9 degrees, or in a large picture of a distant floor.
+  away. That holds even where the box reaches beside or behind the camera. Beyond those limits, rounding
+  slowly makes each cube's shadow too large, which hides the unexplained pixels around it. This table
+  is for a frame 4,096 wide, and a camera that's clear of the box by a hundredth of the box's side.
+  Its floor pictures have 100 pixels to the camera's height.
+
+  | View | Shadows are too large by up to |
+  |-|-|
+  | A lens of 179.999 degrees | a hundredth of a pixel |
+  | A lens of 179.99999 degrees | a pixel |
+  | A floor that's 10,000 heights away | a tenth of a pixel |
+  | A floor that's 100,000 heights away | 4 pixels |
+
+  Overruled pixels are rounded more coarsely. There may be too many of them through a lens of more than
+  179.9 degrees, where that rounding grows to many pixels, or in a large picture of a distant floor.
 - **Very near cameras.** Rounding makes a near cube's shadow too large, which hides unexplained pixels
-  and adds overruled ones. In a frame 4,096 wide, that may be about 4 pixels for a cube at 1/200,000 of
-  the box's side, and ten times that at a tenth as far. A cube that touches a camera may cover all of
-  its picture.
+  and adds overruled ones, and no error tells you so. In a frame 4,096 wide, that may be about 4 pixels
+  for a cube at 1/200,000 of the box's side, and ten times that at a tenth as far. A cube that touches a
+  camera may cover all of its picture.
 - **A matrix of the wrong sign.** A pinhole matrix that's negated isn't refused. It's a camera that
   faces away, so it carves nothing and its whole silhouette is unexplained.
 - **A box that isn't a cube.** The cubes are still true cubes, and one that crosses a face of the box
@@ -182,8 +230,8 @@ A thousand layers of that carving take about 50 ms.
 
 These rules hold for `carve` and `carve_flawed`, with any box, matrix, mask, depth and allowance. Each
 float is taken at its exact value, so no rounding is left out. A point *stays* if it's in the carved
-volume: it's in the box, and no more views object to it than are forgiven. Most of the claims are in
-proved.stet, and they cover every point with rational coordinates.
+volume. Most of the claims are in proved.stet, and they cover every point with rational coordinates.
+`stet prove` checks them.
 
 **Cubes**
 
@@ -241,28 +289,32 @@ own libraries, and on parallel work giving a plain loop's result.
 ## What's only tested
 
 The proofs don't say that an answer is tight or complete. Calling every cube undecided, and reporting
-no pixels at all, would satisfy them. So these are only tested:
+no pixels at all, would satisfy them. So the tests check these rules:
 
-- That background does get carved, and that the bounds close in as the depth grows. Nothing is proved
-  about how the lower bound moves with another view, level or allowance.
-- That each silhouette pixel on which nothing falls is reported as unexplained, and that the overruled
-  pixels are just the objections on which a certain cube falls. Both are compared with a model that
-  clips each cube to each pixel's rays. For unexplained pixels, that includes wide lenses and floors.
+- Background does get carved, and the bounds close in as the depth grows. Nothing is proved about how
+  the lower bound moves with another view, level or allowance.
+- Each silhouette pixel on which nothing falls is reported as unexplained, and the overruled pixels are
+  just the objections on which a certain cube falls. Both are compared with a model that clips each
+  cube to each pixel's rays. For unexplained pixels, that includes wide lenses and floors.
 
-So are these:
+These rules are only tested too:
 
-- That none of the pixels under a single cube is missed (`Lens.is_sound`). It's compared with exact
-  arithmetic, at points that are within a rounding error of a pixel's corner.
-- The matrices that `Projection.perspective` and `Projection.orthographic` make, and which poses they
-  refuse. The proofs start from a matrix.
-- That the true cubes don't overlap, that eight certain siblings come back as one, and that the views'
-  order doesn't change the cubes.
-- That `:x`, `:y` and `:z` each cut along the axis of that name, and that a thousand layers take no
-  longer than the carving.
-- Which error a bad allowance gets, and which cut a `CutError` names.
-- `Projection.project`, and a mask's `count` and text.
+- None of the pixels under a single cube is missed (`Lens.is_sound`), which is what the proof about
+  unexplained pixels supposes. It's compared with exact arithmetic, at points that are within a rounding
+  error of a pixel's corner.
+- `Projection.perspective` and `Projection.orthographic` make the right matrices, and refuse the right
+  poses. The proofs start from a matrix.
+- The true cubes don't overlap, and eight certain siblings come back as one. A cube's children come
+  back in a fixed order, and the views' order doesn't change the cubes.
+- `:x`, `:y` and `:z` each cut along the axis of that name.
+- A large carving takes longer than its thousand layers.
+- A bad allowance, or a call with several mistakes, gets the right error, and a `CutError` names the
+  right cut.
+- `Projection.project`, and a mask's `count` and text, give the right answers.
 
-test/large.stet checks one carving of real size and its layers, from twelve pictures of 2048 by 2048,
-and the unexplained pixels of a picture of that size that's mapped onto a distant floor.
-test/flawed.stet rescues a ball from a shadow, from highlights and from a bad calibration, and
-test/unedited.stet stands for the programs that were written before `carve_flawed`.
+`stet test --scripts` runs the tests, and three programs that use the package as a caller would:
+
+- test/large.stet checks one carving of real size and its layers, from twelve pictures of 2048 by 2048.
+  It also checks the unexplained pixels of a picture of that size that's mapped onto a distant floor.
+- test/flawed.stet rescues a ball from a shadow, from highlights and from a bad calibration.
+- test/unedited.stet stands for the programs that were written before `carve_flawed`.
