@@ -3,7 +3,6 @@
 
 part proofs/slabs
 
-import big
 import ./cells { AxisIndex, Cell, Level, Octant, State, max_depth, root, side_at, span }
 import ./exact { Exact }
 import ./floats { tick, ticks }

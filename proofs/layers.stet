@@ -255,20 +255,16 @@ proof fn differences_are_the_layers(
   claim layers.sum(layer => layer.certain_count) == tree.tally(:certain, depth)
   claim layers.sum(layer => layer.undecided_count) == tree.tally(:undecided, depth)
 
+  // The box's low face is at the first edge, and its high face counts as the last.
   grids.the_ends_have_all_or_nothing(box, ends[0], along, depth)
   grids.the_ends_have_all_or_nothing(box, ends[cuts.size + 1], along, depth)
   grids.a_cut_has_one_edge(box, ends[0], edges[0], 0, along, depth)
   grids.a_cut_has_one_edge(box, ends[cuts.size + 1], edges[cuts.size + 1], 1 << depth, along, depth)
-  prove every at, cut in cuts { box.are_below(edges[at + 1], cut, along, depth) } by {
-    prove totals[at + 1].are_below(ends[at + 1], edges[at + 1], tree, box, depth, along)
-  }
 
   the_edges_rise(edges, box, depth, axis, cuts)
   prove every i, layer in layers {
     layer.has_slices(tree, depth, axis, edges[i], edges[i + 1])
   } by {
-    prove totals[i].counts.are_below(edges[i], tree, depth, along)
-    prove totals[i + 1].counts.are_below(edges[i + 1], tree, depth, along)
     octree.slices_add_up(tree, :certain, depth, along, 0, edges[i], edges[i + 1])
     octree.slices_add_up(tree, :undecided, depth, along, 0, edges[i], edges[i + 1])
   }

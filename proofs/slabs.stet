@@ -7,8 +7,7 @@ proof fn half_slices_make_whole_ones(halves: Int, offset: Int, step: Int, depth:
   spec side = side_at(depth) * step
   claim halves >= 0 and 0 <= offset * span - halves / 2 * side < side
 
-  big.power_of_two_is_shift(depth + 1)
-  prove halves * side <= 2 * offset * span < (halves + 1) * side by { cases depth }
+  prove halves * side <= 2 * offset * span < (halves + 1) * side
 }
 
 // The share that's below a cut, from the cubes below its slice's two edges.
@@ -229,16 +228,8 @@ internal proof fn the_profile_gives_the_totals(
 
   claim totals.are_below(cut, height.nearest_edge, tree, box, depth, axis)
 
-  (whole, touched) = (profile.below(height.slices), profile.below(height.slices + 1))
-  prove whole.are_below(height.slices, tree, depth, axis)
-  prove touched.are_below(height.slices + 1, tree, depth, axis)
   a_tree_is_shared_by_slices(slab, height.slices, tree, :certain, depth)
   a_tree_is_shared_by_slices(slab, height.slices, tree, :undecided, depth)
-  rest = height.rest.count(fine_unit)
-  prove slab.share_in(tree, root, depth, :certain)
-    == share_by_slices(whole.certain, touched.certain, rest, slab.step, depth)
-  prove slab.share_in(tree, root, depth, :undecided)
-    == share_by_slices(whole.undecided, touched.undecided, rest, slab.step, depth)
 }
 
 // What a layer is given beyond its cuts is outside the box.
